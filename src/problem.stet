@@ -1,7 +1,13 @@
 // The ways that a case can contradict itself. Such a case is refused, since any verdict on it would
 // be a guess.
+import time { Date }
 
-pub type Problem = duplicate_part(Text) | unknown_part(Text) | part_inside_itself(Text)
+pub type Problem =
+  | duplicate_part(Text)
+  | unknown_part(Text)
+  | part_inside_itself(Text)
+  | readings_disagree(Date)
+  | meter_runs_backward(Date)
 
 pub Problem is Shown {
   fn text(self) -> Text {
@@ -9,6 +15,8 @@ pub Problem is Shown {
       :duplicate_part(part) => "the parts tree lists '{part}' twice"
       :unknown_part(part) => "'{part}' isn't in the parts tree"
       :part_inside_itself(part) => "the parts tree puts '{part}' inside itself"
+      :readings_disagree(date) => "there are two different meter readings for {date}"
+      :meter_runs_backward(date) => "the meter reading for {date} is below an earlier one"
     }
   }
 }
