@@ -9,7 +9,7 @@ pub type Usage = Int where it >= 0
 pub data Reading { date: Date, usage: Usage }
 
 // The least and the most that a usage could be. `high` is none if nothing bounds it.
-pub data Range { low: Usage, high: Usage? }
+pub data Range { low: Usage, high: Usage? } where low <= (high else low)
 
 pub spec fn Range.allows(self, usage: Int) -> Bool {
   @low <= usage and if @high is some(high) { usage <= high }
@@ -30,6 +30,11 @@ pub fn Mark.usage_until(self, later: Mark) -> Range {
     }
   }
 
+  // Two exact marks give an exact answer.
+  claim if @meter.high == @meter.low and later.meter.high == later.meter.low {
+    result.high == result.low
+  }
+
   // The meter has one value for each day, even where that value isn't known.
   if self == later { return Range { low: 0, high: 0 } }
 
@@ -41,8 +46,13 @@ pub fn Mark.usage_until(self, later: Mark) -> Range {
   Range { low, high: later.meter.high.map(high => max(high - @meter.low, 0)) }
 }
 
-// The readings are in order of date, and never go down.
 pub type Meter { pub readonly readings: List<Reading> }
+  // The readings are in order of date, never go down, and give one value for each day.
+  claim every j in 0..@readings.size, i in 0..j { may_follow(@readings[i], @readings[j]) }
+
+spec fn may_follow(before: Reading, after: Reading) -> Bool {
+  before == after or (before.date < after.date and before.usage <= after.usage)
+}
 
 // The readings may come in any order, and one may be repeated.
 pub fn Meter.new(readings: [Reading]) -> Meter {
@@ -50,6 +60,8 @@ pub fn Meter.new(readings: [Reading]) -> Meter {
 
   sorted = readings.sorted_by(reading => reading.date)
   for at in 1..sorted.size {
+    invariant every j in 0..min(at, sorted.size), i in 0..j { may_follow(sorted[i], sorted[j]) }
+
     before = sorted[at - 1]
     after = sorted[at]
     if before.date == after.date and before.usage != after.usage {
@@ -70,6 +82,15 @@ pub fn Meter.on(self, date: Date) -> Mark {
     or any reading in @readings { reading.date <= date and reading.usage == result.meter.low }
   claim if result.meter.high is some(high) {
     any reading in @readings { reading.date >= date and reading.usage == high }
+  }
+
+  // No reading gives a closer bound.
+  claim every reading in @readings {
+    if reading.date <= date { reading.usage <= result.meter.low }
+  }
+
+  claim every reading in @readings {
+    if reading.date >= date { result.meter.high is some(high) and high <= reading.usage }
   }
 
   next = @readings.get(@readings.partition_point(reading => reading.date < date))
