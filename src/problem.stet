@@ -8,6 +8,9 @@ pub type Problem =
   | part_inside_itself(Text)
   | readings_disagree(Date)
   | meter_runs_backward(Date)
+  | duplicate_term(Text)
+  | covered_and_excluded(Text)
+  | claimed_twice(Text)
 
 pub Problem is Shown {
   fn text(self) -> Text {
@@ -17,6 +20,9 @@ pub Problem is Shown {
       :part_inside_itself(part) => "the parts tree puts '{part}' inside itself"
       :readings_disagree(date) => "there are two different meter readings for {date}"
       :meter_runs_backward(date) => "the meter reading for {date} is below an earlier one"
+      :duplicate_term(id) => "there are two terms with the id '{id}'"
+      :covered_and_excluded(part) => "a term both covers and excludes '{part}'"
+      :claimed_twice(part) => "'{part}' is claimed twice"
     }
   }
 }

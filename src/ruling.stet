@@ -1,12 +1,20 @@
 // What one term says about one claimed item.
 import time { Date }
+import ./case { Cause }
 
 pub type Ruling =
   | covers
   | needs(List<Record>)  // It may cover the item, depending on these records.
   | excludes(Exclusion)  // No record that's missing could change this.
+  | does_not_apply       // The term isn't about this part.
 
-pub type Exclusion = age_limit(AgeLimit) | usage_limit(UsageLimit)
+pub type Exclusion =
+  | part_excluded(Text)  // This holds the part, or the assembly around it, that the term names.
+  | charge_not_covered
+  | not_begun(Date)
+  | age_limit(AgeLimit)
+  | usage_limit(UsageLimit)
+  | cause_not_covered(Cause)
 
 // `ended` is the first day that isn't covered.
 pub data AgeLimit { months: Int, ended: Date }

@@ -1,0 +1,44 @@
+// What the service desk knows: the machine, its warranty terms, and what failed.
+import time { Date }
+import ./limits { Limits }
+import ./meter { Reading }
+import ./parts { Part }
+
+pub data Case { machine: Machine, terms: List<Term>, breakdown: Breakdown }
+
+pub data Machine { in_service: Date, parts: List<Part>, readings: List<Reading> = [] }
+
+pub data Breakdown { date: Date, failures: List<Failure> }
+
+// The technician's account of one part. A failure can be reported with no charges claimed for it.
+pub data Failure { part: Text, cause: Cause, charges: List<Charge> = [:parts, :labor] }
+
+pub type Cause = defect | wear | accident | misuse
+pub type Charge = parts | labor
+
+pub data Term {
+  id: Text,
+  payer: Text,
+  kind: Kind,
+  parts: Limits? = none,  // Without limits for a charge, the term doesn't pay that charge.
+  labor: Limits? = none,
+  excludes: List<Text> = [],
+  causes: List<Cause> = [:defect],
+}
+
+pub type Kind = factory(Factory) | extended(Plan)
+
+// Naming an assembly, here or in `excludes`, names all that's in it. The nearest mention wins.
+pub data Factory { covers: List<Text> }
+pub data Plan { covers: List<Text>, bought: Date, counts_from: CountsFrom }
+
+// Whether a plan's limits are totals since the machine was new, or come on top of its age and usage
+// on the day that the plan was bought.
+pub type CountsFrom = new | purchase
+
+pub fn Term.limits(self, charge: Charge) -> Limits? {
+  match charge {
+    :parts => @parts
+    :labor => @labor
+  }
+}

@@ -1,0 +1,69 @@
+import ./case { Case, Factory, Kind, Term }
+import ./helpers { aged_out, day, factory, failure, loader, plan, reading, reading_for, used_up }
+import ./limits { Limits }
+
+// Returns what the case's first term says of each failure.
+fn rulings(case: Case, charge: Charge = :parts) -> List<Ruling> {
+  facts = Facts(case)
+  rule_on_failures(facts.warranties[0], charge, facts)
+}
+
+test "parts and labor have their own limits" {
+  case = loader([factory()], [failure("pump")])
+  expect rulings(case, :parts) == [:covers]
+  expect rulings(case, :labor) == [aged_out(12, "2026-01-01")]
+
+  parts_only = loader([Term { ..factory(), labor: none }], [failure("pump")])
+  expect rulings(parts_only, :labor) == [:excludes(:charge_not_covered)]
+}
+
+test "the nearest mention in the tree decides whether a part is covered" {
+  kind = Kind.factory(Factory { covers: ["loader", "turbo"] })
+  term = Term { ..factory(), kind, excludes: ["engine"] }
+  expect rulings(loader([term], [failure("cab"), failure("pump"), failure("turbo")]))
+    == [:covers, :excludes(:part_excluded("engine")), :covers]
+  expect rulings(loader([plan()], [failure("cab"), failure("loader")]))
+    == [:does_not_apply, :does_not_apply]
+}
+
+test "a term covers only the causes that it lists" {
+  failures = [failure("pump", :wear), failure("cab", :accident)]
+  expect rulings(loader([Term { ..factory(), causes: [:defect, :accident] }], failures))
+    == [:excludes(:cause_not_covered(:wear)), :covers]
+}
+
+test "a plan doesn't cover a failure from before it was bought" {
+  expect rulings(loader([plan("2026-06-01")], [failure("pump")])) == [:covers]
+  expect rulings(loader([plan("2026-06-02")], [failure("pump")]))
+    == [:excludes(:not_begun(day("2026-06-02")))]
+}
+
+test "a plan counts from new, or from its purchase" {
+  limits = Limits { usage: 1000 }
+  from_new = Term { ..plan("2026-01-01", :new), parts: limits }
+  expect rulings(loader([from_new], [failure("pump")])) == [used_up(1000, 1500)]
+
+  var case = loader([Term { ..plan("2026-01-01", :purchase), parts: limits }], [failure("pump")])
+  expect rulings(case) == [:needs([reading_for("2026-01-01")])]
+  case.machine.readings.push(reading("2026-01-01", 501))
+  expect rulings(case) == [:covers]
+}
+
+test "a plan that's bought before delivery counts from delivery" {
+  term = Term { ..plan("2024-10-01", :purchase), parts: Limits { months: 17 } }
+  expect rulings(loader([term], [failure("pump")])) == [aged_out(17, "2026-06-01")]
+}
+
+test "a case that contradicts itself is refused" {
+  expect Facts(loader([factory(), factory()], [])) fails :duplicate_term("factory")
+  expect Facts(loader([], [failure("wing")])) fails :unknown_part("wing")
+  expect Facts(loader([Term { ..plan(), excludes: ["wing"] }], [])) fails :unknown_part("wing")
+  expect Facts(loader([Term { ..plan(), excludes: ["engine"] }], [])) fails :covered_and_excluded(
+    "engine"
+  )
+  expect Facts(loader([], [failure("pump"), failure("pump", :wear)])) fails :claimed_twice("pump")
+
+  var case = loader([], [failure("pump")])
+  case.breakdown.failures[0].charges = [:labor, :labor]
+  expect Facts(case) fails :claimed_twice("pump")
+}

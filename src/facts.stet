@@ -1,0 +1,71 @@
+// A case that has been checked for contradictions, and indexed for the rules.
+import time { Date }
+import ./case { Case, Failure, Term }
+import ./meter { Mark, Meter }
+import ./parts { PartsTree }
+import ./problem { Problem }
+import ./scope { Scope }
+
+pub type Facts {
+  pub readonly date: Date,
+  pub readonly meter: Meter,
+  pub readonly failed_parts: List<FailedPart>,
+  pub readonly warranties: List<Warranty>,
+}
+
+// A failure, with its place in the tree.
+pub data FailedPart { failure: Failure, lineage: List<Text> }
+
+// A term, as it applies to this machine.
+pub data Warranty { term: Term, scope: Scope, begins: Date, counts_from: Mark }
+
+pub fn Facts.new(case: Case) -> Facts {
+  tree = PartsTree(case.machine.parts)
+  meter = Meter(case.machine.readings)
+  check_failures(case.breakdown.failures)
+  if first_repeat(case.terms.map(term => term.id)) is some(id) { fail Problem.duplicate_term(id) }
+
+  failed_parts = case.breakdown.failures.map(failure => {
+    FailedPart { failure, lineage: tree.lineage(failure.part) }
+  })
+
+  warranties = case.terms.map(term => Warranty(term, case.machine.in_service, tree, meter))
+  Facts { date: case.breakdown.date, meter, failed_parts, warranties }
+}
+
+fn Warranty.new(term: Term, in_service: Date, tree: PartsTree, meter: Meter) -> Warranty {
+  when_new = Mark.when_new(in_service)
+  match term.kind {
+    :factory(factory) => {
+      scope = Scope(factory.covers, term.excludes, tree)
+      Warranty { term, scope, begins: in_service, counts_from: when_new }
+    }
+    :extended(plan) => {
+      // A plan that's bought before delivery waits for the machine.
+      begins = max(plan.bought, in_service)
+      counts_from = if plan.counts_from == :purchase { meter.on(begins) } else { when_new }
+      Warranty { term, scope: Scope(plan.covers, term.excludes, tree), begins, counts_from }
+    }
+  }
+}
+
+// An item that's claimed twice could be paid twice.
+fn check_failures(failures: [Failure]) {
+  if first_repeat(failures.map(failure => failure.part)) is some(part) {
+    fail Problem.claimed_twice(part)
+  }
+
+  for failure in failures {
+    if first_repeat(failure.charges) is not none { fail Problem.claimed_twice(failure.part) }
+  }
+}
+
+fn first_repeat<T: Key + Copy + Owned>(items: [T]) -> T? {
+  var seen = Set<T>()
+  for item in items {
+    if seen.has(item) { return item }
+    seen.add(item)
+  }
+
+  none
+}
