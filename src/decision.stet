@@ -1,0 +1,66 @@
+// The answer for a case, and how the terms' rulings on one item add up to its verdict.
+import ./case { Charge }
+import ./ruling { Record, Ruling }
+
+pub data Decision {
+  outcomes: List<Outcome>,        // There's one for each item, in the order that they were claimed.
+  missing_records: List<Record>,  // These are all that the outcomes name, once each.
+}
+
+pub data Outcome {
+  part: Text,
+  charge: Charge,
+  verdict: Verdict,
+  passed_over: List<Finding>,  // Why each term that was asked before the payer didn't pay.
+}
+
+pub type Verdict =
+  | covered(Cover)
+  | pending   // A term may cover it, once the missing records are supplied.
+  | excluded  // Every term that applies has an exclusion.
+  | no_term   // No term applies to the part.
+
+pub data Cover { term: Text, payer: Text }
+pub data Finding { term: Text, payer: Text, ruling: Ruling }
+
+// Gives an item to the first term that covers it. The findings are in order of precedence.
+pub fn settle(part: Str, charge: Charge, findings: [Finding]) -> Outcome {
+  claim result.part == part and result.charge == charge
+  claim match result.verdict {
+    :covered(cover) => findings.find_where(finding => finding.ruling is :covers) is some(first)
+      and findings[first].term == cover.term
+      and findings[first].payer == cover.payer
+    :pending => findings.all(finding => finding.ruling is not :covers)
+      and result.passed_over.any(finding => finding.ruling is :needs(_))
+    :excluded => findings.all(finding => finding.ruling is :excludes(_) | :does_not_apply)
+      and result.passed_over.any(finding => finding.ruling is :excludes(_))
+    :no_term => findings.all(finding => finding.ruling is :does_not_apply)
+  }
+
+  paying = findings.find_where(finding => finding.ruling is :covers)
+  asked_first = findings[..(paying else findings.size)]
+  passed_over = asked_first.filter(finding => finding.ruling is not :does_not_apply)
+  verdict: Verdict = if paying is some(at) {
+    :covered(Cover { term: findings[at].term, payer: findings[at].payer })
+  } else if passed_over.any(finding => finding.ruling is :needs(_)) {
+    :pending
+  } else if passed_over.is_empty() {
+    :no_term
+  } else {
+    :excluded
+  }
+
+  Outcome { part, charge, verdict, passed_over }
+}
+
+// A term that comes after the payer can't change who pays, so its records aren't asked for.
+pub fn Decision.new(take outcomes: List<Outcome>) -> Decision {
+  var missing = Set<Record>()
+  for outcome in outcomes {
+    for finding in outcome.passed_over {
+      if finding.ruling is :needs(records) { missing.extend(records) }
+    }
+  }
+
+  Decision { outcomes, missing_records: missing.keys() }
+}
