@@ -1,4 +1,5 @@
 // What the service desk knows: the machine, its warranty terms, and what failed.
+import json { Json }
 import time { Date }
 import ./limits { Limits }
 import ./meter { Reading }
@@ -42,3 +43,5 @@ pub fn Term.limits(self, charge: Charge) -> Limits? {
     :labor => @labor
   }
 }
+
+pub Case is Json

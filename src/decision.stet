@@ -1,4 +1,5 @@
 // The answer for a case, and how the terms' rulings on one item add up to its verdict.
+import json { Json }
 import ./case { Charge }
 import ./ruling { Record, Ruling }
 
@@ -64,3 +65,5 @@ pub fn Decision.new(take outcomes: List<Outcome>) -> Decision {
 
   Decision { outcomes, missing_records: missing.keys() }
 }
+
+pub Decision is Json
