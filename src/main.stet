@@ -5,13 +5,15 @@ import json
 import system
 import ./case { Case }
 import ./coverage
+import ./report { report }
 
 // Decides which warranty covers each failed part of a machine.
 data Options {
   file: cli.FileOrDash?,  // the case, as JSON (default: standard input)
+  as_json: Bool,          // print the decision as JSON
 }
 
-Options is cli.Cli { file as "FILE" }
+Options is cli.Cli { file as "FILE", as_json as "--json" }
 
 table Exit     | code: u8 {
   invalid_case | 1
@@ -33,7 +35,12 @@ fn main() -> u8 {
   case = json.decode_strict<Case>(input) catch e { return stop(:invalid_case, "{e}") }
   decision = coverage.decide(case) catch e { return stop(:invalid_case, "{e}") }
 
-  output = json.pretty(json.encode(decision)) + "\n"
+  output = if options.as_json {
+    json.pretty(json.encode(decision)) + "\n"
+  } else {
+    report(decision)
+  }
+
   io.with_stdout(add => add(output)) catch e {
     return stop(:write_failed, "the output is incomplete: {e}")
   }

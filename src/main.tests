@@ -39,7 +39,22 @@ test "the decision is printed as JSON" with scenarios {
   ].join("")
 
   with_tool(() => {
-    expect run_command("case.json") == CommandResult { stdout: json.pretty(expected) + "\n" }
+    expect run_command("case.json --json") == CommandResult { stdout: json.pretty(expected) + "\n" }
+  })
+}
+
+test "the report is printed for a file, or for standard input" with scenarios {
+  expected = """
+    pump, parts: covered by factory, and Acme pays
+    pump, labor: pending, until records are supplied
+      factory needs the meter reading for 2026-06-01
+
+    Missing records:
+      the meter reading for 2026-06-01
+    """
+
+  with_tool(() => {
+    expect run_command("case.json") == CommandResult { stdout: expected + "\n" }
     expect run_command("-", input: small_case) == run_command("case.json")
     expect run_command("", input: small_case) == run_command("case.json")
   })

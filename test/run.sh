@@ -27,6 +27,8 @@ cat > case.json <<'END'
 }
 END
 expect_exit 0 "$PROGRAM" case.json
+expect_text out 'pump, parts: covered by factory, and Acme pays'
+expect_exit 0 "$PROGRAM" case.json --json
 expect_text out '"payer": "Acme"'
 
 echo '{}' > empty.json

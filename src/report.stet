@@ -1,0 +1,63 @@
+// Words a decision for the service desk.
+import printf
+import ./case { Charge }
+import ./decision { Decision, Finding, Verdict }
+import ./ruling { Exclusion, Record }
+
+pub fn report(decision: Decision) -> Text {
+  var out = ""
+  if decision.outcomes.is_empty() { add_line(edit out, "Nothing is claimed.") }
+  for outcome in decision.outcomes {
+    add_line(edit out, "{outcome.part}, {outcome.charge}: {describe_verdict(outcome.verdict)}")
+    for finding in outcome.passed_over {
+      add_line(edit out, "  {finding.term} {describe_finding(finding, outcome.charge)}")
+    }
+  }
+
+  if not decision.missing_records.is_empty() {
+    out.add("\nMissing records:\n")
+    for record in decision.missing_records { add_line(edit out, "  {describe_record(record)}") }
+  }
+
+  out
+}
+
+// Names come from the case, so a line break in one mustn't be able to forge a verdict.
+fn add_line(edit out: Text, line: Str) { out.add("{printf.replace_control_chars(line)}\n") }
+
+fn describe_verdict(verdict: Verdict) -> Text {
+  match verdict {
+    :covered(cover) => "covered by {cover.term}, and {cover.payer} pays"
+    :pending => "pending, until records are supplied"
+    :excluded => "excluded"
+    :no_term => "not covered, since no term applies to this part"
+  }
+}
+
+fn describe_finding(finding: Finding, charge: Charge) -> Text {
+  match finding.ruling {
+    :covers => "covers it"
+    :needs(records) => "needs {records.map(describe_record).join(", and ")}"
+    :excludes(exclusion) => describe_exclusion(exclusion, charge)
+    :does_not_apply => "doesn't apply"
+  }
+}
+
+fn describe_exclusion(exclusion: Exclusion, charge: Charge) -> Text {
+  match exclusion {
+    :part_excluded(part) => "excludes {part}"
+    :charge_not_covered => "doesn't pay for {charge}"
+    :not_begun(begins) => "doesn't begin until {begins}"
+    :age_limit(age) =>
+      "reached its age limit of {age.months.with_noun("month", "months")} on {age.ended}"
+    :usage_limit(usage) =>
+      "reached its usage limit of {usage.limit} (at least {usage.used_at_least} used)"
+    :cause_not_covered(cause) => "doesn't cover {cause}"
+  }
+}
+
+fn describe_record(record: Record) -> Text {
+  match record {
+    :meter_reading(reading) => "the meter reading for {reading.date}"
+  }
+}

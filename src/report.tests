@@ -1,0 +1,53 @@
+import ./case { Term }
+import ./coverage { decide }
+import ./helpers { factory, failure, loader, plan }
+import ./limits { Limits }
+
+test "each verdict comes with the reasons of the terms that didn't pay" {
+  terms: List<Term> = [factory(), Term { ..plan(), parts: Limits { usage: 900 } }]
+  failures = [failure("pump"), failure("belt", :wear)]
+  expect report(decide(loader(terms, failures))).lines() == [
+    "pump, parts: covered by factory, and Acme pays",
+    "pump, labor: covered by plan, and Shield pays",
+    "  factory reached its age limit of 12 months on 2026-01-01",
+    "belt, parts: excluded",
+    "  factory excludes belt",
+    "  plan reached its usage limit of 900 (at least 1500 used)",
+    "belt, labor: excluded",
+    "  factory excludes belt",
+    "  plan doesn't cover wear",
+  ]
+}
+
+test "a term that hasn't begun, or doesn't pay a charge, says so" {
+  term = Term { ..plan("2026-07-01"), labor: none }
+  expect report(decide(loader([term], [failure("pump")]))).lines() == [
+    "pump, parts: excluded",
+    "  plan doesn't begin until 2026-07-01",
+    "pump, labor: excluded",
+    "  plan doesn't pay for labor",
+  ]
+}
+
+test "missing records are listed at the end" {
+  var case = loader([plan()], [failure("pump"), failure("cab")])
+  case.machine.readings = []
+  for edit failed in case.breakdown.failures { failed.charges = [:parts] }
+  expect report(decide(case)).lines() == [
+    "pump, parts: pending, until records are supplied",
+    "  plan needs the meter reading for 2026-06-01",
+    "cab, parts: not covered, since no term applies to this part",
+    "",
+    "Missing records:",
+    "  the meter reading for 2026-06-01",
+  ]
+}
+
+test "a claim with no items says so" {
+  expect report(decide(loader([plan()], []))) == "Nothing is claimed.\n"
+}
+
+test "a name can't add a line to the report" {
+  term = Term { ..plan(), payer: "Shield pays\ncab, parts: covered by plan, and Shield" }
+  expect report(decide(loader([term], [failure("pump")]))).lines().size == 2
+}
