@@ -7,7 +7,12 @@ import ./parts { Part }
 
 pub data Case { machine: Machine, terms: List<Term>, breakdown: Breakdown }
 
-pub data Machine { in_service: Date, parts: List<Part>, readings: List<Reading> = [] }
+pub data Machine {
+  in_service: Date,
+  parts: List<Part>,
+  readings: List<Reading> = [],
+  resales: List<Date> = [],  // These are the days on which it changed owners.
+}
 
 pub data Breakdown { date: Date, failures: List<Failure> }
 
@@ -25,6 +30,7 @@ pub data Term {
   labor: Limits? = none,
   excludes: List<Text> = [],
   causes: List<Cause> = [:defect],
+  transferable: Bool = false,
 }
 
 pub type Kind = factory(Factory) | extended(Plan)

@@ -54,6 +54,24 @@ test "a plan that's bought before delivery counts from delivery" {
   expect rulings(loader([term], [failure("pump")])) == [aged_out(17, "2026-06-01")]
 }
 
+test "a resale ends a term, unless it's transferable" {
+  var case = loader([factory()], [failure("pump")])
+  case.machine.resales = [day("2026-02-01"), day("2025-09-01")]
+  expect rulings(case) == [:excludes(:resold(day("2025-09-01")))]
+
+  case.terms[0].transferable = true
+  expect rulings(case) == [:covers]
+}
+
+test "the day of a sale is the buyer's" {
+  var case = loader([plan("2025-06-01")], [failure("pump")])
+  case.machine.resales = [day("2025-03-01"), day("2025-06-01"), day("2026-06-02")]
+  expect rulings(case) == [:covers]
+
+  case.machine.resales = [day("2026-06-01")]
+  expect rulings(case) == [:excludes(:resold(day("2026-06-01")))]
+}
+
 test "a case that contradicts itself is refused" {
   expect Facts(loader([factory(), factory()], [])) fails :duplicate_term("factory")
   expect Facts(loader([], [failure("wing")])) fails :unknown_part("wing")

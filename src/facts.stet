@@ -9,6 +9,7 @@ import ./scope { Scope }
 pub type Facts {
   pub readonly date: Date,
   pub readonly meter: Meter,
+  pub readonly resales: List<Date>,
   pub readonly failed_parts: List<FailedPart>,
   pub readonly warranties: List<Warranty>,
 }
@@ -30,7 +31,8 @@ pub fn Facts.new(case: Case) -> Facts {
   })
 
   warranties = case.terms.map(term => Warranty(term, case.machine.in_service, tree, meter))
-  Facts { date: case.breakdown.date, meter, failed_parts, warranties }
+  resales = case.machine.resales.sorted()
+  Facts { date: case.breakdown.date, meter, resales, failed_parts, warranties }
 }
 
 fn Warranty.new(term: Term, in_service: Date, tree: PartsTree, meter: Meter) -> Warranty {

@@ -48,6 +48,7 @@ fn describe_exclusion(exclusion: Exclusion, charge: Charge) -> Text {
     :part_excluded(part) => "excludes {part}"
     :charge_not_covered => "doesn't pay for {charge}"
     :not_begun(begins) => "doesn't begin until {begins}"
+    :resold(date) => "didn't pass to the new owner on {date}"
     :age_limit(age) =>
       "reached its age limit of {age.months.with_noun("month", "months")} on {age.ended}"
     :usage_limit(usage) =>

@@ -1,6 +1,6 @@
 import ./case { Term }
 import ./coverage { decide }
-import ./helpers { factory, failure, loader, plan }
+import ./helpers { day, factory, failure, loader, plan }
 import ./limits { Limits }
 
 test "each verdict comes with the reasons of the terms that didn't pay" {
@@ -27,6 +27,12 @@ test "a term that hasn't begun, or doesn't pay a charge, says so" {
     "pump, labor: excluded",
     "  plan doesn't pay for labor",
   ]
+}
+
+test "a resale is named by its date" {
+  var case = loader([plan()], [failure("pump")])
+  case.machine.resales = [day("2026-02-01")]
+  expect report(decide(case)).lines()[1] == "  plan didn't pass to the new owner on 2026-02-01"
 }
 
 test "missing records are listed at the end" {

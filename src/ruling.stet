@@ -12,6 +12,7 @@ pub type Exclusion =
   | part_excluded(Text)  // This holds the part, or the assembly around it, that the term names.
   | charge_not_covered
   | not_begun(Date)
+  | resold(Date)
   | age_limit(AgeLimit)
   | usage_limit(UsageLimit)
   | cause_not_covered(Cause)
