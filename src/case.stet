@@ -12,9 +12,17 @@ pub data Machine {
   parts: List<Part>,
   readings: List<Reading> = [],
   resales: List<Date> = [],  // These are the days on which it changed owners.
+  replacements: List<Replacement> = [],
 }
 
-pub data Breakdown { date: Date, failures: List<Failure> }
+pub data Replacement { id: Text, part: Text, date: Date, source: Source }
+pub type Source = genuine | aftermarket
+
+pub data Breakdown {
+  date: Date,
+  failures: List<Failure>,
+  fitted_earlier_that_day: List<Text> = [],  // These are ids of replacements, and not its repairs.
+}
 
 // The technician's account of one part. A failure can be reported with no charges claimed for it.
 pub data Failure { part: Text, cause: Cause, charges: List<Charge> = [:parts, :labor] }
@@ -33,11 +41,20 @@ pub data Term {
   transferable: Bool = false,
 }
 
-pub type Kind = factory(Factory) | extended(Plan)
+pub type Kind = factory(Factory) | extended(Plan) | guarantee(Guarantee)
 
 // Naming an assembly, here or in `excludes`, names all that's in it. The nearest mention wins.
-pub data Factory { covers: List<Text> }
-pub data Plan { covers: List<Text>, bought: Date, counts_from: CountsFrom }
+pub data Factory { covers: List<Text>, covers_aftermarket: Bool = false }
+
+pub data Plan {
+  covers: List<Text>,
+  bought: Date,
+  counts_from: CountsFrom,
+  covers_aftermarket: Bool = false,
+}
+
+// A guarantee covers what one replacement brought in, and its limits count from that day.
+pub data Guarantee { replacement: Text }
 
 // Whether a plan's limits are totals since the machine was new, or come on top of its age and usage
 // on the day that the plan was bought.

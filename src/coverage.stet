@@ -25,8 +25,9 @@ pub fn decide(case: Case) -> Decision fails Problem uses nothing {
 
 // The lowest pays first. An extended plan is the payer of last resort.
 table precedence(kind: Kind) -> Int {
-  :factory(_)  => 1
-  :extended(_) => 2
+  :guarantee(_) => 0
+  :factory(_)   => 1
+  :extended(_)  => 2
 }
 
 // One term's rulings on all of the failures.

@@ -1,6 +1,6 @@
 import ./case { Failure, Term }
 import ./decision { Cover, Verdict }
-import ./helpers { aged_out, factory, failure, loader, plan, reading_for }
+import ./helpers { aged_out, factory, failure, guarantee, loader, plan, reading_for, replaced }
 import ./limits { Limits }
 
 const by_factory = Verdict.covered(Cover { term: "factory", payer: "Acme" })
@@ -23,6 +23,12 @@ test "parts and labor can have different payers" {
     ],
     missing_records: [],
   }
+}
+
+test "a part's guarantee pays before the factory does" {
+  var case = loader([factory(), Term { ..guarantee("R1"), parts: Limits {} }], [failure("pump")])
+  case.machine.replacements = [replaced("R1", "pump", "2026-01-01")]
+  expect verdicts(case) == [:covered(Cover { term: "guarantee-R1", payer: "PartsCo" }), :excluded]
 }
 
 test "of two terms of one kind, the first that's listed pays" {

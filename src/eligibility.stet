@@ -1,13 +1,13 @@
 // Applies one term to each failure, for one charge, without regard to any other term.
 import time { Date }
-import ./case { Charge }
+import ./case { Charge, Guarantee, Replacement }
 import ./facts { Facts, FailedPart, Warranty }
 import ./ruling { Ruling }
 
 // Returns a ruling for each of the failed parts, in their order.
 pub fn rule_on_failures(warranty: Warranty, charge: Charge, facts: Facts) -> List<Ruling> {
   in_force = rule_on_term(warranty, charge, facts)
-  facts.failed_parts.map(failed => rule_on_failure(warranty, failed, in_force))
+  facts.failed_parts.map(failed => rule_on_failure(warranty, failed, in_force, facts))
 }
 
 // Rules on whether the term was in force for this charge on the day, whichever part failed.
@@ -27,17 +27,47 @@ fn ending_resale(warranty: Warranty, facts: Facts) -> Date? {
   facts.resales.first_where(date => warranty.begins < date <= facts.date)
 }
 
-fn rule_on_failure(warranty: Warranty, failed: FailedPart, in_force: Ruling) -> Ruling {
-  match warranty.scope.standing(failed.lineage) {
-    :unlisted => return :does_not_apply
-    :excluded(named) => return :excludes(:part_excluded(named))
-    :listed => {}
-  }
-
+fn rule_on_failure(
+  warranty: Warranty,
+  failed: FailedPart,
+  in_force: Ruling,
+  facts: Facts,
+) -> Ruling {
+  by_part = rule_on_part(warranty, failed, facts)
+  if by_part is not :covers { return by_part }
   if in_force is :excludes(_) { return in_force }
 
   cause = failed.failure.cause
   if not warranty.term.causes.has(cause) { return :excludes(:cause_not_covered(cause)) }
 
   in_force
+}
+
+// Rules on whether the part that failed is one of the term's own, whenever and however it failed.
+fn rule_on_part(warranty: Warranty, failed: FailedPart, facts: Facts) -> Ruling {
+  match warranty.scope.standing(failed.lineage) {
+    :unlisted => :does_not_apply
+    :excluded(named) => :excludes(:part_excluded(named))
+    :listed => match warranty.term.kind {
+      :factory(factory) => rule_on_source(failed.origin, factory.covers_aftermarket)
+      :extended(plan) => rule_on_source(failed.origin, plan.covers_aftermarket)
+      :guarantee(guarantee) => rule_on_origin(failed.origin, guarantee, facts)
+    }
+  }
+}
+
+// A genuine replacement takes over what's left of the original part's coverage.
+fn rule_on_source(origin: Replacement?, covers_aftermarket: Bool) -> Ruling {
+  if origin is some(replacement) and replacement.source == :aftermarket and not covers_aftermarket {
+    return :excludes(:aftermarket_part(replacement.id))
+  }
+
+  :covers
+}
+
+fn rule_on_origin(origin: Replacement?, guarantee: Guarantee, facts: Facts) -> Ruling {
+  if not facts.history.is_earlier(guarantee.replacement) { return :excludes(:fitted_after_failure) }
+
+  latest = origin else panic("an earlier replacement brought in this part, or a later one did")
+  if latest.id == guarantee.replacement { :covers } else { :excludes(:replaced_since(latest.id)) }
 }

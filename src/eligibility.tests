@@ -1,5 +1,7 @@
 import ./case { Case, Factory, Kind, Term }
-import ./helpers { aged_out, day, factory, failure, loader, plan, reading, reading_for, used_up }
+import ./helpers {
+  aged_out, day, factory, failure, guarantee, loader, plan, reading, reading_for, replaced, used_up,
+}
 import ./limits { Limits }
 
 // Returns what the case's first term says of each failure.
@@ -70,6 +72,81 @@ test "the day of a sale is the buyer's" {
 
   case.machine.resales = [day("2026-06-01")]
   expect rulings(case) == [:excludes(:resold(day("2026-06-01")))]
+}
+
+test "a replacement keeps the original's coverage, unless it's aftermarket" {
+  var case = loader([factory()], [failure("pump"), failure("turbo"), failure("cab")])
+  case.machine.replacements = [
+    replaced("R2", "pump", "2026-02-01", :genuine),
+    replaced("R1", "engine", "2026-01-01", :aftermarket),
+  ]
+  expect rulings(case) == [:covers, :excludes(:aftermarket_part("R1")), :covers]
+
+  case.terms[0].kind = :factory(Factory { covers: ["loader"], covers_aftermarket: true })
+  expect rulings(case) == [:covers, :covers, :covers]
+}
+
+test "a guarantee counts age and usage from the day that its part was fitted" {
+  var case = loader([guarantee("R1")], [failure("pump"), failure("turbo")])
+  case.machine.replacements = [replaced("R1", "pump", "2026-01-01")]
+  expect rulings(case) == [:needs([reading_for("2026-01-01")]), :does_not_apply]
+  expect rulings(case, :labor) == [aged_out(3, "2026-04-01"), :does_not_apply]
+
+  case.machine.readings.push(reading("2026-01-01", 500))
+  expect rulings(case)[0] == used_up(1000, 1000)
+  case.machine.readings[1].usage = 501
+  expect rulings(case)[0] == :covers
+}
+
+// Returns what the guarantee on R1 says of a failed pump and a failed turbo.
+fn after_replacing(replacements: [Replacement], that_day: [Text] = []) -> List<Ruling> {
+  var case =
+    loader([Term { ..guarantee("R1"), parts: Limits {} }], [failure("pump"), failure("turbo")])
+  case.machine.replacements = copy replacements
+  case.breakdown.fitted_earlier_that_day = copy that_day
+  rulings(case)
+}
+
+test "a guarantee ends when its part, or an assembly around it, is replaced again" {
+  gone = Ruling.excludes(:replaced_since("R2"))
+  pump = replaced("R1", "pump", "2026-01-01")
+  expect after_replacing([replaced("R2", "pump", "2026-02-01"), pump])[0] == gone
+  expect after_replacing([pump, replaced("R2", "engine", "2026-02-01")])[0] == gone
+  expect after_replacing([pump, replaced("R2", "engine", "2025-12-01")])[0] == :covers
+
+  engine = replaced("R1", "engine", "2026-01-01")
+  expect after_replacing([engine, replaced("R2", "pump", "2026-02-01")]) == [gone, :covers]
+}
+
+test "on one day, a part's own replacement beats its assembly's, and a second beats a first" {
+  pump = replaced("R1", "pump", "2026-01-01")
+  expect after_replacing([pump, replaced("R2", "engine", "2026-01-01")])[0] == :covers
+  expect after_replacing([replaced("R2", "pump", "2026-01-01"), pump])[0] == :covers
+  expect after_replacing([pump, replaced("R2", "pump", "2026-01-01")])[0]
+    == :excludes(:replaced_since("R2"))
+}
+
+test "the repair neither pays for the failure nor ends the old part's guarantee" {
+  expect after_replacing([replaced("R1", "pump", "2026-06-01")])[0]
+    == :excludes(:fitted_after_failure)
+  expect after_replacing([
+    replaced("R1", "pump", "2026-01-01"),
+    replaced("R2", "pump", "2026-06-01"),
+  ])[0] == :covers
+}
+
+test "a part that fails on the day that it's fitted is covered" {
+  replacements = [replaced("R1", "pump", "2026-06-01"), replaced("R2", "pump", "2026-06-01")]
+  expect after_replacing(replacements, that_day: ["R1"])[0] == :covers
+}
+
+test "replacements that contradict the rest of the case are refused" {
+  pump = replaced("R1", "pump", "2026-01-01")
+  expect after_replacing([]) fails :unknown_replacement("R1")
+  expect after_replacing([pump, pump]) fails :duplicate_replacement("R1")
+  expect after_replacing([replaced("R1", "wing", "2026-01-01")]) fails :unknown_part("wing")
+  expect after_replacing([pump], that_day: ["R1"]) fails :not_fitted_that_day("R1")
+  expect after_replacing([pump], that_day: ["R9"]) fails :unknown_replacement("R9")
 }
 
 test "a case that contradicts itself is refused" {

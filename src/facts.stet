@@ -1,21 +1,23 @@
 // A case that has been checked for contradictions, and indexed for the rules.
 import time { Date }
-import ./case { Case, Failure, Term }
+import ./case { Case, Failure, Replacement, Term }
 import ./meter { Mark, Meter }
 import ./parts { PartsTree }
 import ./problem { Problem }
+import ./replacements { History }
 import ./scope { Scope }
 
 pub type Facts {
   pub readonly date: Date,
   pub readonly meter: Meter,
   pub readonly resales: List<Date>,
+  pub readonly history: History,
   pub readonly failed_parts: List<FailedPart>,
   pub readonly warranties: List<Warranty>,
 }
 
-// A failure, with its place in the tree.
-pub data FailedPart { failure: Failure, lineage: List<Text> }
+// A failure, with its place in the tree. `origin` is none if the part came with the machine.
+pub data FailedPart { failure: Failure, lineage: List<Text>, origin: Replacement? }
 
 // A term, as it applies to this machine.
 pub data Warranty { term: Term, scope: Scope, begins: Date, counts_from: Mark }
@@ -23,19 +25,27 @@ pub data Warranty { term: Term, scope: Scope, begins: Date, counts_from: Mark }
 pub fn Facts.new(case: Case) -> Facts {
   tree = PartsTree(case.machine.parts)
   meter = Meter(case.machine.readings)
+  history = History(case.machine.replacements, case.breakdown, tree)
   check_failures(case.breakdown.failures)
   if first_repeat(case.terms.map(term => term.id)) is some(id) { fail Problem.duplicate_term(id) }
 
   failed_parts = case.breakdown.failures.map(failure => {
-    FailedPart { failure, lineage: tree.lineage(failure.part) }
+    lineage = tree.lineage(failure.part)
+    FailedPart { failure, lineage, origin: history.origin(lineage) }
   })
 
-  warranties = case.terms.map(term => Warranty(term, case.machine.in_service, tree, meter))
+  warranties = case.terms.map(term => Warranty(term, case.machine.in_service, tree, meter, history))
   resales = case.machine.resales.sorted()
-  Facts { date: case.breakdown.date, meter, resales, failed_parts, warranties }
+  Facts { date: case.breakdown.date, meter, resales, history, failed_parts, warranties }
 }
 
-fn Warranty.new(term: Term, in_service: Date, tree: PartsTree, meter: Meter) -> Warranty {
+fn Warranty.new(
+  term: Term,
+  in_service: Date,
+  tree: PartsTree,
+  meter: Meter,
+  history: History,
+) -> Warranty {
   when_new = Mark.when_new(in_service)
   match term.kind {
     :factory(factory) => {
@@ -47,6 +57,12 @@ fn Warranty.new(term: Term, in_service: Date, tree: PartsTree, meter: Meter) -> 
       begins = max(plan.bought, in_service)
       counts_from = if plan.counts_from == :purchase { meter.on(begins) } else { when_new }
       Warranty { term, scope: Scope(plan.covers, term.excludes, tree), begins, counts_from }
+    }
+    :guarantee(guarantee) => {
+      replacement = history.get(guarantee.replacement)
+      begins = max(replacement.date, in_service)
+      scope = Scope([replacement.part], term.excludes, tree)
+      Warranty { term, scope, begins, counts_from: meter.on(begins) }
     }
   }
 }

@@ -1,6 +1,9 @@
 // Helpers that several test files share.
 import time { Date }
-import ./case { Breakdown, Case, Cause, CountsFrom, Factory, Failure, Machine, Plan, Term }
+import ./case {
+  Breakdown, Case, Cause, CountsFrom, Factory, Failure, Guarantee, Machine, Plan, Replacement,
+  Source, Term,
+}
 import ./limits { Limits }
 import ./parts { Part }
 import ./meter { Reading, Usage }
@@ -64,5 +67,19 @@ pub fn plan(bought: Str = "2025-06-01", counts_from: CountsFrom = :new) -> Term 
     kind: :extended(Plan { covers: ["engine"], bought: day(bought), counts_from }),
     parts: Limits { months: 48, usage: 5000 },
     labor: Limits { months: 48, usage: 5000 },
+  }
+}
+
+pub fn replaced(id: Str, part: Str, date: Str, source: Source = :genuine) -> Replacement {
+  Replacement { id, part, date: day(date), source }
+}
+
+pub fn guarantee(replacement: Str) -> Term {
+  Term {
+    id: "guarantee-{replacement}",
+    payer: "PartsCo",
+    kind: :guarantee(Guarantee { replacement }),
+    parts: Limits { months: 12, usage: 1000 },
+    labor: Limits { months: 3 },
   }
 }

@@ -11,6 +11,9 @@ pub type Problem =
   | duplicate_term(Text)
   | covered_and_excluded(Text)
   | claimed_twice(Text)
+  | duplicate_replacement(Text)
+  | unknown_replacement(Text)
+  | not_fitted_that_day(Text)
 
 pub Problem is Shown {
   fn text(self) -> Text {
@@ -23,6 +26,9 @@ pub Problem is Shown {
       :duplicate_term(id) => "there are two terms with the id '{id}'"
       :covered_and_excluded(part) => "a term both covers and excludes '{part}'"
       :claimed_twice(part) => "'{part}' is claimed twice"
+      :duplicate_replacement(id) => "there are two replacements with the id '{id}'"
+      :unknown_replacement(id) => "there's no replacement with the id '{id}'"
+      :not_fitted_that_day(id) => "the replacement '{id}' isn't dated the day of the breakdown"
     }
   }
 }

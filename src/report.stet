@@ -46,6 +46,9 @@ fn describe_finding(finding: Finding, charge: Charge) -> Text {
 fn describe_exclusion(exclusion: Exclusion, charge: Charge) -> Text {
   match exclusion {
     :part_excluded(part) => "excludes {part}"
+    :aftermarket_part(id) => "doesn't cover the aftermarket part from {id}"
+    :replaced_since(id) => "is for a part that {id} has since replaced"
+    :fitted_after_failure => "is for a part that was fitted after this failure"
     :charge_not_covered => "doesn't pay for {charge}"
     :not_begun(begins) => "doesn't begin until {begins}"
     :resold(date) => "didn't pass to the new owner on {date}"

@@ -1,6 +1,6 @@
 import ./case { Term }
 import ./coverage { decide }
-import ./helpers { day, factory, failure, loader, plan }
+import ./helpers { day, factory, failure, guarantee, loader, plan, replaced }
 import ./limits { Limits }
 
 test "each verdict comes with the reasons of the terms that didn't pay" {
@@ -33,6 +33,21 @@ test "a resale is named by its date" {
   var case = loader([plan()], [failure("pump")])
   case.machine.resales = [day("2026-02-01")]
   expect report(decide(case)).lines()[1] == "  plan didn't pass to the new owner on 2026-02-01"
+}
+
+test "a term that's for another part in the same position says which" {
+  var case = loader([factory(), guarantee("R1"), guarantee("R3")], [failure("pump")])
+  case.machine.replacements = [
+    replaced("R1", "pump", "2026-01-01"),
+    replaced("R2", "pump", "2026-02-01", :aftermarket),
+    replaced("R3", "pump", "2026-06-02"),
+  ]
+  expect report(decide(case)).lines()[..4] == [
+    "pump, parts: excluded",
+    "  guarantee-R1 is for a part that R2 has since replaced",
+    "  guarantee-R3 is for a part that was fitted after this failure",
+    "  factory doesn't cover the aftermarket part from R2",
+  ]
 }
 
 test "missing records are listed at the end" {

@@ -9,7 +9,10 @@ pub type Ruling =
   | does_not_apply       // The term isn't about this part.
 
 pub type Exclusion =
-  | part_excluded(Text)  // This holds the part, or the assembly around it, that the term names.
+  | part_excluded(Text)     // This holds the part, or the assembly around it, that the term names.
+  | aftermarket_part(Text)  // This holds the id of the replacement that brought it in.
+  | replaced_since(Text)    // The guaranteed part had given way to the replacement with this id.
+  | fitted_after_failure    // The guaranteed part isn't the one that failed, but a later one.
   | charge_not_covered
   | not_begun(Date)
   | resold(Date)
