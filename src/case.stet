@@ -27,7 +27,7 @@ pub data Breakdown {
 // The technician's account of one part. A failure can be reported with no charges claimed for it.
 pub data Failure { part: Text, cause: Cause, charges: List<Charge> = [:parts, :labor] }
 
-pub type Cause = defect | wear | accident | misuse
+pub type Cause = defect | wear | accident | misuse | damage_from(Text)
 pub type Charge = parts | labor
 
 pub data Term {
@@ -37,9 +37,19 @@ pub data Term {
   parts: Limits? = none,  // Without limits for a charge, the term doesn't pay that charge.
   labor: Limits? = none,
   excludes: List<Text> = [],
-  causes: List<Cause> = [:defect],
+  causes: OwnCauses = [:defect],
+  resulting_damage: DamageClause = :not_covered,
   transferable: Bool = false,
 }
+
+pub type OwnCauses = List<Cause>
+  where it.all(cause => cause is not :damage_from(_)), "can't list damage: use resulting_damage"
+
+// What a term pays for, of the damage that's done by a failure that it covers.
+pub type DamageClause =
+  | not_covered
+  | own_parts  // Damage to a part that the term would cover anyway.
+  | any_part   // Damage to any part of the machine, apart from those in `excludes`.
 
 pub type Kind = factory(Factory) | extended(Plan) | guarantee(Guarantee)
 

@@ -1,6 +1,8 @@
 import ./case { Failure, Term }
 import ./decision { Cover, Verdict }
-import ./helpers { aged_out, factory, failure, guarantee, loader, plan, reading_for, replaced }
+import ./helpers {
+  aged_out, damage, factory, failure, guarantee, loader, plan, reading_for, replaced,
+}
 import ./limits { Limits }
 
 const by_factory = Verdict.covered(Cover { term: "factory", payer: "Acme" })
@@ -29,6 +31,12 @@ test "a part's guarantee pays before the factory does" {
   var case = loader([factory(), Term { ..guarantee("R1"), parts: Limits {} }], [failure("pump")])
   case.machine.replacements = [replaced("R1", "pump", "2026-01-01")]
   expect verdicts(case) == [:covered(Cover { term: "guarantee-R1", payer: "PartsCo" }), :excluded]
+}
+
+test "a plan pays for damage whose cause it covers, even if another term pays for that cause" {
+  terms: List<Term> = [factory(), Term { ..plan(), resulting_damage: :own_parts }]
+  expect verdicts(loader(terms, [failure("pump"), damage("turbo", "pump")]))
+    == [by_factory, by_plan, by_plan, by_plan]
 }
 
 test "of two terms of one kind, the first that's listed pays" {

@@ -1,13 +1,28 @@
 // Applies one term to each failure, for one charge, without regard to any other term.
 import time { Date }
-import ./case { Charge, Guarantee, Replacement }
+import ./case { Cause, Charge, Guarantee, Replacement, Term }
 import ./facts { Facts, FailedPart, Warranty }
 import ./ruling { Ruling }
 
 // Returns a ruling for each of the failed parts, in their order.
 pub fn rule_on_failures(warranty: Warranty, charge: Charge, facts: Facts) -> List<Ruling> {
   in_force = rule_on_term(warranty, charge, facts)
-  facts.failed_parts.map(failed => rule_on_failure(warranty, failed, in_force, facts))
+
+  // The order puts each cause first, so its ruling is ready for the damage that it did.
+  var rulings = List.filled(facts.failed_parts.size, Ruling.does_not_apply)
+  for at in facts.causes.order {
+    failed = facts.failed_parts[at]
+    by_part = rule_on_part(warranty, failed, facts)
+    rulings[at] = match facts.causes.cause_of[at] {
+      none => rule_on_failure(warranty.term, failed.failure.cause, by_part, in_force)
+      some(cause) => {
+        culprit = facts.failed_parts[cause].failure.part
+        rule_on_damage(warranty.term, culprit, rulings[cause], by_part, in_force)
+      }
+    }
+  }
+
+  rulings
 }
 
 // Rules on whether the term was in force for this charge on the day, whichever part failed.
@@ -27,20 +42,39 @@ fn ending_resale(warranty: Warranty, facts: Facts) -> Date? {
   facts.resales.first_where(date => warranty.begins < date <= facts.date)
 }
 
-fn rule_on_failure(
-  warranty: Warranty,
-  failed: FailedPart,
-  in_force: Ruling,
-  facts: Facts,
-) -> Ruling {
-  by_part = rule_on_part(warranty, failed, facts)
+// Rules on a part that failed by itself.
+fn rule_on_failure(term: Term, cause: Cause, by_part: Ruling, in_force: Ruling) -> Ruling {
   if by_part is not :covers { return by_part }
   if in_force is :excludes(_) { return in_force }
-
-  cause = failed.failure.cause
-  if not warranty.term.causes.has(cause) { return :excludes(:cause_not_covered(cause)) }
+  if not term.causes.has(cause) { return :excludes(:cause_not_covered(cause)) }
 
   in_force
+}
+
+// Rules on a part that was damaged by the failure of `culprit`, given the ruling on that failure.
+fn rule_on_damage(
+  term: Term,
+  culprit: Str,
+  on_culprit: Ruling,
+  by_part: Ruling,
+  in_force: Ruling,
+) -> Ruling {
+  if by_part is :excludes(:part_excluded(_)) { return by_part }
+
+  if on_culprit is :excludes(_) | :does_not_apply {
+    if by_part is not :covers { return by_part }
+    if in_force is :excludes(_) { return in_force }
+    return :excludes(:cause_not_covered(:damage_from(culprit)))
+  }
+
+  is_promised = match term.resulting_damage {
+    :not_covered => false
+    :own_parts => by_part is :covers
+    :any_part => true
+  }
+
+  // If the culprit waits for a record, so does the damage.
+  if is_promised { on_culprit } else { :excludes(:damage_not_covered(culprit)) }
 }
 
 // Rules on whether the part that failed is one of the term's own, whenever and however it failed.

@@ -1,6 +1,7 @@
-import ./case { Case, Factory, Kind, Term }
+import ./case { Case, DamageClause, Factory, Failure, Kind }
 import ./helpers {
-  aged_out, day, factory, failure, guarantee, loader, plan, reading, reading_for, replaced, used_up,
+  aged_out, damage, day, factory, failure, guarantee, loader, plan, reading, reading_for, replaced,
+  used_up,
 }
 import ./limits { Limits }
 
@@ -147,6 +148,58 @@ test "replacements that contradict the rest of the case are refused" {
   expect after_replacing([replaced("R1", "wing", "2026-01-01")]) fails :unknown_part("wing")
   expect after_replacing([pump], that_day: ["R1"]) fails :not_fitted_that_day("R1")
   expect after_replacing([pump], that_day: ["R9"]) fails :unknown_replacement("R9")
+}
+
+// Returns what a plan on the engine, which excludes the belt, says of each failure.
+fn under_clause(clause: DamageClause, failures: [Failure]) -> List<Ruling> {
+  rulings(loader([Term { ..plan(), excludes: ["belt"], resulting_damage: clause }], failures))
+}
+
+test "damage from a covered failure is covered only as far as the term says" {
+  failures = [
+    failure("pump"),
+    damage("turbo", "pump"),
+    damage("cab", "pump"),
+    damage("belt", "pump"),
+  ]
+  refused = Ruling.excludes(:damage_not_covered("pump"))
+  belt = Ruling.excludes(:part_excluded("belt"))
+  expect under_clause(:not_covered, failures) == [:covers, refused, refused, belt]
+  expect under_clause(:own_parts, failures) == [:covers, :covers, refused, belt]
+  expect under_clause(:any_part, failures) == [:covers, :covers, :covers, belt]
+}
+
+test "damage from a failure that isn't covered isn't covered either" {
+  for culprit in [failure("belt"), failure("cab"), failure("pump", :misuse)] {
+    expect under_clause(:any_part, [culprit, damage("turbo", culprit.part)])[1]
+      == :excludes(:cause_not_covered(:damage_from(culprit.part)))
+  }
+}
+
+test "a chain of damage is covered up to its first link that isn't, in whatever order it's told" {
+  chain = [damage("turbo", "cab"), damage("cab", "pump"), failure("pump")]
+  expect under_clause(:any_part, chain) == [:covers, :covers, :covers]
+  expect under_clause(:own_parts, chain) == [
+    :excludes(:cause_not_covered(:damage_from("cab"))),
+    :excludes(:damage_not_covered("pump")),
+    :covers,
+  ]
+}
+
+test "damage shares the limits of its term, and the records that its cause waits for" {
+  term = Term { ..factory(), resulting_damage: :own_parts }
+  var case = loader([term], [failure("pump"), damage("cab", "pump")])
+  case.machine.readings = []
+  expect rulings(case, :labor)[1] == aged_out(12, "2026-01-01")
+  expect rulings(case, :parts)[1] == :needs([reading_for("2026-06-01")])
+}
+
+test "an account whose causes lead nowhere is refused" {
+  expect Facts(loader([], [damage("cab", "pump")])) fails :cause_not_reported("pump")
+  expect Facts(loader([], [damage("cab", "cab")])) fails :circular_cause("cab")
+  expect Facts(loader([], [damage("cab", "pump"), damage("pump", "cab")])) fails :circular_cause(
+    "cab"
+  )
 }
 
 test "a case that contradicts itself is refused" {

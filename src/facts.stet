@@ -1,6 +1,7 @@
 // A case that has been checked for contradictions, and indexed for the rules.
 import time { Date }
 import ./case { Case, Failure, Replacement, Term }
+import ./causes { Causes }
 import ./meter { Mark, Meter }
 import ./parts { PartsTree }
 import ./problem { Problem }
@@ -13,6 +14,7 @@ pub type Facts {
   pub readonly resales: List<Date>,
   pub readonly history: History,
   pub readonly failed_parts: List<FailedPart>,
+  pub readonly causes: Causes,
   pub readonly warranties: List<Warranty>,
 }
 
@@ -34,9 +36,10 @@ pub fn Facts.new(case: Case) -> Facts {
     FailedPart { failure, lineage, origin: history.origin(lineage) }
   })
 
+  causes = Causes(case.breakdown.failures)
   warranties = case.terms.map(term => Warranty(term, case.machine.in_service, tree, meter, history))
   resales = case.machine.resales.sorted()
-  Facts { date: case.breakdown.date, meter, resales, history, failed_parts, warranties }
+  Facts { date: case.breakdown.date, meter, resales, history, failed_parts, causes, warranties }
 }
 
 fn Warranty.new(

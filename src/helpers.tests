@@ -47,6 +47,8 @@ pub fn loader(terms: [Term], failures: [Failure]) -> Case {
 
 pub fn failure(part: Str, cause: Cause = :defect) -> Failure { Failure { part, cause } }
 
+pub fn damage(part: Str, from: Str) -> Failure { failure(part, :damage_from(from)) }
+
 // Covers the whole loader but its belt. Its cover for labor has ended by the day of the breakdown.
 pub fn factory() -> Term {
   Term {

@@ -14,6 +14,8 @@ pub type Problem =
   | duplicate_replacement(Text)
   | unknown_replacement(Text)
   | not_fitted_that_day(Text)
+  | cause_not_reported(Text)
+  | circular_cause(Text)
 
 pub Problem is Shown {
   fn text(self) -> Text {
@@ -29,6 +31,8 @@ pub Problem is Shown {
       :duplicate_replacement(id) => "there are two replacements with the id '{id}'"
       :unknown_replacement(id) => "there's no replacement with the id '{id}'"
       :not_fitted_that_day(id) => "the replacement '{id}' isn't dated the day of the breakdown"
+      :cause_not_reported(part) => "'{part}' is named as a cause, but isn't among the failures"
+      :circular_cause(part) => "the failure of '{part}' is traced back to itself"
     }
   }
 }

@@ -56,7 +56,10 @@ fn describe_exclusion(exclusion: Exclusion, charge: Charge) -> Text {
       "reached its age limit of {age.months.with_noun("month", "months")} on {age.ended}"
     :usage_limit(usage) =>
       "reached its usage limit of {usage.limit} (at least {usage.used_at_least} used)"
+    :cause_not_covered(:damage_from(part)) =>
+      "doesn't cover the failure of {part}, which did this damage"
     :cause_not_covered(cause) => "doesn't cover {cause}"
+    :damage_not_covered(part) => "doesn't extend to this damage from {part}"
   }
 }
 

@@ -1,6 +1,6 @@
 import ./case { Term }
 import ./coverage { decide }
-import ./helpers { day, factory, failure, guarantee, loader, plan, replaced }
+import ./helpers { damage, day, factory, failure, guarantee, loader, plan, replaced }
 import ./limits { Limits }
 
 test "each verdict comes with the reasons of the terms that didn't pay" {
@@ -47,6 +47,15 @@ test "a term that's for another part in the same position says which" {
     "  guarantee-R1 is for a part that R2 has since replaced",
     "  guarantee-R3 is for a part that was fitted after this failure",
     "  factory doesn't cover the aftermarket part from R2",
+  ]
+}
+
+test "damage that isn't covered names the part that did it" {
+  terms: List<Term> = [factory(), plan()]
+  expect report(decide(loader(terms, [damage("turbo", "cab"), failure("cab")]))).lines()[..3] == [
+    "turbo, parts: excluded",
+    "  factory doesn't extend to this damage from cab",
+    "  plan doesn't cover the failure of cab, which did this damage",
   ]
 }
 

@@ -18,7 +18,8 @@ pub type Exclusion =
   | resold(Date)
   | age_limit(AgeLimit)
   | usage_limit(UsageLimit)
-  | cause_not_covered(Cause)
+  | cause_not_covered(Cause)  // For damage, the term doesn't cover the failure that did it.
+  | damage_not_covered(Text)  // The term covers that part's failure, but not this damage from it.
 
 // `ended` is the first day that isn't covered.
 pub data AgeLimit { months: Int, ended: Date }
