@@ -13,8 +13,10 @@ pub data Machine {
   readings: List<Reading> = [],
   resales: List<Date> = [],  // These are the days on which it changed owners.
   replacements: List<Replacement> = [],
+  services: List<Service> = [],
 }
 
+pub data Service { task: Text, date: Date }
 pub data Replacement { id: Text, part: Text, date: Date, source: Source }
 pub type Source = genuine | aftermarket
 
@@ -40,7 +42,11 @@ pub data Term {
   causes: OwnCauses = [:defect],
   resulting_damage: DamageClause = :not_covered,
   transferable: Bool = false,
+  maintenance: List<Requirement> = [],
 }
+
+// A task that has to be done at least this often, for the term to cover this part or assembly.
+pub data Requirement { task: Text, part: Text, interval: Limits }
 
 pub type OwnCauses = List<Cause>
   where it.all(cause => cause is not :damage_from(_)), "can't list damage: use resulting_damage"

@@ -2,7 +2,7 @@
 import time { Date }
 import ./case { Cause, Charge, Guarantee, Replacement, Term }
 import ./facts { Facts, FailedPart, Warranty }
-import ./ruling { Ruling }
+import ./ruling { Record, Ruling }
 
 // Returns a ruling for each of the failed parts, in their order.
 pub fn rule_on_failures(warranty: Warranty, charge: Charge, facts: Facts) -> List<Ruling> {
@@ -14,7 +14,7 @@ pub fn rule_on_failures(warranty: Warranty, charge: Charge, facts: Facts) -> Lis
     failed = facts.failed_parts[at]
     by_part = rule_on_part(warranty, failed, facts)
     rulings[at] = match facts.causes.cause_of[at] {
-      none => rule_on_failure(warranty.term, failed.failure.cause, by_part, in_force)
+      none => rule_on_failure(warranty, failed, by_part, in_force, facts)
       some(cause) => {
         culprit = facts.failed_parts[cause].failure.part
         rule_on_damage(warranty.term, culprit, rulings[cause], by_part, in_force)
@@ -43,12 +43,45 @@ fn ending_resale(warranty: Warranty, facts: Facts) -> Date? {
 }
 
 // Rules on a part that failed by itself.
-fn rule_on_failure(term: Term, cause: Cause, by_part: Ruling, in_force: Ruling) -> Ruling {
+fn rule_on_failure(
+  warranty: Warranty,
+  failed: FailedPart,
+  by_part: Ruling,
+  in_force: Ruling,
+  facts: Facts,
+) -> Ruling {
   if by_part is not :covers { return by_part }
   if in_force is :excludes(_) { return in_force }
-  if not term.causes.has(cause) { return :excludes(:cause_not_covered(cause)) }
 
-  in_force
+  cause = failed.failure.cause
+  if not warranty.term.causes.has(cause) { return :excludes(:cause_not_covered(cause)) }
+
+  var missing = Set<Record>()
+  if in_force is :needs(readings) { missing.extend(readings) }
+  if maintenance_matters(cause) { missing.extend(missing_maintenance(warranty, failed, facts)) }
+  if missing.is_empty() { in_force } else { :needs(missing.keys()) }
+}
+
+// No service would have prevented an accident, misuse or damage from another part.
+table maintenance_matters(cause: Cause) -> Bool {
+  :defect or :wear                        => true
+  :accident or :misuse or :damage_from(_) => false
+}
+
+// Only the maintenance of the part that failed counts, since the term began and that part was
+// fitted.
+fn missing_maintenance(warranty: Warranty, failed: FailedPart, facts: Facts) -> List<Record> {
+  since = max(warranty.begins, failed.origin?.date else warranty.begins)
+  start = if since == warranty.counts_from.date {
+    warranty.counts_from
+  } else {
+    facts.meter.on(since)
+  }
+
+  end = facts.meter.on(facts.date)
+  warranty.term.maintenance
+    .filter(requirement => failed.lineage.has(requirement.part))
+    .flat_map(requirement => facts.services.missing_records(requirement, start, end))
 }
 
 // Rules on a part that was damaged by the failure of `culprit`, given the ruling on that failure.

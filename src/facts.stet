@@ -2,6 +2,7 @@
 import time { Date }
 import ./case { Case, Failure, Replacement, Term }
 import ./causes { Causes }
+import ./maintenance { ServiceLog }
 import ./meter { Mark, Meter }
 import ./parts { PartsTree }
 import ./problem { Problem }
@@ -13,6 +14,7 @@ pub type Facts {
   pub readonly meter: Meter,
   pub readonly resales: List<Date>,
   pub readonly history: History,
+  pub readonly services: ServiceLog,
   pub readonly failed_parts: List<FailedPart>,
   pub readonly causes: Causes,
   pub readonly warranties: List<Warranty>,
@@ -39,7 +41,17 @@ pub fn Facts.new(case: Case) -> Facts {
   causes = Causes(case.breakdown.failures)
   warranties = case.terms.map(term => Warranty(term, case.machine.in_service, tree, meter, history))
   resales = case.machine.resales.sorted()
-  Facts { date: case.breakdown.date, meter, resales, history, failed_parts, causes, warranties }
+  services = ServiceLog(case.machine.services, meter)
+  Facts {
+    date: case.breakdown.date,
+    meter,
+    resales,
+    history,
+    services,
+    failed_parts,
+    causes,
+    warranties,
+  }
 }
 
 fn Warranty.new(
@@ -49,6 +61,8 @@ fn Warranty.new(
   meter: Meter,
   history: History,
 ) -> Warranty {
+  for requirement in term.maintenance { tree.check_known(requirement.part) }
+
   when_new = Mark.when_new(in_service)
   match term.kind {
     :factory(factory) => {

@@ -66,5 +66,6 @@ fn describe_exclusion(exclusion: Exclusion, charge: Charge) -> Text {
 fn describe_record(record: Record) -> Text {
   match record {
     :meter_reading(reading) => "the meter reading for {reading.date}"
+    :service(service) => "a record of {service.task} between {service.after} and {service.before}"
   }
 }

@@ -1,4 +1,4 @@
-import ./case { Term }
+import ./case { Requirement, Term }
 import ./coverage { decide }
 import ./helpers { damage, day, factory, failure, guarantee, loader, plan, replaced }
 import ./limits { Limits }
@@ -71,6 +71,14 @@ test "missing records are listed at the end" {
     "Missing records:",
     "  the meter reading for 2026-06-01",
   ]
+}
+
+test "a missing service is named with the gap that it falls in" {
+  oil = Requirement { task: "oil change", part: "engine", interval: Limits { months: 6 } }
+  expect report(decide(loader([Term { ..plan(), maintenance: [oil] }], [failure("pump")])))
+      .lines()
+      .last()
+    == "  a record of oil change between 2025-06-01 and 2026-06-01"
 }
 
 test "a claim with no items says so" {

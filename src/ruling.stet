@@ -26,6 +26,9 @@ pub data AgeLimit { months: Int, ended: Date }
 pub data UsageLimit { limit: Int, used_at_least: Int }
 
 // A record that the case doesn't have.
-pub type Record = | meter_reading(MissingReading)
+pub type Record = meter_reading(MissingReading) | service(MissingService)
 
 pub data MissingReading { date: Date }
+
+// The task fell due at least once between these days.
+pub data MissingService { task: Text, after: Date, before: Date }

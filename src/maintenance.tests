@@ -1,0 +1,85 @@
+import ./case { Case, Failure, Term }
+import ./coverage { decide }
+import ./helpers { damage, day, factory, failure, loader, plan, reading, reading_for, replaced }
+
+const twice_a_year = Limits { months: 6 }
+const every_500_hours = Limits { usage: 500 }
+
+// A case whose term requires the engine's oil to be changed, and whose oil was changed on these
+// days.
+fn serviced(interval: Limits, dates: [Str], failures: [Failure] = [failure("pump")]) -> Case {
+  term = Term {
+    ..factory(),
+    causes: [:defect, :accident],
+    resulting_damage: :own_parts,
+    maintenance: [Requirement { task: "oil", part: "engine", interval }],
+  }
+
+  var case = loader([term], failures)
+  case.machine.services = dates.map(date => Service { task: "oil", date: day(date) })
+  case
+}
+
+fn missing(case: Case) -> List<Record> { decide(case).missing_records }
+
+fn oil_between(after: Str, before: Str) -> Record {
+  :service(MissingService { task: "oil", after: day(after), before: day(before) })
+}
+
+test "a service on the day that it's due is in time" {
+  expect missing(serviced(twice_a_year, ["2026-01-01", "2025-07-01", "2025-07-01"])) == []
+  expect missing(serviced(twice_a_year, ["2025-07-02", "2026-01-01"]))
+    == [oil_between("2025-01-01", "2025-07-02")]
+}
+
+test "every gap is named, and neither a later service nor another task fills one" {
+  var case = serviced(twice_a_year, ["2025-09-01", "2026-06-01", "2026-07-01"])
+  case.machine.services.push(Service { task: "grease", date: day("2026-01-01") })
+  expect missing(case)
+    == [oil_between("2025-01-01", "2025-09-01"), oil_between("2025-09-01", "2026-06-01")]
+  expect decide(case).outcomes[0].verdict == :pending
+}
+
+test "an interval in hours is judged by the readings at each service" {
+  var case = serviced(every_500_hours, ["2025-06-01", "2025-12-01"])
+  case.machine.readings.push(reading("2025-06-01", 500))
+  expect missing(case) == [reading_for("2025-12-01")]
+
+  case.machine.readings.push(reading("2025-12-01", 1000))
+  expect missing(case) == []
+
+  case.machine.readings[2].usage = 1001
+  expect missing(case) == [oil_between("2025-06-01", "2025-12-01")]
+}
+
+test "a gap matters only to a part that the task protects, and that failed from within" {
+  expect missing(serviced(twice_a_year, [], [failure("cab")])) == []
+  expect missing(serviced(twice_a_year, [], [failure("pump", :accident)])) == []
+  expect missing(serviced(twice_a_year, [], [failure("cab"), damage("pump", "cab")])) == []
+}
+
+test "a gap doesn't matter to an item that's excluded anyway" {
+  expect missing(serviced(twice_a_year, [], [failure("belt"), failure("pump", :wear)])) == []
+}
+
+test "damage waits for the maintenance of its cause, even if that isn't claimed" {
+  culprit = Failure { ..failure("pump"), charges: [] }
+  expect missing(serviced(twice_a_year, [], [culprit, damage("cab", "pump")]))
+    == [oil_between("2025-01-01", "2026-06-01")]
+}
+
+test "the schedule starts again with a new part, or a new plan" {
+  var case = serviced(twice_a_year, [])
+  case.machine.replacements = [replaced("R1", "engine", "2025-12-01")]
+  expect missing(case) == []
+
+  case.machine.replacements = []
+  case.terms = [Term { ..plan("2025-11-30"), maintenance: case.terms[0].maintenance }]
+  expect missing(case) == [oil_between("2025-11-30", "2026-06-01")]
+}
+
+test "a requirement on an unknown part is refused" {
+  var case = serviced(twice_a_year, [])
+  case.terms[0].maintenance[0].part = "wing"
+  expect decide(case) fails :unknown_part("wing")
+}
