@@ -6,27 +6,65 @@ import ./ruling { Record, Ruling }
 
 // Returns a ruling for each of the failed parts, in their order.
 pub fn rule_on_failures(warranty: Warranty, charge: Charge, facts: Facts) -> List<Ruling> {
+  claim result.size == facts.failed_parts.size
+
+  // A term that isn't in force covers nothing, whether the part failed by itself or was damaged.
+  claim every ruling in result {
+    if ruling is :covers { is_in_force(warranty, charge, facts) }
+  }
+
+  // Damage is covered only if the term says so, and covers the failure that did it.
+  claim every at, ruling in result {
+    if ruling is :covers and facts.causes.cause_of[at] is some(cause) {
+      warranty.term.resulting_damage != :not_covered and result[cause] is :covers
+    }
+  }
+
   in_force = rule_on_term(warranty, charge, facts)
 
-  // The order puts each cause first, so its ruling is ready for the damage that it did.
-  var rulings = List.filled(facts.failed_parts.size, Ruling.does_not_apply)
+  var rulings = List<Ruling?>()
+  rulings.grow_to(facts.failed_parts.size, none)
   for at in facts.causes.order {
+    invariant rulings.size == facts.failed_parts.size
+    invariant every ruling in rulings {
+      if ruling is some(:covers) { in_force is :covers }
+    }
+
+    invariant every i, ruling in rulings {
+      if ruling is some(:covers) and facts.causes.cause_of[i] is some(cause) {
+        warranty.term.resulting_damage != :not_covered and rulings[cause] is some(:covers)
+      }
+    }
+
+    if rulings[at] is not none { panic("the order has each failure once") }
+
     failed = facts.failed_parts[at]
     by_part = rule_on_part(warranty, failed, facts)
     rulings[at] = match facts.causes.cause_of[at] {
       none => rule_on_failure(warranty, failed, by_part, in_force, facts)
       some(cause) => {
         culprit = facts.failed_parts[cause].failure.part
-        rule_on_damage(warranty.term, culprit, rulings[cause], by_part, in_force)
+        on_culprit = rulings[cause] else panic("the order puts each cause first")
+        rule_on_damage(warranty.term, culprit, on_culprit, by_part, in_force)
       }
     }
   }
 
-  rulings
+  rulings.map(ruling => ruling else panic("the order has every failure"))
+}
+
+pub spec fn is_in_force(warranty: Warranty, charge: Charge, facts: Facts) -> Bool {
+  warranty.term.limits(charge) is some(limits)
+    and warranty.begins <= facts.date
+    and limits.is_surely_unreached(warranty.counts_from, facts.meter.on(facts.date))
+    and (warranty.term.transferable
+      or every sale in facts.resales { sale <= warranty.begins or sale > facts.date })
 }
 
 // Rules on whether the term was in force for this charge on the day, whichever part failed.
 fn rule_on_term(warranty: Warranty, charge: Charge, facts: Facts) -> Ruling {
+  claim (result is :covers) == is_in_force(warranty, charge, facts)
+
   limits = warranty.term.limits(charge) else return :excludes(:charge_not_covered)
   if facts.date < warranty.begins { return :excludes(:not_begun(warranty.begins)) }
   if ending_resale(warranty, facts) is some(date) { return :excludes(:resold(date)) }

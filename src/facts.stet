@@ -19,6 +19,10 @@ pub type Facts {
   pub readonly causes: Causes,
   pub readonly warranties: List<Warranty>,
 }
+  claim @causes.cause_of.size == @failed_parts.size
+  claim every link in @causes.cause_of {
+    if link is some(cause) { cause < @failed_parts.size }
+  }
 
 // A failure, with its place in the tree. `origin` is none if the part came with the machine.
 pub data FailedPart { failure: Failure, lineage: List<Text>, origin: Replacement? }
