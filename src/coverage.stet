@@ -1,9 +1,12 @@
 // The library's entry point. It uses no ports, so the same case always gets the same decision.
-import ./case { Case, Charge, Failure, Kind }
+part coverage_proof
+
+import ./case { Case, Charge, Kind, Term }
 import ./decision { Decision, Finding, Outcome, settle }
-import ./eligibility { rule_on_failures }
+import ./eligibility { is_in_force, rule_on_failures }
 import ./facts { Facts, Warranty }
 import ./problem { Problem }
+import ./promises { claimed_items, is_justified, is_live, items_of, may_be_billed }
 import ./ruling { Ruling }
 
 // Decides who pays for each claimed item. It fails if the case contradicts itself.
@@ -13,33 +16,56 @@ pub fn decide(case: Case) -> Decision fails Problem uses nothing {
     items_of(result.outcomes) == claimed_items(case.breakdown.failures)
   }
 
-  facts = Facts(case)
-  in_order = facts.warranties.sorted_by(warranty => precedence(warranty.term.kind))
-  reviews = in_order.map(warranty => Review(warranty, facts))
+  // Whoever is told to pay has a term that's within its limits, and that allows for damage if this
+  // is.
+  claim if succeeds {
+    every outcome in result.outcomes { is_justified(case, outcome) }
+  }
 
+  reviews = review_terms(case)
   var outcomes = List<Outcome>()
-  for at, failure in case.breakdown.failures {
+  for at in 0..case.breakdown.failures.size {
     invariant items_of(outcomes) == claimed_items(case.breakdown.failures[..at])
+    invariant every outcome in outcomes { is_justified(case, outcome) }
 
-    for done, charge in failure.charges {
-      invariant items_of(outcomes)
-        == claimed_items(case.breakdown.failures[..at])
-          + failure.charges[..done].map(each => (failure.part, each))
-
-      findings = reviews.map(review => review.finding(at, charge))
-      outcomes.push(settle(failure.part, charge, findings))
-    }
+    outcomes.append(settle_failure(case, at, reviews))
   }
 
   Decision(outcomes)
 }
 
-pub spec fn claimed_items(failures: [Failure]) -> [(Text, Charge)] {
-  failures.flat_map(failure => failure.charges.map(charge => (failure.part, charge)))
+// Returns an outcome for each charge that's claimed for the failure at this position.
+fn settle_failure(case: Case, at: Size, reviews: [Review]) -> List<Outcome> {
+  proved require at < case.breakdown.failures.size
+  proved require every review in reviews { review.is_sound(case) }
+  spec claimed = case.breakdown.failures[at]
+  claim items_of(result) == claimed.charges.map(charge => (claimed.part, charge))
+  claim every outcome in result { is_justified(case, outcome) }
+
+  failure = case.breakdown.failures[at]
+  failure.charges.map(
+    charge => settle(failure.part, charge, reviews.map(review => review.finding(at, charge)))
+  )
 }
 
-pub spec fn items_of(outcomes: [Outcome]) -> [(Text, Charge)] {
-  outcomes.map(outcome => (outcome.part, outcome.charge))
+// Returns a review for each term, in the order that they pay.
+fn review_terms(case: Case) -> List<Review> {
+  claim if succeeds {
+    every review in result { review.is_sound(case) }
+  }
+
+  facts = Facts(case)
+  in_order = facts.warranties.sorted_by(warranty => precedence(warranty.term.kind))
+  var reviews = List<Review>()
+  for warranty in in_order {
+    invariant every review in reviews { review.is_sound(case) }
+
+    proof in_force_is_live(case, facts, warranty, :parts)
+    proof in_force_is_live(case, facts, warranty, :labor)
+    reviews.push(Review(warranty, facts))
+  }
+
+  reviews
 }
 
 // The lowest pays first. An extended plan is the payer of last resort.
@@ -50,12 +76,11 @@ table precedence(kind: Kind) -> Int {
 }
 
 // One term's rulings on all of the failures.
-type Review { term: Text, payer: Text, parts: List<Ruling>, labor: List<Ruling> }
+type Review { term: Term, parts: List<Ruling>, labor: List<Ruling> }
 
 fn Review.new(warranty: Warranty, facts: Facts) -> Review {
   Review {
-    term: warranty.term.id,
-    payer: warranty.term.payer,
+    term: warranty.term,
     parts: rule_on_failures(warranty, :parts, facts),
     labor: rule_on_failures(warranty, :labor, facts),
   }
@@ -67,5 +92,5 @@ fn Review.finding(self, failure_index: Int, charge: Charge) -> Finding {
     :labor => @labor[failure_index]
   }
 
-  Finding { term: @term, payer: @payer, ruling }
+  Finding { term: @term.id, payer: @term.payer, ruling }
 }

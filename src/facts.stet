@@ -1,6 +1,6 @@
 // A case that has been checked for contradictions, and indexed for the rules.
 import time { Date }
-import ./case { Case, Failure, Replacement, Term }
+import ./case { Case, Failure, Machine, Replacement, Term }
 import ./causes { Causes }
 import ./maintenance { ServiceLog }
 import ./meter { Mark, Meter }
@@ -30,7 +30,34 @@ pub data FailedPart { failure: Failure, lineage: List<Text>, origin: Replacement
 // A term, as it applies to this machine.
 pub data Warranty { term: Term, scope: Scope, begins: Date, counts_from: Mark }
 
+pub spec fn Facts.describes(self, case: Case) -> Bool {
+  @date == case.breakdown.date
+    and is_permutation(@meter.readings, case.machine.readings)
+    and is_permutation(@resales, case.machine.resales)
+    and @causes.describes(case.breakdown.failures)
+    and every warranty in @warranties {
+      case.terms.has(warranty.term) and warranty.is_dated_by(case.machine, @meter)
+    }
+}
+
+// Whether the warranty begins, and starts counting, where its kind of term should.
+pub spec fn Warranty.is_dated_by(self, machine: Machine, meter: Meter) -> Bool {
+  when_new = Mark.when_new(machine.in_service)
+  match @term.kind {
+    :factory(_) => @begins == machine.in_service and @counts_from == when_new
+    :extended(plan) => @begins == max(plan.bought, machine.in_service)
+      and @counts_from == if plan.counts_from == :new { when_new } else { meter.on(@begins) }
+    :guarantee(guarantee) => @counts_from == meter.on(@begins)
+      and any replacement in machine.replacements {
+        replacement.id == guarantee.replacement
+          and @begins == max(replacement.date, machine.in_service)
+      }
+  }
+}
+
 pub fn Facts.new(case: Case) -> Facts {
+  claim if succeeds { result.describes(case) }
+
   tree = PartsTree(case.machine.parts)
   meter = Meter(case.machine.readings)
   history = History(case.machine.replacements, case.breakdown, tree)
@@ -43,7 +70,7 @@ pub fn Facts.new(case: Case) -> Facts {
   })
 
   causes = Causes(case.breakdown.failures)
-  warranties = case.terms.map(term => Warranty(term, case.machine.in_service, tree, meter, history))
+  warranties = case.terms.map(term => Warranty(term, case.machine, tree, meter, history))
   resales = case.machine.resales.sorted()
   services = ServiceLog(case.machine.services, meter)
   Facts {
@@ -60,13 +87,18 @@ pub fn Facts.new(case: Case) -> Facts {
 
 fn Warranty.new(
   term: Term,
-  in_service: Date,
+  machine: Machine,
   tree: PartsTree,
   meter: Meter,
   history: History,
 ) -> Warranty {
+  claim if succeeds and history.is_from(machine.replacements) {
+    result.term == term and result.is_dated_by(machine, meter)
+  }
+
   for requirement in term.maintenance { tree.check_known(requirement.part) }
 
+  in_service = machine.in_service
   when_new = Mark.when_new(in_service)
   match term.kind {
     :factory(factory) => {

@@ -9,11 +9,19 @@ pub type History {
   latest_by_part: Map<Text, Replacement>,  // This holds only those earlier ones.
 }
 
+pub spec fn History.is_from(self, replacements: [Replacement]) -> Bool {
+  every id, replacement in @by_id { replacement.id == id and replacements.has(replacement) }
+}
+
 pub fn History.new(replacements: [Replacement], breakdown: Breakdown, tree: PartsTree) -> History {
+  claim if succeeds { result.is_from(replacements) }
+
   var history = History { by_id: Map(), earlier: Set(), latest_by_part: Map() }
 
   // The sort is stable, so if a part was replaced twice in a day, the one that's listed last stays.
   for replacement in replacements.sorted_by(replacement => replacement.date) {
+    invariant history.is_from(replacements)
+
     tree.check_known(replacement.part)
     if history.by_id.has(replacement.id) { fail Problem.duplicate_replacement(replacement.id) }
 

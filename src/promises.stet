@@ -1,0 +1,80 @@
+// The terms that the claims on `decide` are stated in. They read only the case as it was given, and
+// share no code with the rules.
+import time { Date }
+import ./case { Case, Charge, Failure, Term }
+import ./decision { Outcome }
+import ./limits { Limits, whole_months }
+import ./meter { Reading }
+
+pub spec fn claimed_items(failures: [Failure]) -> [(Text, Charge)] {
+  failures.flat_map(failure => failure.charges.map(charge => (failure.part, charge)))
+}
+
+pub spec fn items_of(outcomes: [Outcome]) -> [(Text, Charge)] {
+  outcomes.map(outcome => (outcome.part, outcome.charge))
+}
+
+pub spec fn is_justified(case: Case, outcome: Outcome) -> Bool {
+  :covered(cover) = outcome.verdict else return true
+  any term in case.terms, failure in case.breakdown.failures {
+    term.id == cover.term
+      and term.payer == cover.payer
+      and failure.part == outcome.part
+      and may_be_billed(case, term, failure, outcome.charge)
+  }
+}
+
+pub spec fn may_be_billed(case: Case, term: Term, failure: Failure, charge: Charge) -> Bool {
+  (if failure.cause is :damage_from(_) { term.resulting_damage != :not_covered })
+    and is_live(case, term, charge)
+}
+
+pub spec fn is_live(case: Case, term: Term, charge: Charge) -> Bool {
+  in_service = case.machine.in_service
+  limits = (if charge == :parts { term.parts } else { term.labor }) else return false
+  match term.kind {
+    :factory(_) => is_live_since(case, term, limits, in_service, true)
+    :extended(plan) =>
+      is_live_since(case, term, limits, max(plan.bought, in_service), plan.counts_from == :new)
+    :guarantee(guarantee) => any replacement in case.machine.replacements {
+      replacement.id == guarantee.replacement
+        and is_live_since(case, term, limits, max(replacement.date, in_service), false)
+    }
+  }
+}
+
+// The term has begun, no sale has ended it, and it has reached neither of its limits.
+pub spec fn is_live_since(
+  case: Case,
+  term: Term,
+  limits: Limits,
+  begins: Date,
+  from_new: Bool,
+) -> Bool {
+  machine = case.machine
+  failed = case.breakdown.date
+  begins <= failed
+    and (term.transferable or every sale in machine.resales { sale <= begins or sale > failed })
+    and (if limits.months is some(months) {
+      whole_months(if from_new { machine.in_service } else { begins }, failed) < months
+    })
+    and if limits.usage is some(limit) {
+      if from_new {
+        reads_under(machine.readings, failed, limit)
+      } else {
+        gains_under(machine.readings, begins, failed, limit)
+      }
+    }
+}
+
+// Whether a reading from this day or later is under the limit.
+pub spec fn reads_under(readings: [Reading], date: Date, limit: Int) -> Bool {
+  any reading in readings { reading.date >= date and reading.usage < limit }
+}
+
+// Whether the readings show that the meter gained less than the limit between two days.
+pub spec fn gains_under(readings: [Reading], from: Date, to: Date, limit: Int) -> Bool {
+  from == to or reads_under(readings, to, limit) or any before in readings {
+    before.date <= from and reads_under(readings, to, before.usage + limit)
+  }
+}
