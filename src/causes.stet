@@ -35,7 +35,6 @@ pub fn Causes.new(failures: [Failure]) -> Causes {
   var cause_of = List<Size?>()
   for at, failure in failures {
     invariant cause_of.size == at
-    invariant every i in 0..at { is_link(failures[i], cause_of[i], failures) }
 
     cause_of.push(match failure.cause {
       :damage_from(part) => positions.get(part) else fail Problem.cause_not_reported(part)

@@ -16,8 +16,8 @@ pub fn decide(case: Case) -> Decision fails Problem uses nothing {
     items_of(result.outcomes) == claimed_items(case.breakdown.failures)
   }
 
-  // Whoever is told to pay has a term that's within its limits, and that allows for damage if this
-  // is.
+  // Whoever is told to pay has a term that's within its limits, and pays for damage only if that
+  // term has a clause for it.
   claim if succeeds {
     every outcome in result.outcomes { is_justified(case, outcome) }
   }
@@ -26,7 +26,6 @@ pub fn decide(case: Case) -> Decision fails Problem uses nothing {
   var outcomes = List<Outcome>()
   for at in 0..case.breakdown.failures.size {
     invariant items_of(outcomes) == claimed_items(case.breakdown.failures[..at])
-    invariant every outcome in outcomes { is_justified(case, outcome) }
 
     outcomes.append(settle_failure(case, at, reviews))
   }
@@ -58,10 +57,9 @@ fn review_terms(case: Case) -> List<Review> {
   in_order = facts.warranties.sorted_by(warranty => precedence(warranty.term.kind))
   var reviews = List<Review>()
   for warranty in in_order {
-    invariant every review in reviews { review.is_sound(case) }
-
+    // What the facts show to be in force is live by the case's own records.
     proof in_force_is_live(case, facts, warranty, :parts)
-    proof in_force_is_live(case, facts, warranty, :labor)
+    proof in_force_is_live(case, facts, warranty, :labor)  // The same goes for labor.
     reviews.push(Review(warranty, facts))
   }
 

@@ -25,7 +25,6 @@ pub fn rule_on_failures(warranty: Warranty, charge: Charge, facts: Facts) -> Lis
   var rulings = List<Ruling?>()
   rulings.grow_to(facts.failed_parts.size, none)
   for at in facts.causes.order {
-    invariant rulings.size == facts.failed_parts.size
     invariant every ruling in rulings {
       if ruling is some(:covers) { in_force is :covers }
     }

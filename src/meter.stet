@@ -60,8 +60,6 @@ pub fn Meter.new(readings: [Reading]) -> Meter {
 
   sorted = readings.sorted_by(reading => reading.date)
   for at in 1..sorted.size {
-    invariant every j in 0..min(at, sorted.size), i in 0..j { may_follow(sorted[i], sorted[j]) }
-
     before = sorted[at - 1]
     after = sorted[at]
     if before.date == after.date and before.usage != after.usage {

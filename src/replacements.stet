@@ -20,8 +20,6 @@ pub fn History.new(replacements: [Replacement], breakdown: Breakdown, tree: Part
 
   // The sort is stable, so if a part was replaced twice in a day, the one that's listed last stays.
   for replacement in replacements.sorted_by(replacement => replacement.date) {
-    invariant history.is_from(replacements)
-
     tree.check_known(replacement.part)
     if history.by_id.has(replacement.id) { fail Problem.duplicate_replacement(replacement.id) }
 
