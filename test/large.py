@@ -1,0 +1,71 @@
+#!/usr/bin/env python3
+# Runs cases far larger than a real machine's through the built program, $PROGRAM.
+import collections
+import datetime
+import json
+import os
+import subprocess
+import time
+
+
+def day(n):
+    return str(datetime.date(2010, 1, 1) + datetime.timedelta(days=n))
+
+
+def case_with(parts, failed, guaranteed):
+    """Builds a case with 5,000 days of history, in which each failure damages the next part."""
+    factory = {
+        "id": "factory", "payer": "Acme", "kind": {"factory": {"covers": ["p0"]}},
+        "parts": {"usage": 50_000}, "labor": {"months": 12}, "resulting_damage": "own_parts",
+        "maintenance": [{"task": "oil", "part": "p0", "interval": {"months": 1, "usage": 80}}],
+    }
+    guarantees = [
+        {"id": f"G{p}", "payer": "PartsCo", "kind": {"guarantee": {"replacement": f"R{p}"}},
+         "parts": {"months": 12}}
+        for p in guaranteed
+    ]
+    causes = ["defect"] + [{"damage_from": f"p{p}"} for p in failed[:-1]]
+    failures = [{"part": f"p{p}", "cause": cause} for p, cause in zip(failed, causes)]
+    return {
+        "machine": {
+            "in_service": day(0),
+            "parts": parts,
+            "readings": [{"date": day(n), "usage": 8 * n} for n in range(5001)],
+            "services": [{"task": "oil", "date": day(n)} for n in range(0, 5000, 10)],
+            "replacements": [
+                {"id": f"R{p}", "part": f"p{p}", "date": day(100), "source": "genuine"}
+                for p in guaranteed
+            ],
+        },
+        "terms": [factory] + guarantees,
+        "breakdown": {"date": day(5000), "failures": failures[::-1]},
+    }
+
+
+def tree(size, parent_of):
+    return [{"id": "p0"}] + [{"id": f"p{p}", "parent": f"p{parent_of(p)}"} for p in range(1, size)]
+
+
+def check(name, case):
+    """The factory has to pay for every part, and nobody for labor."""
+    source = json.dumps(case).encode()
+    started = time.monotonic()
+    run = subprocess.run(
+        [os.environ["PROGRAM"], "--json"], input=source, stdout=subprocess.PIPE, check=True)
+    print(f"{name}: {time.monotonic() - started:.1f} s")
+
+    decision = json.loads(run.stdout)
+    count = len(case["breakdown"]["failures"])
+    verdicts = collections.Counter(
+        (outcome["charge"], json.dumps(outcome["verdict"])) for outcome in decision["outcomes"])
+    assert verdicts == {
+        ("parts", '{"covered": {"term": "factory", "payer": "Acme"}}'): count,
+        ("labor", '"excluded"'): count,
+    }, verdicts
+    assert decision["missing_records"] == []
+
+
+wide = tree(100_000, lambda p: (p - 1) // 10)
+check("many terms", case_with(wide, range(98_000, 100_000), range(99_500, 100_000)))
+check("a long chain of damage", case_with(wide, range(50_000), []))
+check("a deep tree", case_with(tree(100_000, lambda p: p - 1), range(99_990, 100_000), []))
