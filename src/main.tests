@@ -60,6 +60,16 @@ test "the report is printed for a file, or for standard input" with scenarios {
   })
 }
 
+const example_case: [u8] = embed "../examples/loader.json"
+const example_report: [u8] = embed "../examples/loader.txt"
+
+test "the example gets the report that's kept beside it" with scenarios {
+  with_tool(() => {
+    expect run_command("", input: example_case)
+      == CommandResult { stdout: example_report.utf8_lossy() }
+  })
+}
+
 test "a bad case is refused with 1, and the reason" with scenarios {
   with_tool(() => {
     expect run_edited(`"months"`, `"month"`)
