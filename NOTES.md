@@ -9,9 +9,12 @@ SPEC.md is a short brief. Each of these could change who pays, and the owner may
   warranty, then an extended plan. Among terms of one kind, the one that's listed first.
 - **Does a missing record deny an item?** No. The item is pending, with no payer, until the record is
   supplied. If a later term covers it without that record, the later term pays, and the record is
-  still named, since it could move the bill.
+  still named, since it could move the bill. A service that was really skipped or late leaves the
+  item pending for good: waiving or denying it is left to the desk.
 - **Must damage be covered by the same term as its cause?** Yes, for the same charge, and at every
   link of a chain. That term needn't be the one that pays for the cause.
+- **Did a replacement on the day of the breakdown come before it?** No, it's taken to be the repair,
+  unless the case lists it in `fitted_earlier_that_day`.
 - **Can a failure have two causes?** No. The technician names one.
 
 ## Rules that must always hold
@@ -23,3 +26,21 @@ SPEC.md is a short brief. Each of these could change who pays, and the owner may
 5. A guarantee pays only for the part that it was given with, and not for an earlier or a later one.
 6. Nothing is guessed. Where a missing record could change the answer, I'm asked for it, and I'm not
    asked for one that couldn't.
+
+## Other rules that a user would notice
+- A month from 31 January ends as 1 March begins, and so does a year from 29 February.
+- When both limits have passed, the usage limit is named only if the readings show that it came first.
+- A term that has several exclusions names one: the part, the charge, the start, a resale, the limits
+  or the cause, in that order.
+- The meter has one value for each day, and starts from zero. Two different readings for one day are
+  refused, and so is a meter that goes down, so convert a replaced meter's readings to totals first.
+- No term begins before the machine goes into service.
+- The day of a sale counts as the buyer's. Owners have no names, so buying a machine back doesn't
+  revive a term.
+- If a part and its assembly are replaced on one day, the part's own replacement stands. If one part
+  is replaced twice in a day, the replacement that's listed last stands.
+- An assembly that's claimed is judged as a whole, whatever is excluded or was replaced inside it.
+- A service on the day or at the usage when it's due is in time.
+- A maintenance schedule runs from when the term began or the failed part was fitted, whichever is
+  later. It matters only to a defect or wear, and to the damage that those do.
+- Damage is held only for its cause's records, and never for the damaged part's own maintenance.
