@@ -1,42 +1,60 @@
 // Compares `decide` with a slow model, on small random cases. The model has no ranges: it tries
 // every way that the meter could really have run, and a term covers an item if it does in them all.
-import random { Rng }
+import random
 import time { Date }
-import ./case {
-  Breakdown, Case, Cause, Charge, CountsFrom, DamageClause, Factory, Failure, Guarantee, Kind,
-  Machine, Plan, Replacement, Requirement, Service, Source, Term,
-}
+import ./case { Case, Charge, Failure, Replacement, Service, Term }
 import ./coverage { decide }
 import ./decision { Outcome }
-import ./limits { Limits }
 import ./meter { Reading }
-import ./parts { Part }
+import ./random_cases { any_case, part_ids, pick }
 
-// Everything happens on one of five days, a month apart. Readings and limits go up to 3, so a meter
-// that goes up to 6 can reach any limit from any reading.
-const day_count = 5
+// Readings and limits go up to 3, so a meter that goes up to 6 can reach any limit from any
+// reading.
 const top_usage = 6
 
-// A part's id is its path, and an assembly comes before what's in it.
-const part_ids: List<Text> = ["m", "m/a", "m/b", "m/a/x", "m/a/y"]
-
-fn date_of(day: Int) -> Date { Date.of(2025, day + 1, 15) else panic("there are few days") }
-fn day_of(date: Date) -> Int { date.month - 1 }
 fn is_within(part: Str, assembly: Str) -> Bool { part.starts_with(assembly) }
 
 // ---- The model ----
 
-// The true usage on each day.
-type World = List<Int>
+// The same day of a later month, or if that month is too short, the first of the next.
+fn anniversary(date: Date, months: Int) -> Date {
+  count = date.year * 12 + date.month - 1 + months
+  Date.of(count / 12, count % 12 + 1, date.day)
+    else Date.of(count / 12, count % 12 + 2, 1)
+    else panic("December isn't short")
+}
 
-fn possible_worlds(readings: [Reading]) -> List<World> {
+// The days on which the meter could matter, in order.
+fn days_in(case: Case) -> List<Date> {
+  machine = case.machine
+  var days: List<Date> = [machine.in_service, case.breakdown.date]
+  days += machine.readings.map(reading => reading.date)
+  days += machine.replacements.map(job => job.date)
+  days += machine.services.map(service => service.date)
+  for term in case.terms {
+    if term.kind is :extended(plan) { days.push(plan.bought) }
+  }
+
+  days.sort()
+  days.dedup()
+  days
+}
+
+// The true usage on each of those days.
+type World = List<Reading>
+
+fn usage_on(world: World, date: Date) -> Int {
+  world.last_where(reading => reading.date <= date)?.usage else 0
+}
+
+fn possible_worlds(case: Case) -> List<World> {
   var worlds: List<World> = [[]]
-  for day in 0..day_count {
+  for date in days_in(case) {
     var longer = List<World>()
     for world in worlds {
-      for usage in (world.last() else 0)..=top_usage {
-        if readings.all(reading => day_of(reading.date) != day or reading.usage == usage) {
-          longer.push(world + [usage])
+      for usage in usage_on(world, date)..=top_usage {
+        if case.machine.readings.all(reading => reading.date != date or reading.usage == usage) {
+          longer.push(world + [Reading { date, usage }])
         }
       }
     }
@@ -50,12 +68,12 @@ fn possible_worlds(readings: [Reading]) -> List<World> {
 // Replays the workshop's days, to see which replacement the part came from.
 fn installed(case: Case, part: Str) -> Replacement? {
   var current: Replacement? = none
-  for day in 0..=day_of(case.breakdown.date) {
+  for day in days_in(case).filter(day => day <= case.breakdown.date) {
     for position in part_ids {
       for job in case.machine.replacements {
         is_repair =
           job.date == case.breakdown.date and not case.breakdown.fitted_earlier_that_day.has(job.id)
-        if day_of(job.date) == day
+        if job.date == day
             and job.part == position
             and is_within(part, position)
             and not is_repair {
@@ -69,10 +87,10 @@ fn installed(case: Case, part: Str) -> Replacement? {
 }
 
 // A term, with the differences between the kinds spelled out.
-data Contract { term: Term, covers: List<Text>, first_day: Int, counts_from_new: Bool }
+data Contract { term: Term, covers: List<Text>, first_day: Date, counts_from_new: Bool }
 
 fn contract(case: Case, term: Term) -> Contract {
-  new = day_of(case.machine.in_service)
+  new = case.machine.in_service
   match term.kind {
     :factory(factory) => Contract {
       term,
@@ -81,18 +99,13 @@ fn contract(case: Case, term: Term) -> Contract {
       counts_from_new: true,
     }
     :extended(plan) => {
-      first_day = max(new, day_of(plan.bought))
+      first_day = max(new, plan.bought)
       Contract { term, covers: plan.covers, first_day, counts_from_new: plan.counts_from == :new }
     }
     :guarantee(guarantee) => {
       job = case.machine.replacements.first_where(job => job.id == guarantee.replacement)
         else panic("it was drawn from these")
-      Contract {
-        term,
-        covers: [job.part],
-        first_day: max(new, day_of(job.date)),
-        counts_from_new: false,
-      }
+      Contract { term, covers: [job.part], first_day: max(new, job.date), counts_from_new: false }
     }
   }
 }
@@ -133,37 +146,39 @@ fn covered_root(case: Case, contract: Contract, failure: Failure) -> Failure? {
 fn is_in_force(case: Case, contract: Contract, charge: Charge, world: World) -> Bool {
   limits =
     (if charge == :parts { contract.term.parts } else { contract.term.labor }) else return false
-  today = day_of(case.breakdown.date)
-  was_sold = case.machine.resales.any(sale => contract.first_day < day_of(sale) <= today)
-  age = today
-    - if contract.counts_from_new { day_of(case.machine.in_service) } else { contract.first_day }
-  usage = world[today] - if contract.counts_from_new { 0 } else { world[contract.first_day] }
+  today = case.breakdown.date
+  was_sold = case.machine.resales.any(sale => contract.first_day < sale <= today)
+  born = if contract.counts_from_new { case.machine.in_service } else { contract.first_day }
+  usage = usage_on(world, today) - if contract.counts_from_new { 0 } else { usage_on(world, born) }
   today >= contract.first_day
     and (contract.term.transferable or not was_sold)
-    and (limits.months is none or age < (limits.months else 0))
+    and (limits.months is none or today < anniversary(born, limits.months else 0))
     and (limits.usage is none or usage < (limits.usage else 0))
 }
 
 fn was_maintained(case: Case, contract: Contract, root: Failure, world: World) -> Bool {
   if root.cause is :accident | :misuse { return true }
 
-  first_day =
-    max(contract.first_day, installed(case, root.part).map(job => day_of(job.date)) else 0)
-  is_new = contract.counts_from_new and first_day == day_of(case.machine.in_service)
+  first_day = max(contract.first_day, installed(case, root.part)?.date else contract.first_day)
+  is_new = contract.counts_from_new and first_day == case.machine.in_service
   for requirement in contract.term.maintenance {
     if not is_within(root.part, requirement.part) { continue }
 
-    var last_day = first_day, last_usage = if is_new { 0 } else { world[first_day] }
-    for day in first_day..=day_of(case.breakdown.date) {
-      if requirement.interval.months is some(months) and day - last_day > months { return false }
-      if requirement.interval.usage is some(usage) and world[day] - last_usage > usage {
+    var last_day = first_day, last_usage = if is_new { 0 } else { usage_on(world, first_day) }
+    for now in world {
+      if not first_day <= now.date <= case.breakdown.date { continue }
+      if requirement.interval.months is some(months) and now.date > anniversary(last_day, months) {
         return false
       }
 
-      if day > first_day
-          and case.machine.services.has(Service { task: requirement.task, date: date_of(day) }) {
-        last_day = day
-        last_usage = world[day]
+      if requirement.interval.usage is some(usage) and now.usage - last_usage > usage {
+        return false
+      }
+
+      if now.date > first_day
+          and case.machine.services.has(Service { task: requirement.task, date: now.date }) {
+        last_day = now.date
+        last_usage = now.usage
       }
     }
   }
@@ -195,106 +210,6 @@ fn model_answer(case: Case, failure: Failure, charge: Charge, worlds: [World]) -
   Answer { waiting }
 }
 
-// ---- Random cases ----
-
-fn pick<T: Copy + Owned>(edit rng: Rng, choices: [T]) -> T { choices[rng.below(choices.size)] }
-fn one_in(edit rng: Rng, n: Int) -> Bool { rng.below(n) == 0 }
-fn any_date(edit rng: Rng) -> Date { date_of(rng.below(day_count)) }
-
-fn any_limits(edit rng: Rng, most: Int) -> Limits {
-  Limits {
-    months: if one_in(edit rng, 2) { none } else { 1 + rng.below(most + 1) },
-    usage: if one_in(edit rng, 3) { none } else { 1 + rng.below(most) },
-  }
-}
-
-fn any_machine(edit rng: Rng) -> Machine {
-  parts = part_ids.map(id => Part { id, parent: if id == "m" { none } else { id.cut_last('/').0 } })
-  var machine = Machine { in_service: date_of(pick(edit rng, [0, 0, 1])), parts }, usage = 0
-  for day in 0..day_count {
-    date = date_of(day)
-    if usage < 3 { usage += rng.below(2) }
-    if one_in(edit rng, 2) { machine.readings.push(Reading { date, usage }) }
-    if one_in(edit rng, 8) { machine.resales.push(date) }
-    if one_in(edit rng, 2) {
-      machine.services.push(Service { task: pick(edit rng, ["oil", "oil", "air"]), date })
-    }
-  }
-
-  for n in 0..rng.below(4) {
-    part = pick(edit rng, part_ids)
-    source = pick(edit rng, Source.all)
-    machine.replacements.push(Replacement { id: "R{n}", part, date: any_date(edit rng), source })
-  }
-
-  rng.shuffle(edit machine.parts)
-  rng.shuffle(edit machine.readings)
-  rng.shuffle(edit machine.services)
-  machine
-}
-
-fn any_term(edit rng: Rng, id: Str, machine: Machine) -> Term {
-  var covers: List<Text> = [pick(edit rng, ["m", "m", "m/a"]), pick(edit rng, part_ids)]
-  covers_aftermarket = one_in(edit rng, 3)
-  kind: Kind = if one_in(edit rng, 2) and not machine.replacements.is_empty() {
-    job = pick(edit rng, machine.replacements)
-    covers = [job.part]
-    :guarantee(Guarantee { replacement: job.id })
-  } else if one_in(edit rng, 2) {
-    :factory(Factory { covers, covers_aftermarket })
-  } else {
-    counts_from = pick(edit rng, CountsFrom.all)
-    :extended(Plan { covers, bought: any_date(edit rng), counts_from, covers_aftermarket })
-  }
-
-  var term = Term { id, payer: "payer of {id}", kind, transferable: one_in(edit rng, 2) }
-  if not one_in(edit rng, 6) { term.parts = any_limits(edit rng, 3) }
-  if not one_in(edit rng, 6) { term.labor = any_limits(edit rng, 3) }
-  if one_in(edit rng, 2) { term.causes = [:defect, :wear, :accident] }
-  term.excludes = part_ids.filter(part => not covers.has(part) and one_in(edit rng, 6))
-  term.resulting_damage = pick(edit rng, DamageClause.all)
-  for task in ["oil", "air"] {
-    if not one_in(edit rng, 3) { continue }
-    term.maintenance.push(Requirement {
-      task,
-      part: pick(edit rng, part_ids),
-      interval: any_limits(edit rng, 2),
-    })
-  }
-
-  term
-}
-
-fn any_breakdown(edit rng: Rng, machine: Machine) -> Breakdown {
-  var breakdown = Breakdown { date: any_date(edit rng), failures: [] }, parts = copy part_ids
-  rng.shuffle(edit parts)
-  for at in 0..=rng.below(parts.size) {
-    cause: Cause = if at > 0 and one_in(edit rng, 2) {
-      :damage_from(parts[rng.below(at)])
-    } else {
-      pick<Cause>(edit rng, [:defect, :defect, :defect, :wear, :accident, :misuse])
-    }
-
-    charges = Charge.all.filter(_ => not one_in(edit rng, 5))
-    breakdown.failures.push(Failure { part: parts[at], cause, charges })
-  }
-
-  rng.shuffle(edit breakdown.failures)
-  for job in machine.replacements {
-    if job.date == breakdown.date and one_in(edit rng, 2) {
-      breakdown.fitted_earlier_that_day.push(job.id)
-    }
-  }
-
-  breakdown
-}
-
-fn any_case(edit rng: Rng) -> Case {
-  machine = any_machine(edit rng)
-  terms = List.filled_by(1 + rng.below(4), n => any_term(edit rng, "T{n}", machine))
-  Case { machine, terms, breakdown: any_breakdown(edit rng, machine) }
-}
-
 // ---- The tests ----
 
 fn answer_in(outcome: Outcome) -> Answer {
@@ -314,7 +229,7 @@ test "every item gets the model's answer" {
   for seed in 0..6000 {
     var rng = random.new(seed)
     case = any_case(edit rng)
-    worlds = possible_worlds(case.machine.readings)
+    worlds = possible_worlds(case)
     var expected = List<(Text, Charge, Answer)>()
     for failure in case.breakdown.failures {
       for charge in failure.charges {
@@ -340,13 +255,13 @@ test "the readings that are asked for are unknown, and are all that it takes" {
   for seed in 0..6000 {
     var rng = random.new(seed)
     var case = any_case(edit rng)
-    worlds = possible_worlds(case.machine.readings)
+    worlds = possible_worlds(case)
     truth = pick(edit rng, worlds)
     for record in decide(case).missing_records {
       :meter_reading(missing) = record else continue
-      day = day_of(missing.date)
-      expect worlds.any(world => world[day] != truth[day])
-      case.machine.readings.push(Reading { date: missing.date, usage: truth[day] })
+      usage = usage_on(truth, missing.date)
+      expect worlds.any(world => usage_on(world, missing.date) != usage)
+      case.machine.readings.push(Reading { date: missing.date, usage })
     }
 
     expect decide(case).missing_records.all(record => record is :service(_))

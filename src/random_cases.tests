@@ -1,0 +1,127 @@
+// Draws small random cases, for the tests that compare `decide` with a model.
+import random { Rng }
+import time { Date }
+import ./case {
+  Breakdown, Case, Cause, Charge, CountsFrom, DamageClause, Factory, Failure, Guarantee, Kind,
+  Machine, Plan, Replacement, Requirement, Service, Source, Term,
+}
+import ./helpers { day }
+import ./limits { Limits }
+import ./meter { Reading }
+import ./parts { Part }
+
+// A part's id is its path, and an assembly comes before what's in it.
+pub const part_ids: List<Text> = ["m", "m/a", "m/b", "m/a/x", "m/a/y"]
+
+pub fn pick<T: Copy + Owned>(edit rng: Rng, choices: [T]) -> T { choices[rng.below(choices.size)] }
+fn one_in(edit rng: Rng, n: Int) -> Bool { rng.below(n) == 0 }
+
+fn days_after(date: Date, count: Int) -> Date { date.plus_days(count) else panic("it's nearby") }
+
+// Everything in a case happens on one of five days. They begin near the end of a month, in a leap
+// year's winter or another's, and often fall on or beside the day that a month is complete.
+fn any_days(edit rng: Rng) -> List<Date> {
+  firsts = ["2023-12-01", "2024-01-01", "2024-02-01", "2024-03-01", "2025-02-01"].map(day)
+  var days: List<Date> = [
+    days_after(pick(edit rng, firsts), pick(edit rng, [-4, -3, -2, -1, 0, 14])),
+  ]
+  for at in 0..4 {
+    days.push(days_after(days[at], pick(edit rng, [1, 1, 28, 29, 30, 30, 31, 31])))
+  }
+
+  days
+}
+
+fn any_limits(edit rng: Rng, most: Int) -> Limits {
+  Limits {
+    months: if one_in(edit rng, 2) { none } else { 1 + rng.below(most + 1) },
+    usage: if one_in(edit rng, 3) { none } else { 1 + rng.below(most) },
+  }
+}
+
+fn any_machine(edit rng: Rng, days: [Date]) -> Machine {
+  parts = part_ids.map(id => Part { id, parent: if id == "m" { none } else { id.cut_last('/').0 } })
+  var machine = Machine { in_service: days[pick(edit rng, [0, 0, 1])], parts }, usage = 0
+  for date in days {
+    if usage < 3 { usage += rng.below(2) }
+    if one_in(edit rng, 2) { machine.readings.push(Reading { date, usage }) }
+    if one_in(edit rng, 8) { machine.resales.push(date) }
+    if one_in(edit rng, 2) {
+      machine.services.push(Service { task: pick(edit rng, ["oil", "oil", "air"]), date })
+    }
+  }
+
+  for n in 0..rng.below(4) {
+    part = pick(edit rng, part_ids)
+    source = pick(edit rng, Source.all)
+    machine.replacements.push(Replacement { id: "R{n}", part, date: pick(edit rng, days), source })
+  }
+
+  rng.shuffle(edit machine.parts)
+  rng.shuffle(edit machine.readings)
+  rng.shuffle(edit machine.services)
+  machine
+}
+
+fn any_term(edit rng: Rng, id: Str, machine: Machine, days: [Date]) -> Term {
+  var covers: List<Text> = [pick(edit rng, ["m", "m", "m/a"]), pick(edit rng, part_ids)]
+  covers_aftermarket = one_in(edit rng, 3)
+  kind: Kind = if one_in(edit rng, 2) and not machine.replacements.is_empty() {
+    job = pick(edit rng, machine.replacements)
+    covers = [job.part]
+    :guarantee(Guarantee { replacement: job.id })
+  } else if one_in(edit rng, 2) {
+    :factory(Factory { covers, covers_aftermarket })
+  } else {
+    counts_from = pick(edit rng, CountsFrom.all)
+    :extended(Plan { covers, bought: pick(edit rng, days), counts_from, covers_aftermarket })
+  }
+
+  var term = Term { id, payer: "payer of {id}", kind, transferable: one_in(edit rng, 2) }
+  if not one_in(edit rng, 6) { term.parts = any_limits(edit rng, 3) }
+  if not one_in(edit rng, 6) { term.labor = any_limits(edit rng, 3) }
+  if one_in(edit rng, 2) { term.causes = [:defect, :wear, :accident] }
+  term.excludes = part_ids.filter(part => not covers.has(part) and one_in(edit rng, 6))
+  term.resulting_damage = pick(edit rng, DamageClause.all)
+  for task in ["oil", "air"] {
+    if not one_in(edit rng, 3) { continue }
+    term.maintenance.push(Requirement {
+      task,
+      part: pick(edit rng, part_ids),
+      interval: any_limits(edit rng, 2),
+    })
+  }
+
+  term
+}
+
+fn any_breakdown(edit rng: Rng, machine: Machine, days: [Date]) -> Breakdown {
+  var breakdown = Breakdown { date: pick(edit rng, days), failures: [] }, parts = copy part_ids
+  rng.shuffle(edit parts)
+  for at in 0..=rng.below(parts.size) {
+    cause: Cause = if at > 0 and one_in(edit rng, 2) {
+      :damage_from(parts[rng.below(at)])
+    } else {
+      pick<Cause>(edit rng, [:defect, :defect, :defect, :wear, :accident, :misuse])
+    }
+
+    charges = Charge.all.filter(_ => not one_in(edit rng, 5))
+    breakdown.failures.push(Failure { part: parts[at], cause, charges })
+  }
+
+  rng.shuffle(edit breakdown.failures)
+  for job in machine.replacements {
+    if job.date == breakdown.date and one_in(edit rng, 2) {
+      breakdown.fitted_earlier_that_day.push(job.id)
+    }
+  }
+
+  breakdown
+}
+
+pub fn any_case(edit rng: Rng) -> Case {
+  days = any_days(edit rng)
+  machine = any_machine(edit rng, days)
+  terms = List.filled_by(1 + rng.below(4), n => any_term(edit rng, "T{n}", machine, days))
+  Case { machine, terms, breakdown: any_breakdown(edit rng, machine, days) }
+}
