@@ -31,7 +31,11 @@ SPEC.md is a short brief. Each of these could change who pays, and the owner may
 - A month from 31 January ends as 1 March begins, and so does a year from 29 February.
 - When both limits have passed, the usage limit is named only if the readings show that it came first.
 - A term that has several exclusions names one: the part, the charge, the start, a resale, the limits
-  or the cause, in that order.
+  or the cause, in that order. Under a clause for damage to any part, a damaged part is named only if
+  the term excludes it.
+- A term applies to a part that it covers or excludes, and to damage from a failure that it covers or
+  waits on. With a clause for any part, it applies to damage from any failure that it applies to. An
+  item is `no_term` only if no term applies.
 - The meter has one value for each day, and starts from zero. Two different readings for one day are
   refused, and so is a meter that goes down, so convert a replaced meter's readings to totals first.
 - No term begins before the machine goes into service.

@@ -131,8 +131,15 @@ fn rule_on_damage(
 ) -> Ruling {
   if by_part is :excludes(:part_excluded(_)) { return by_part }
 
+  // A clause for any part doesn't ask what the part is, so that's never its reason for refusing.
+  is_any_part = term.resulting_damage == :any_part
+  if by_part is :excludes(_) and not is_any_part { return by_part }
+
   if on_culprit is :excludes(_) | :does_not_apply {
-    if by_part is not :covers { return by_part }
+    if by_part is :does_not_apply and (on_culprit is :does_not_apply or not is_any_part) {
+      return :does_not_apply
+    }
+
     if in_force is :excludes(_) { return in_force }
     return :excludes(:cause_not_covered(:damage_from(culprit)))
   }

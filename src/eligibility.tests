@@ -194,6 +194,25 @@ test "damage shares the limits of its term, and the records that its cause waits
   expect rulings(case, :parts)[1] == :needs([reading_for("2026-06-01")])
 }
 
+test "a term that would pay for damage to any part says why it doesn't" {
+  term = Term { ..plan(), labor: Limits { months: 12 }, resulting_damage: :any_part }
+  var case = loader([term], [failure("pump"), damage("cab", "pump"), damage("turbo", "pump")])
+  case.machine.replacements = [replaced("R1", "turbo", "2026-01-01", :aftermarket)]
+  expect rulings(case, :parts) == [:covers, :covers, :covers]
+  expect rulings(case, :labor) == List.filled(3, aged_out(12, "2026-01-01"))
+
+  case.breakdown.failures[0].cause = :misuse
+  refused = Ruling.excludes(:cause_not_covered(:damage_from("pump")))
+  expect rulings(case)[1..] == [refused, refused]
+}
+
+test "damage to an aftermarket part is refused for the part, if the clause is for the term's own" {
+  term = Term { ..plan(), resulting_damage: :own_parts }
+  var case = loader([term], [failure("pump"), damage("turbo", "pump")])
+  case.machine.replacements = [replaced("R1", "turbo", "2026-01-01", :aftermarket)]
+  expect rulings(case) == [:covers, :excludes(:aftermarket_part("R1"))]
+}
+
 test "an account whose causes lead nowhere is refused" {
   expect Facts(loader([], [damage("cab", "pump")])) fails :cause_not_reported("pump")
   expect Facts(loader([], [damage("cab", "cab")])) fails :circular_cause("cab")

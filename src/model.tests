@@ -12,12 +12,12 @@ import ./random_cases { any_case, part_ids, pick }
 // reading.
 const top_usage = 6
 
-fn is_within(part: Str, assembly: Str) -> Bool { part.starts_with(assembly) }
+pub fn is_within(part: Str, assembly: Str) -> Bool { part.starts_with(assembly) }
 
 // ---- The model ----
 
 // The same day of a later month, or if that month is too short, the first of the next.
-fn anniversary(date: Date, months: Int) -> Date {
+pub fn anniversary(date: Date, months: Int) -> Date {
   count = date.year * 12 + date.month - 1 + months
   Date.of(count / 12, count % 12 + 1, date.day)
     else Date.of(count / 12, count % 12 + 2, 1)
@@ -41,13 +41,13 @@ fn days_in(case: Case) -> List<Date> {
 }
 
 // The true usage on each of those days.
-type World = List<Reading>
+pub type World = List<Reading>
 
-fn usage_on(world: World, date: Date) -> Int {
+pub fn usage_on(world: World, date: Date) -> Int {
   world.last_where(reading => reading.date <= date)?.usage else 0
 }
 
-fn possible_worlds(case: Case) -> List<World> {
+pub fn possible_worlds(case: Case) -> List<World> {
   var worlds: List<World> = [[]]
   for date in days_in(case) {
     var longer = List<World>()
@@ -66,7 +66,7 @@ fn possible_worlds(case: Case) -> List<World> {
 }
 
 // Replays the workshop's days, to see which replacement the part came from.
-fn installed(case: Case, part: Str) -> Replacement? {
+pub fn installed(case: Case, part: Str) -> Replacement? {
   var current: Replacement? = none
   for day in days_in(case).filter(day => day <= case.breakdown.date) {
     for position in part_ids {
@@ -87,9 +87,9 @@ fn installed(case: Case, part: Str) -> Replacement? {
 }
 
 // A term, with the differences between the kinds spelled out.
-data Contract { term: Term, covers: List<Text>, first_day: Date, counts_from_new: Bool }
+pub data Contract { term: Term, covers: List<Text>, first_day: Date, counts_from_new: Bool }
 
-fn contract(case: Case, term: Term) -> Contract {
+pub fn contract(case: Case, term: Term) -> Contract {
   new = case.machine.in_service
   match term.kind {
     :factory(factory) => Contract {
@@ -111,12 +111,12 @@ fn contract(case: Case, term: Term) -> Contract {
 }
 
 // A longer path is a nearer mention.
-fn nearest(mentions: [Text], part: Str) -> Int {
+pub fn nearest(mentions: [Text], part: Str) -> Int {
   mentions.filter(mention => is_within(part, mention)).map(mention => Int(mention.size)).max()
     else 0
 }
 
-fn is_own_part(case: Case, contract: Contract, part: Str) -> Bool {
+pub fn is_own_part(case: Case, contract: Contract, part: Str) -> Bool {
   job = installed(case, part)
   is_genuine = job?.source != :aftermarket
   nearest(contract.covers, part) > 0 and match contract.term.kind {
@@ -127,7 +127,7 @@ fn is_own_part(case: Case, contract: Contract, part: Str) -> Bool {
 }
 
 // Follows the causes back, and returns the first failure if the term's wording reaches every link.
-fn covered_root(case: Case, contract: Contract, failure: Failure) -> Failure? {
+pub fn covered_root(case: Case, contract: Contract, failure: Failure) -> Failure? {
   term = contract.term
   if nearest(term.excludes, failure.part) > nearest(contract.covers, failure.part) { return none }
 
@@ -143,7 +143,7 @@ fn covered_root(case: Case, contract: Contract, failure: Failure) -> Failure? {
   covered_root(case, contract, try case.breakdown.failures.first_where(other => other.part == part))
 }
 
-fn is_in_force(case: Case, contract: Contract, charge: Charge, world: World) -> Bool {
+pub fn is_in_force(case: Case, contract: Contract, charge: Charge, world: World) -> Bool {
   limits =
     (if charge == :parts { contract.term.parts } else { contract.term.labor }) else return false
   today = case.breakdown.date
@@ -186,16 +186,18 @@ fn was_maintained(case: Case, contract: Contract, root: Failure, world: World) -
   true
 }
 
+pub fn in_paying_order(case: Case) -> List<Term> {
+  case.terms.filter(term => term.kind is :guarantee(_))
+    + case.terms.filter(term => term.kind is :factory(_))
+    + case.terms.filter(term => term.kind is :extended(_))
+}
+
 // The term that pays, and those before it that depend on missing records.
 data Answer { paying: Text? = none, waiting: List<Text> = [] }
 
 fn model_answer(case: Case, failure: Failure, charge: Charge, worlds: [World]) -> Answer {
-  in_order = case.terms.filter(term => term.kind is :guarantee(_))
-    + case.terms.filter(term => term.kind is :factory(_))
-    + case.terms.filter(term => term.kind is :extended(_))
-
   var waiting = List<Text>()
-  for term in in_order {
+  for term in in_paying_order(case) {
     terms = contract(case, term)
     root = covered_root(case, terms, failure) else continue
     if worlds.all(

@@ -1,0 +1,161 @@
+// Checks what a decision says of each term that didn't pay, against the model in model.tests.
+import random
+import ./case { Case, Charge, Failure }
+import ./coverage { decide }
+import ./model {
+  Contract, World, anniversary, contract, covered_root, in_paying_order, installed, is_in_force,
+  is_own_part, is_within, nearest, possible_worlds, usage_on,
+}
+import ./random_cases { any_case }
+import ./ruling { AgeLimit, Exclusion, UsageLimit }
+
+fn culprit_of(case: Case, failure: Failure) -> Failure? {
+  :damage_from(part) = failure.cause else return none
+  case.breakdown.failures.first_where(other => other.part == part)
+}
+
+// Whether the term has to account for itself. It does for a part that it mentions, for damage from
+// a failure that it may cover, and if it promises to pay for any part, from one that it applies to.
+fn applies(case: Case, terms: Contract, failure: Failure, charge: Charge, worlds: [World]) -> Bool {
+  if nearest(terms.covers + terms.term.excludes, failure.part) > 0 { return true }
+
+  culprit = culprit_of(case, failure) else return false
+  if terms.term.resulting_damage == :any_part {
+    return applies(case, terms, culprit, charge, worlds)
+  }
+
+  covered_root(case, terms, culprit) is not none
+    and worlds.any(world => is_in_force(case, terms, charge, world))
+}
+
+fn against_the_part(case: Case, terms: Contract, failure: Failure) -> Exclusion? {
+  part = failure.part
+  listed = nearest(terms.covers, part)
+  named = terms.term.excludes.filter(name => is_within(part, name)).max_by(name => name.size)
+  if named is some(name) and name.size > listed { return :part_excluded(name) }
+
+  // Where a part came from is no reason to refuse damage that's promised for any part.
+  is_any_part = failure.cause is :damage_from(_) and terms.term.resulting_damage == :any_part
+  if is_any_part or listed == 0 or is_own_part(case, terms, part) { return none }
+
+  if terms.term.kind is :guarantee(guarantee) {
+    was_in_use = case.breakdown.fitted_earlier_that_day.has(guarantee.replacement)
+      or case.machine.replacements.any(
+        job => job.id == guarantee.replacement and job.date < case.breakdown.date
+      )
+    if not was_in_use { return :fitted_after_failure }
+  }
+
+  job = installed(case, part) else panic("the original part would be the term's own")
+  if terms.term.kind is :guarantee(_) { :replaced_since(job.id) } else { :aftermarket_part(job.id) }
+}
+
+fn against_the_day(case: Case, terms: Contract, charge: Charge, worlds: [World]) -> Exclusion? {
+  term = terms.term
+  today = case.breakdown.date
+  limits = (if charge == :parts { term.parts } else { term.labor }) else return :charge_not_covered
+  if today < terms.first_day { return :not_begun(terms.first_day) }
+
+  sales = case.machine.resales.filter(sale => terms.first_day < sale <= today)
+  if not term.transferable and sales.min() is some(sale) { return :resold(sale) }
+
+  born = if terms.counts_from_new { case.machine.in_service } else { terms.first_day }
+  age = limits.months.map(months => AgeLimit { months, ended: anniversary(born, months) })
+  last_day = min(today, age?.ended.plus_days(-1) else today)
+  used_at_least = worlds
+      .map(
+        world => usage_on(world, last_day)
+          - if terms.counts_from_new { 0 } else { usage_on(world, born) }
+      )
+      .min()
+    else panic("the meter ran somehow")
+
+  if limits.usage is some(limit) and used_at_least >= limit {
+    return :usage_limit(UsageLimit { limit, used_at_least })
+  }
+
+  if age is some(limit) and limit.ended <= today { :age_limit(limit) } else { none }
+}
+
+fn against_the_cause(case: Case, terms: Contract, failure: Failure) -> Exclusion? {
+  if covered_root(case, terms, failure) is not none { return none }
+
+  if culprit_of(case, failure) is some(culprit) and covered_root(case, terms, culprit) is not none {
+    :damage_not_covered(culprit.part)
+  } else {
+    :cause_not_covered(failure.cause)
+  }
+}
+
+// Returns each term that applies, until the one that pays. A term with no exclusion is waiting.
+fn model_reasons(
+  case: Case,
+  failure: Failure,
+  charge: Charge,
+  paying: Text?,
+  worlds: [World],
+) -> List<(Text, Exclusion?)> {
+  var reasons = List<(Text, Exclusion?)>()
+  for term in in_paying_order(case) {
+    if term.id == paying { break }
+
+    terms = contract(case, term)
+    if not applies(case, terms, failure, charge, worlds) { continue }
+
+    exclusion = against_the_part(case, terms, failure)
+      else against_the_day(case, terms, charge, worlds)
+      else against_the_cause(case, terms, failure)
+    reasons.push((term.id, exclusion))
+  }
+
+  reasons
+}
+
+table kind_of(exclusion: Exclusion) -> Str {
+  :part_excluded(_)                   => "part"
+  :aftermarket_part(_)                => "aftermarket"
+  :replaced_since(_)                  => "earlier part"
+  :fitted_after_failure               => "later part"
+  :charge_not_covered                 => "charge"
+  :not_begun(_)                       => "start"
+  :resold(_)                          => "resale"
+  :age_limit(_)                       => "age"
+  :usage_limit(_)                     => "usage"
+  :cause_not_covered(:damage_from(_)) => "culprit"
+  :cause_not_covered(_)               => "cause"
+  :damage_not_covered(_)              => "damage"
+}
+
+test "each term that applies and doesn't pay names the first exclusion that's true" {
+  var seen = Map<Text, Int>()
+  for seed in 0..6000 {
+    var rng = random.new(seed)
+    case = any_case(edit rng)
+    worlds = possible_worlds(case)
+    for outcome in decide(case).outcomes {
+      failure = case.breakdown.failures.first_where(failure => failure.part == outcome.part)
+        else panic("it was claimed")
+      paying: Text? = if outcome.verdict is :covered(cover) { cover.term } else { none }
+      expected = model_reasons(case, failure, outcome.charge, paying, worlds)
+
+      var actual = List<(Text, Exclusion?)>()
+      for finding in outcome.passed_over {
+        expect finding.payer == "payer of {finding.term}"
+        if finding.ruling is :excludes(exclusion) {
+          actual.push((finding.term, exclusion))
+          seen.increment(kind_of(exclusion))
+        } else {
+          expect finding.ruling is :needs([_, ..])
+          actual.push((finding.term, none))
+        }
+      }
+
+      expect (seed, failure, actual) == (seed, failure, expected)
+      expect (outcome.verdict == :no_term) == (paying is none and expected.is_empty())
+      if outcome.verdict == :no_term { seen.increment("no term") }
+    }
+  }
+
+  // Each of the twelve kinds of exclusion came up often, and so did an item with no term.
+  expect seen.size == 13 and seen.all((_, count) => count > 100)
+}
