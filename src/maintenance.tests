@@ -22,8 +22,8 @@ fn serviced(interval: Limits, dates: [Str], failures: [Failure] = [failure("pump
 
 fn missing(case: Case) -> List<Record> { decide(case).missing_records }
 
-fn oil_between(after: Str, before: Str) -> Record {
-  :service(MissingService { task: "oil", after: day(after), before: day(before) })
+fn oil_between(after: Str, before: Str, on_record: Int? = none) -> Record {
+  :service(MissingService { task: "oil", after: day(after), before: day(before), on_record })
 }
 
 test "a service on the day that it's due is in time" {
@@ -50,6 +50,38 @@ test "an interval in hours is judged by the readings at each service" {
 
   case.machine.readings[2].usage = 1001
   expect missing(case) == [oil_between("2025-06-01", "2025-12-01")]
+}
+
+test "a service is asked for at once if the readings show that one is missing, but not where" {
+  var case = serviced(every_500_hours, ["2025-06-01", "2025-12-01"])
+  readings: List<Record> = [reading_for("2025-06-01"), reading_for("2025-12-01")]
+  expect missing(case) == readings
+
+  for usage in [1501, 1900] {
+    case.machine.readings[0].usage = usage
+    expect missing(case) == readings + [oil_between("2025-01-01", "2026-06-01", on_record: 2)]
+  }
+}
+
+test "a gap is no wider than the readings make it, and two may overlap" {
+  var case = serviced(every_500_hours, ["2025-03-01", "2025-06-01", "2025-12-01"])
+  case.machine.readings = [reading("2025-03-01", 490), reading("2026-06-01", 1999)]
+  expect missing(case).filter(record => record is :service(_))
+    == [oil_between("2025-03-01", "2026-06-01", on_record: 2)]
+
+  case = serviced(Limits { usage: 400 }, ["2025-06-01", "2025-12-01"])
+  case.machine.readings = [reading("2025-09-01", 900), reading("2026-06-01", 1800)]
+  expect missing(case).filter(record => record is :service(_)) == [
+    oil_between("2025-01-01", "2025-12-01", on_record: 1),
+    oil_between("2025-06-01", "2026-06-01", on_record: 1),
+  ]
+}
+
+test "an interval too large for any meter is never overrun" {
+  var case = serviced(Limits { usage: Int.max_value() }, ["2025-06-01", "2025-12-01"])
+  case.terms[0].parts = Limits {}
+  case.machine.readings[0].usage = Int.max_value()
+  expect missing(case) == []
 }
 
 test "a gap matters only to a part that the task protects, and that failed from within" {

@@ -8,10 +8,6 @@ import ./decision { Outcome }
 import ./meter { Reading }
 import ./random_cases { any_case, part_ids, pick }
 
-// Readings and limits go up to 3, so a meter that goes up to 6 can reach any limit from any
-// reading.
-const top_usage = 6
-
 pub fn is_within(part: Str, assembly: Str) -> Bool { part.starts_with(assembly) }
 
 // ---- The model ----
@@ -48,6 +44,8 @@ pub fn usage_on(world: World, date: Date) -> Int {
 }
 
 pub fn possible_worlds(case: Case) -> List<World> {
+  // Limits go up to 3, so this lets the meter reach any limit from any reading.
+  top_usage = max(6, 3 + (case.machine.readings.map(reading => reading.usage).max() else 0))
   var worlds: List<World> = [[]]
   for date in days_in(case) {
     var longer = List<World>()

@@ -18,14 +18,14 @@ fn one_in(edit rng: Rng, n: Int) -> Bool { rng.below(n) == 0 }
 
 fn days_after(date: Date, count: Int) -> Date { date.plus_days(count) else panic("it's nearby") }
 
-// Everything in a case happens on one of five days. They begin near the end of a month, in a leap
+// Everything in a case happens on one of a few days. They begin near the end of a month, in a leap
 // year's winter or another's, and often fall on or beside the day that a month is complete.
-fn any_days(edit rng: Rng) -> List<Date> {
+fn any_days(edit rng: Rng, count: Int) -> List<Date> {
   firsts = ["2023-12-01", "2024-01-01", "2024-02-01", "2024-03-01", "2025-02-01"].map(day)
   var days: List<Date> = [
     days_after(pick(edit rng, firsts), pick(edit rng, [-4, -3, -2, -1, 0, 14])),
   ]
-  for at in 0..4 {
+  for at in 0..count - 1 {
     days.push(days_after(days[at], pick(edit rng, [1, 1, 28, 29, 30, 30, 31, 31])))
   }
 
@@ -120,8 +120,42 @@ fn any_breakdown(edit rng: Rng, machine: Machine, days: [Date]) -> Breakdown {
 }
 
 pub fn any_case(edit rng: Rng) -> Case {
-  days = any_days(edit rng)
+  days = any_days(edit rng, 5)
   machine = any_machine(edit rng, days)
   terms = List.filled_by(1 + rng.below(4), n => any_term(edit rng, "T{n}", machine, days))
   Case { machine, terms, breakdown: any_breakdown(edit rng, machine, days) }
+}
+
+// A case that turns on maintenance alone. Its machine works hard, and has many services and few
+// readings.
+pub fn any_serviced_case(edit rng: Rng) -> Case {
+  days = any_days(edit rng, 6)
+  var machine = Machine { in_service: days[0], parts: [Part { id: "m" }] }, usage = 0
+  for date in days[1..] {
+    usage += rng.below(3)
+    if one_in(edit rng, 5) or (date == days[5] and not one_in(edit rng, 8)) {
+      machine.readings.push(Reading { date, usage })
+    }
+
+    for task in ["oil", "air"] {
+      if not one_in(edit rng, 3) { machine.services.push(Service { task, date }) }
+    }
+  }
+
+  maintenance = ["oil", "air"].map(task => Requirement {
+    task,
+    part: "m",
+    interval: Limits {
+      months: if one_in(edit rng, 6) { 2 } else { none },
+      usage: 1 + rng.below(3),
+    },
+  })
+
+  counts_from = pick(edit rng, CountsFrom.all)
+  kind = Kind.extended(Plan { covers: ["m"], bought: days[rng.below(2)], counts_from })
+  Case {
+    machine,
+    terms: [Term { id: "T", payer: "payer of T", kind, parts: Limits {}, maintenance }],
+    breakdown: Breakdown { date: days[5], failures: [Failure { part: "m", cause: :defect }] },
+  }
 }

@@ -66,6 +66,9 @@ fn describe_exclusion(exclusion: Exclusion, charge: Charge) -> Text {
 fn describe_record(record: Record) -> Text {
   match record {
     :meter_reading(reading) => "the meter reading for {reading.date}"
-    :service(service) => "a record of {service.task} between {service.after} and {service.before}"
+    :service(gap) => {
+      besides = if gap.on_record is some(count) { ", besides the {count} on file" } else { "" }
+      "a record of {gap.task} between {gap.after} and {gap.before}{besides}"
+    }
   }
 }

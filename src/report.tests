@@ -1,4 +1,4 @@
-import ./case { Requirement, Term }
+import ./case { Requirement, Service, Term }
 import ./coverage { decide }
 import ./helpers { damage, day, factory, failure, guarantee, loader, plan, replaced }
 import ./limits { Limits }
@@ -79,6 +79,14 @@ test "a missing service is named with the gap that it falls in" {
       .lines()
       .last()
     == "  a record of oil change between 2025-06-01 and 2026-06-01"
+}
+
+test "a missing service is told apart from those on file" {
+  oil = Requirement { task: "oil", part: "engine", interval: Limits { usage: 500 } }
+  var case = loader([Term { ..factory(), maintenance: [oil] }], [failure("pump")])
+  case.machine.services = [Service { task: "oil", date: day("2025-09-01") }]
+  expect report(decide(case)).lines().last()
+    == "  a record of oil between 2025-01-01 and 2026-06-01, besides the 1 on file"
 }
 
 test "a claim with no items says so" {

@@ -30,5 +30,6 @@ pub type Record = meter_reading(MissingReading) | service(MissingService)
 
 pub data MissingReading { date: Date }
 
-// The task fell due at least once between these days.
-pub data MissingService { task: Text, after: Date, before: Date }
+// Between these days, the task fell due at least once more than it was recorded. `on_record` counts
+// the services between them, if there are any.
+pub data MissingService { task: Text, after: Date, before: Date, on_record: Int? = none }
