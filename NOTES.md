@@ -45,6 +45,9 @@ SPEC.md is a short brief. Each of these could change who pays, and the owner may
   is replaced twice in a day, the replacement that's listed last stands.
 - An assembly that's claimed is judged as a whole, whatever is excluded or was replaced inside it.
 - A service on the day or at the usage when it's due is in time.
+- A missing service is placed in the shortest run of recorded services that's sure to lack one. The
+  readings on that run's days are asked for with it, and may show another gap once they're known. Where
+  an interval has a usage, a service that's supplied needs its day's reading too.
 - A maintenance schedule runs from when the term began or the failed part was fitted, whichever is
   later. It matters only to a defect or wear, and to the damage that those do.
 - Damage is held only for its cause's records, and never for the damaged part's own maintenance.

@@ -29,12 +29,11 @@ pub fn ServiceLog.missing_records(
   for at in 1..marks.size {
     from = marks[at - 1]
     to = marks[at]
-    gap_start = finder.step(at, from, to)
-    if gap_start != at - 1 and may_overrun(requirement.interval, from, to) {
-      missing.append(missing_readings(from, to))
-    }
 
-    if gap_start is some(first) {
+    // A gap needs these too, or the services that fill it couldn't be shown to be in time.
+    if may_overrun(requirement.interval, from, to) { missing.append(missing_readings(from, to)) }
+
+    if finder.step(at, from, to) is some(first) {
       missing.push(:service(MissingService {
         task: requirement.task,
         after: marks[first].date,

@@ -77,6 +77,17 @@ test "a gap is no wider than the readings make it, and two may overlap" {
   ]
 }
 
+test "the readings at the ends of a gap are asked for with it" {
+  var case = serviced(Limits { months: 12, usage: 500 }, [])
+  case.terms[0].parts = Limits { months: 24 }
+  case.machine.readings = []
+  expect missing(case) == [reading_for("2026-06-01"), oil_between("2025-01-01", "2026-06-01")]
+
+  // However the gap is filled, this meter can't have overrun an interval.
+  case.machine.readings = [reading("2026-07-01", 500)]
+  expect missing(case) == [oil_between("2025-01-01", "2026-06-01")]
+}
+
 test "an interval too large for any meter is never overrun" {
   var case = serviced(Limits { usage: Int.max_value() }, ["2025-06-01", "2025-12-01"])
   case.terms[0].parts = Limits {}

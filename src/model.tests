@@ -44,8 +44,8 @@ pub fn usage_on(world: World, date: Date) -> Int {
 }
 
 pub fn possible_worlds(case: Case) -> List<World> {
-  // Limits go up to 3, so this lets the meter reach any limit from any reading.
-  top_usage = max(6, 3 + (case.machine.readings.map(reading => reading.usage).max() else 0))
+  // Limits and intervals go up to 3, so this lets the meter pass any of them from any reading.
+  top_usage = max(6, 4 + (case.machine.readings.map(reading => reading.usage).max() else 0))
   var worlds: List<World> = [[]]
   for date in days_in(case) {
     var longer = List<World>()

@@ -1,14 +1,15 @@
 // Checks the records that a decision asks for, against the model in model.tests.
 import random
 import time { Date }
-import ./case { Case, Failure, Requirement }
+import ./case { Case, Charge, Failure, Requirement, Service }
 import ./coverage { decide }
 import ./model {
-  Contract, World, anniversary, contract, covered_root, installed, is_within, possible_worlds,
-  usage_on,
+  Contract, World, anniversary, contract, covered_root, installed, is_in_force, is_within,
+  possible_worlds, usage_on,
 }
-import ./random_cases { any_case, any_serviced_case }
-import ./ruling { MissingService, Record }
+import ./meter { Reading }
+import ./random_cases { any_case, any_serviced_case, pick }
+import ./ruling { MissingReading, MissingService, Record }
 
 // One case in three turns on maintenance.
 fn case_for(seed: Int) -> Case {
@@ -17,7 +18,7 @@ fn case_for(seed: Int) -> Case {
 }
 
 // A term that waits for records, with the failure that began the item's chain of damage.
-data Wait { terms: Contract, root: Failure, records: List<Record> }
+data Wait { terms: Contract, root: Failure, charge: Charge, records: List<Record> }
 
 fn waits_in(case: Case) -> List<Wait> {
   var waits = List<Wait>()
@@ -29,7 +30,7 @@ fn waits_in(case: Case) -> List<Wait> {
         else panic("it was claimed")
       terms = contract(case, term)
       root = covered_root(case, terms, failure) else panic("a term waits only for what it reaches")
-      waits.push(Wait { terms, root, records })
+      waits.push(Wait { terms, root, charge: outcome.charge, records })
     }
   }
 
@@ -117,4 +118,96 @@ test "the gaps that are named are those that no meter could explain, and are as 
   }
 
   expect plain > 500 and spanning > 500
+}
+
+// Returns the days at the ends of each limit or interval that the meter may have overrun.
+fn days_that_matter(case: Case, wait: Wait, worlds: [World]) -> List<Date> {
+  var days = List<Date>()
+  if not worlds.all(world => is_in_force(case, wait.terms, wait.charge, world)) {
+    days.push(case.breakdown.date)
+    if not wait.terms.counts_from_new { days.push(wait.terms.first_day) }
+  }
+
+  for schedule in schedules(case, wait) {
+    for at in 0..schedule.days.size - 1 {
+      if worlds.all(world => schedule.is_within_usage(at, world)) { continue }
+      if at > 0 or not schedule.is_from_zero { days.push(schedule.days[at]) }
+      days.push(schedule.days[at + 1])
+    }
+  }
+
+  days
+}
+
+test "a reading is asked for just when it's unknown, and a limit or an interval turns on it" {
+  for seed in 0..9000 {
+    case = case_for(seed)
+    worlds = possible_worlds(case)
+    var all_named = Set<Record>()
+    for wait in waits_in(case) {
+      expected = days_that_matter(case, wait, worlds)
+        .filter(date => worlds.any(world => usage_on(world, date) != usage_on(worlds[0], date)))
+        .map(date => Record.meter_reading(MissingReading { date }))
+      named = wait.records.filter(record => record is :meter_reading(_))
+      expect (seed, Set.of(named)) == (seed, Set.of(expected))
+      all_named.extend(wait.records)
+    }
+
+    expect decide(case).missing_records == all_named.keys()
+  }
+}
+
+fn days_between(from: Date, to: Date) -> Int { to.day_number() - from.day_number() }
+
+// The meter on any day, if it gained one a day until it stood where the world next has it.
+fn usage_in_between(world: World, date: Date) -> Int {
+  last = world.last_where(reading => reading.date <= date) else panic("the world began earlier")
+  next = world.first_where(reading => reading.date >= date) else panic("the world ends later")
+  min(last.usage + days_between(last.date, date), next.usage)
+}
+
+// Supplies each reading that's asked for, and a service with its reading on every day of each gap.
+fn supply(edit case: Case, records: [Record], truth: World) {
+  for record in records {
+    match record {
+      :meter_reading(missing) => case.machine.readings.push(Reading {
+        date: missing.date,
+        usage: usage_on(truth, missing.date),
+      })
+      :service(gap) => for date in gap.after.through(gap.before) {
+        if date == gap.after or date == gap.before { continue }
+        case.machine.services.push(Service { task: gap.task, date })
+        case.machine.readings.push(Reading { date, usage: usage_in_between(truth, date) })
+      }
+    }
+  }
+}
+
+test "supplying what's asked for closes every gap that was named, and no reading is asked for next" {
+  var settled = 0
+  for seed in 0..9000 {
+    var case = case_for(seed), rng = random.new(seed)
+    asked = decide(case).missing_records
+    supply(edit case, asked, pick(edit rng, possible_worlds(case)))
+
+    // The new readings may show another gap, or that the meter outran an interval within a day.
+    left = decide(case).missing_records
+    for record in left {
+      :service(gap) = record else panic("seed {seed} asks for a reading in a second round")
+      is_in_filled_gap = asked.any(
+        filled => filled is :service(wider)
+          and wider.task == gap.task
+          and wider.after <= gap.after
+          and gap.before <= wider.before
+      )
+      expect not is_in_filled_gap or days_between(gap.after, gap.before) <= 1
+    }
+
+    if left.is_empty() and asked.any(record => record is :service(_)) {
+      expect decide(case).outcomes.all(outcome => outcome.verdict != :pending)
+      settled += 1
+    }
+  }
+
+  expect settled > 300
 }
