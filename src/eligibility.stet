@@ -115,10 +115,8 @@ fn missing_maintenance(warranty: Warranty, failed: FailedPart, facts: Facts) -> 
     facts.meter.on(since)
   }
 
-  end = facts.meter.on(facts.date)
-  warranty.term.maintenance
-    .filter(requirement => failed.lineage.has(requirement.part))
-    .flat_map(requirement => facts.services.missing_records(requirement, start, end))
+  required = warranty.term.maintenance.filter(requirement => failed.lineage.has(requirement.part))
+  facts.services.missing_records(required, start, facts.meter.on(facts.date))
 }
 
 // Rules on a part that was damaged by the failure of `culprit`, given the ruling on that failure.

@@ -1,8 +1,9 @@
 // Finds the gaps in the record of the maintenance that a term requires.
+import time { Date }
 import ./case { Requirement, Service }
 import ./limits { Limits, Positive, missing_readings, months_after }
 import ./meter { Mark, Meter }
-import ./ruling { MissingService, Record }
+import ./ruling { MissingOneOf, MissingService, Record }
 
 // Each task's services are in order of date, with one for each day.
 pub type ServiceLog { by_task: Map<Text, List<Mark>> }
@@ -17,30 +18,39 @@ pub fn ServiceLog.new(services: [Service], meter: Meter) -> ServiceLog {
   ServiceLog { by_task }
 }
 
-// Returns the records that it would take to show that the task was kept up from `start` to `end`.
+// Returns the records that it would take to show that the tasks were kept up from `start` to `end`.
 pub fn ServiceLog.missing_records(
   self,
-  requirement: Requirement,
+  requirements: [Requirement],
   start: Mark,
   end: Mark,
 ) -> List<Record> {
-  marks = @schedule(requirement.task, start, end)
-  var missing = List<Record>(), finder = GapFinder { interval: requirement.interval }
-  for at in 1..marks.size {
-    from = marks[at - 1]
-    to = marks[at]
+  var missing = List<Record>(), doubts = List<Doubt>()
+  for requirement in requirements {
+    task = requirement.task
+    marks = @schedule(task, start, end)
+    var finder = GapFinder { interval: requirement.interval }
+    for at in 1..marks.size {
+      from = marks[at - 1]
+      to = marks[at]
 
-    // A gap needs these too, or the services that fill it couldn't be shown to be in time.
-    if may_overrun(requirement.interval, from, to) { missing.append(missing_readings(from, to)) }
+      // A gap needs these too, or the services that fill it couldn't be shown to be in time.
+      if requirement.interval.usage is some(limit) and may_overrun(limit, from, to) {
+        missing.append(missing_readings(from, to))
+        doubts.push(Doubt { task, from, to, limit })
+      }
 
-    if finder.step(at, from, to) is some(first) {
-      missing.push(:service(MissingService {
-        task: requirement.task,
-        after: marks[first].date,
-        before: to.date,
-        on_record: Positive.of(at - first - 1),
-      }))
+      if finder.step(at, from, to) is some(first) {
+        after = marks[first].date
+        on_record = Positive.of(at - first - 1)
+        missing.push(:service(MissingService { task, after, before: to.date, on_record }))
+      }
     }
+  }
+
+  if missing.all(record => record is :meter_reading(_)) and not could_all_be_in_time(doubts) {
+    tasks = Set.of(doubts.map(doubt => doubt.task)).keys()
+    missing.push(:one_of_services(MissingOneOf { tasks, after: start.date, before: end.date }))
   }
 
   missing
@@ -54,8 +64,7 @@ fn ServiceLog.schedule(self, task: Str, start: Mark, end: Mark) -> List<Mark> {
 
 // Unlike a limit of coverage, an interval includes its end: a service at exactly 500 hours is in
 // time.
-fn may_overrun(interval: Limits, from: Mark, to: Mark) -> Bool {
-  limit = interval.usage else return false
+fn may_overrun(limit: Int, from: Mark, to: Mark) -> Bool {
   high = from.usage_until(to).high else return true
   high > limit
 }
@@ -98,4 +107,29 @@ fn GapFinder.step(edit self, at: Int, from: Mark, to: Mark) -> Int? {
   }
 
   gap_start
+}
+
+// An interval between services that the meter may have overrun.
+data Doubt { task: Text, from: Mark, to: Mark, limit: Int }
+
+// The most that the meter can have read by this day, if an interval that ends then was in time.
+data Ceiling { until: Date, usage: i128 }
+
+// Each task's record may be possible, and not all of them at once: one task's interval can hold the
+// meter down in the spring, and another's in the fall. This runs the meter as high as they allow.
+fn could_all_be_in_time(doubts: [Doubt]) -> Bool {
+  var ceilings = List<Ceiling>()
+  for doubt in doubts.sorted_by(doubt => doubt.from.date) {
+    // After the last reading, the meter needn't have moved at all.
+    high = doubt.from.meter.high else break
+    ceilings.retain(ceiling => ceiling.until >= doubt.from.date)
+    var most = i128(high)
+    for ceiling in ceilings { most = min(most, ceiling.usage) }
+
+    usage = most + doubt.limit
+    if usage < doubt.to.meter.low { return false }
+    ceilings.push(Ceiling { until: doubt.to.date, usage })
+  }
+
+  true
 }

@@ -77,6 +77,28 @@ test "a gap is no wider than the readings make it, and two may overlap" {
   ]
 }
 
+test "a service is asked for if the readings show that one is missing, but not of which task" {
+  // The air filter allows 500 hours until September, and the oil 500 from then on.
+  var case = serviced(every_500_hours, ["2025-03-01", "2025-09-01"])
+  case.terms[0].maintenance.push(Requirement {
+    task: "air",
+    part: "pump",
+    interval: every_500_hours,
+  })
+
+  for date in ["2025-09-01", "2026-03-01"] {
+    case.machine.services.push(Service { task: "air", date: day(date) })
+  }
+
+  readings = ["2025-03-01", "2025-09-01", "2026-03-01"].map(reading_for)
+  case.machine.readings[0].usage = 1000
+  expect missing(case) == readings
+
+  case.machine.readings[0].usage = 1001
+  gap = MissingOneOf { tasks: ["oil", "air"], after: day("2025-01-01"), before: day("2026-06-01") }
+  expect missing(case) == readings + [:one_of_services(gap)]
+}
+
 test "the readings at the ends of a gap are asked for with it" {
   var case = serviced(Limits { months: 12, usage: 500 }, [])
   case.terms[0].parts = Limits { months: 24 }

@@ -154,7 +154,7 @@ pub fn is_in_force(case: Case, contract: Contract, charge: Charge, world: World)
     and (limits.usage is none or usage < (limits.usage else 0))
 }
 
-fn was_maintained(case: Case, contract: Contract, root: Failure, world: World) -> Bool {
+pub fn was_maintained(case: Case, contract: Contract, root: Failure, world: World) -> Bool {
   if root.cause is :accident | :misuse { return true }
 
   first_day = max(contract.first_day, installed(case, root.part)?.date else contract.first_day)

@@ -5,7 +5,7 @@ import ./case { Case, Charge, Failure, Requirement, Service }
 import ./coverage { decide }
 import ./model {
   Contract, World, anniversary, contract, covered_root, installed, is_in_force, is_within,
-  possible_worlds, usage_on,
+  possible_worlds, usage_on, was_maintained,
 }
 import ./meter { Reading }
 import ./random_cases { any_case, any_serviced_case, pick }
@@ -174,6 +174,7 @@ fn supply(edit case: Case, records: [Record], truth: World) {
         date: missing.date,
         usage: usage_on(truth, missing.date),
       })
+      :one_of_services(_) => {}  // The readings will show which it is.
       :service(gap) => for date in gap.after.through(gap.before) {
         if date == gap.after or date == gap.before { continue }
         case.machine.services.push(Service { task: gap.task, date })
@@ -210,4 +211,35 @@ test "supplying what's asked for closes every gap that was named, and no reading
   }
 
   expect settled > 300
+}
+
+// This is the harm, whatever the rules are: the desk fetches readings that can't get anything paid.
+test "a term asks for readings alone just when some values for them would get the item covered" {
+  var of_either_task = 0
+  for seed in 0..30_000 {
+    case = case_for(seed)
+    worlds = possible_worlds(case)
+    for wait in waits_in(case) {
+      could_cover = worlds.any(
+        world => is_in_force(case, wait.terms, wait.charge, world)
+          and was_maintained(case, wait.terms, wait.root, world)
+      )
+      expect (seed, wait.records.all(record => record is :meter_reading(_))) == (seed, could_cover)
+
+      for record in wait.records {
+        :one_of_services(gap) = record else continue
+        named = schedules(case, wait).filter(schedule => gap.tasks.has(schedule.requirement.task))
+        expect named.all(schedule => schedule.gaps(worlds).is_empty())
+        expect named.all(
+          schedule => schedule.days[0] == gap.after and schedule.days.last() == gap.before
+        )
+        expect not worlds.any(
+          world => named.all(schedule => schedule.could_do(0, schedule.days.size - 1, [world]))
+        )
+        of_either_task += 1
+      }
+    }
+  }
+
+  expect of_either_task > 20
 }

@@ -70,5 +70,7 @@ fn describe_record(record: Record) -> Text {
       besides = if gap.on_record is some(count) { ", besides the {count} on file" } else { "" }
       "a record of {gap.task} between {gap.after} and {gap.before}{besides}"
     }
+    :one_of_services(gap) =>
+      "a further record of {gap.tasks.join(" or ")} between {gap.after} and {gap.before}"
   }
 }

@@ -2,6 +2,7 @@ import ./case { Requirement, Service, Term }
 import ./coverage { decide }
 import ./helpers { damage, day, factory, failure, guarantee, loader, plan, replaced }
 import ./limits { Limits }
+import ./ruling { MissingOneOf }
 
 test "each verdict comes with the reasons of the terms that didn't pay" {
   terms: List<Term> = [factory(), Term { ..plan(), parts: Limits { usage: 900 } }]
@@ -87,6 +88,12 @@ test "a missing service is told apart from those on file" {
   case.machine.services = [Service { task: "oil", date: day("2025-09-01") }]
   expect report(decide(case)).lines().last()
     == "  a record of oil between 2025-01-01 and 2026-06-01, besides the 1 on file"
+}
+
+test "a service that could be either of two is named as that" {
+  gap = MissingOneOf { tasks: ["oil", "air"], after: day("2025-01-01"), before: day("2026-06-01") }
+  expect describe_record(:one_of_services(gap))
+    == "a further record of oil or air between 2025-01-01 and 2026-06-01"
 }
 
 test "a claim with no items says so" {

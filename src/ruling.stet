@@ -26,10 +26,16 @@ pub data AgeLimit { months: Int, ended: Date }
 pub data UsageLimit { limit: Int, used_at_least: Int }
 
 // A record that the case doesn't have.
-pub type Record = meter_reading(MissingReading) | service(MissingService)
+pub type Record =
+  | meter_reading(MissingReading)
+  | service(MissingService)
+  | one_of_services(MissingOneOf)
 
 pub data MissingReading { date: Date }
 
 // Between these days, the task fell due at least once more than it was recorded. `on_record` counts
 // the services between them, if there are any.
 pub data MissingService { task: Text, after: Date, before: Date, on_record: Int? = none }
+
+// The same is true of one of these tasks, and it takes the missing readings to tell which.
+pub data MissingOneOf { tasks: List<Text>, after: Date, before: Date }
