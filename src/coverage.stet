@@ -6,7 +6,7 @@ import ./decision { Decision, Finding, Outcome, settle }
 import ./eligibility { is_in_force, rule_on_failures }
 import ./facts { Facts, Warranty }
 import ./problem { Problem }
-import ./promises { claimed_items, is_justified, is_live, items_of, may_be_billed }
+import ./promises { claimed_items, is_excluded, is_justified, is_live, items_of, may_be_billed }
 import ./ruling { Ruling }
 
 // Decides who pays for each claimed item. It fails if the case contradicts itself.
@@ -16,8 +16,8 @@ pub fn decide(case: Case) -> Decision fails Problem uses nothing {
     items_of(result.outcomes) == claimed_items(case.breakdown.failures)
   }
 
-  // Whoever is told to pay has a term that's within its limits, and pays for damage only if that
-  // term has a clause for it.
+  // Whoever is told to pay has a term that's within its limits and doesn't exclude the part, and
+  // pays for damage only if that term has a clause for it.
   claim if succeeds {
     every outcome in result.outcomes { is_justified(case, outcome) }
   }
@@ -60,6 +60,10 @@ fn review_terms(case: Case) -> List<Review> {
     // What the facts show to be in force is live by the case's own records.
     proof in_force_is_live(case, facts, warranty, :parts)
     proof in_force_is_live(case, facts, warranty, :labor)  // The same goes for labor.
+    prove every failed in facts.failed_parts {
+      warranty.scope.bars(failed.lineage) == is_excluded(case, warranty.term, failed.lineage)
+    }
+
     reviews.push(Review(warranty, facts))
   }
 

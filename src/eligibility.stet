@@ -13,6 +13,11 @@ pub fn rule_on_failures(warranty: Warranty, charge: Charge, facts: Facts) -> Lis
     if ruling is :covers { is_in_force(warranty, charge, facts) }
   }
 
+  // Nor does it cover a part that it excludes.
+  claim every at, ruling in result {
+    if ruling is :covers { not warranty.scope.bars(facts.failed_parts[at].lineage) }
+  }
+
   // Damage is covered only if the term says so, and covers the failure that did it.
   claim every at, ruling in result {
     if ruling is :covers and facts.causes.cause_of[at] is some(cause) {
@@ -27,6 +32,10 @@ pub fn rule_on_failures(warranty: Warranty, charge: Charge, facts: Facts) -> Lis
   for at in facts.causes.order {
     invariant every ruling in rulings {
       if ruling is some(:covers) { in_force is :covers }
+    }
+
+    invariant every i, ruling in rulings {
+      if ruling is some(:covers) { not warranty.scope.bars(facts.failed_parts[i].lineage) }
     }
 
     invariant every i, ruling in rulings {

@@ -4,8 +4,9 @@ import ./case { Case, Failure, Machine, Replacement, Term }
 import ./causes { Causes }
 import ./maintenance { ServiceLog }
 import ./meter { Mark, Meter }
-import ./parts { PartsTree }
+import ./parts { PartsTree, walk_is_lineage }
 import ./problem { Problem }
+import ./promises { lineage_of, names }
 import ./replacements { History }
 import ./scope { Scope }
 
@@ -35,9 +36,24 @@ pub spec fn Facts.describes(self, case: Case) -> Bool {
     and is_permutation(@meter.readings, case.machine.readings)
     and is_permutation(@resales, case.machine.resales)
     and @causes.describes(case.breakdown.failures)
+    and @failed_parts.size == case.breakdown.failures.size
+    and (every at, failed in @failed_parts { failed.describes(case, case.breakdown.failures[at]) })
     and every warranty in @warranties {
-      case.terms.has(warranty.term) and warranty.is_dated_by(case.machine, @meter)
+      case.terms.has(warranty.term)
+        and warranty.is_dated_by(case.machine, @meter)
+        and warranty.is_scoped_by(case)
     }
+}
+
+pub spec fn FailedPart.describes(self, case: Case, failure: Failure) -> Bool {
+  @failure == failure and @lineage == lineage_of(case.machine.parts, failure.part)
+}
+
+pub spec fn Warranty.is_scoped_by(self, case: Case) -> Bool {
+  every part: Text {
+    @scope.covered.has(part) == names(case, @term, part)
+      and @scope.excluded.has(part) == @term.excludes.has(part)
+  }
 }
 
 // Whether the warranty begins, and starts counting, where its kind of term should.
@@ -64,13 +80,9 @@ pub fn Facts.new(case: Case) -> Facts {
   check_failures(case.breakdown.failures)
   if first_repeat(case.terms.map(term => term.id)) is some(id) { fail Problem.duplicate_term(id) }
 
-  failed_parts = case.breakdown.failures.map(failure => {
-    lineage = tree.lineage(failure.part)
-    FailedPart { failure, lineage, origin: history.origin(lineage) }
-  })
-
+  failed_parts = locate_failures(case, tree, history)
   causes = Causes(case.breakdown.failures)
-  warranties = case.terms.map(term => Warranty(term, case.machine, tree, meter, history))
+  warranties = case.terms.map(term => Warranty(term, case, tree, meter, history))
   resales = case.machine.resales.sorted()
   services = ServiceLog(case.machine.services, meter)
   Facts {
@@ -85,20 +97,34 @@ pub fn Facts.new(case: Case) -> Facts {
   }
 }
 
+fn locate_failures(case: Case, tree: PartsTree, history: History) -> List<FailedPart> {
+  proved require tree.is_from(case.machine.parts)
+  claim if succeeds {
+    result.size == case.breakdown.failures.size
+      and every at, failed in result { failed.describes(case, case.breakdown.failures[at]) }
+  }
+
+  case.breakdown.failures.map(failure => {
+    lineage = tree.lineage(failure.part)
+    proof walk_is_lineage(case.machine.parts, tree, lineage, failure.part)
+    FailedPart { failure, lineage, origin: history.origin(lineage) }
+  })
+}
+
 fn Warranty.new(
   term: Term,
-  machine: Machine,
+  case: Case,
   tree: PartsTree,
   meter: Meter,
   history: History,
 ) -> Warranty {
-  claim if succeeds and history.is_from(machine.replacements) {
-    result.term == term and result.is_dated_by(machine, meter)
+  claim if succeeds and history.is_from(case.machine.replacements) {
+    result.term == term and result.is_dated_by(case.machine, meter) and result.is_scoped_by(case)
   }
 
   for requirement in term.maintenance { tree.check_known(requirement.part) }
 
-  in_service = machine.in_service
+  in_service = case.machine.in_service
   when_new = Mark.when_new(in_service)
   match term.kind {
     :factory(factory) => {

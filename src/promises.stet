@@ -5,6 +5,7 @@ import ./case { Case, Charge, Failure, Term }
 import ./decision { Outcome }
 import ./limits { Limits, whole_months }
 import ./meter { Reading }
+import ./parts { Part }
 
 pub spec fn claimed_items(failures: [Failure]) -> [(Text, Charge)] {
   failures.flat_map(failure => failure.charges.map(charge => (failure.part, charge)))
@@ -26,7 +27,48 @@ pub spec fn is_justified(case: Case, outcome: Outcome) -> Bool {
 
 pub spec fn may_be_billed(case: Case, term: Term, failure: Failure, charge: Charge) -> Bool {
   (if failure.cause is :damage_from(_) { term.resulting_damage != :not_covered })
+    and not is_excluded(case, term, lineage_of(case.machine.parts, failure.part))
     and is_live(case, term, charge)
+}
+
+// The part, and then each assembly that it's in, from the nearest outward.
+pub spec fn lineage_of(parts: [Part], part: Text) -> [Text] { outward(parts, part, parts.size) }
+
+pub spec fn outward(parts: [Part], part: Text, steps: Int) -> [Text] {
+  if steps > 0 and parent_of(parts, part) is some(parent) {
+    [part] + outward(parts, parent, steps - 1)
+  } else {
+    [part]
+  }
+}
+
+pub spec fn parent_of(parts: [Part], id: Text) -> Text? {
+  parts[try parts.find_where(part => part.id == id)].parent
+}
+
+// Whether the term covers this very part or assembly by name.
+pub spec fn names(case: Case, term: Term, part: Text) -> Bool {
+  match term.kind {
+    :factory(factory) => factory.covers.has(part)
+    :extended(plan) => plan.covers.has(part)
+    :guarantee(guarantee) => any replacement in case.machine.replacements {
+      replacement.id == guarantee.replacement and replacement.part == part
+    }
+  }
+}
+
+// The term excludes the part or an assembly around it, and names nothing nearer.
+pub spec fn is_excluded(case: Case, term: Term, lineage: [Text]) -> Bool {
+  any at, part in lineage {
+    term.excludes.has(part) and every nearer in 0..at { not names(case, term, lineage[nearer]) }
+  }
+}
+
+// The term names the part or an assembly around it, and excludes nothing nearer.
+pub spec fn is_listed(case: Case, term: Term, lineage: [Text]) -> Bool {
+  any at, part in lineage {
+    names(case, term, part) and every nearer in 0..at { not term.excludes.has(lineage[nearer]) }
+  }
 }
 
 pub spec fn is_live(case: Case, term: Term, charge: Charge) -> Bool {

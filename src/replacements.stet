@@ -10,7 +10,8 @@ pub type History {
 }
 
 pub spec fn History.is_from(self, replacements: [Replacement]) -> Bool {
-  every id, replacement in @by_id { replacement.id == id and replacements.has(replacement) }
+  (every id, replacement in @by_id { replacement.id == id and replacements.has(replacement) })
+    and every replacement in replacements { @by_id.get(replacement.id) == replacement }
 }
 
 pub fn History.new(replacements: [Replacement], breakdown: Breakdown, tree: PartsTree) -> History {
@@ -18,15 +19,19 @@ pub fn History.new(replacements: [Replacement], breakdown: Breakdown, tree: Part
 
   var history = History { by_id: Map(), earlier: Set(), latest_by_part: Map() }
 
-  // The sort is stable, so if a part was replaced twice in a day, the one that's listed last stays.
-  for replacement in replacements.sorted_by(replacement => replacement.date) {
+  for at, replacement in replacements {
+    invariant history.is_from(replacements[..at])
+
     tree.check_known(replacement.part)
     if history.by_id.has(replacement.id) { fail Problem.duplicate_replacement(replacement.id) }
 
     history.by_id[replacement.id] = replacement
     if came_before(replacement, breakdown) {
       history.earlier.add(replacement.id)
-      history.latest_by_part[replacement.part] = replacement
+
+      // If a part was replaced twice in a day, the one that's listed last stays.
+      latest = history.latest_by_part.get(replacement.part)?.date else replacement.date
+      if latest <= replacement.date { history.latest_by_part[replacement.part] = replacement }
     }
   }
 
