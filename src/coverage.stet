@@ -1,12 +1,15 @@
 // The library's entry point. It uses no ports, so the same case always gets the same decision.
 part coverage_proof
 
-import ./case { Case, Charge, Kind, Term }
+import ./case { Case, Charge, Failure, Kind, Term }
 import ./decision { Decision, Finding, Outcome, settle }
-import ./eligibility { is_in_force, rule_on_failures }
-import ./facts { Facts, Warranty }
+import ./eligibility { is_in_force, owns, rule_on_failures, takes_in }
+import ./facts { Facts, FailedPart, Warranty }
 import ./problem { Problem }
-import ./promises { claimed_items, is_excluded, is_justified, is_live, items_of, may_be_billed }
+import ./promises {
+  claimed_items, is_excluded, is_justified, is_listed, is_live, is_own_part, items_of,
+  may_be_billed, provides_for,
+}
 import ./ruling { Ruling }
 
 // Decides who pays for each claimed item. It fails if the case contradicts itself.
@@ -16,8 +19,8 @@ pub fn decide(case: Case) -> Decision fails Problem uses nothing {
     items_of(result.outcomes) == claimed_items(case.breakdown.failures)
   }
 
-  // Whoever is told to pay has a term that's within its limits and doesn't exclude the part, and
-  // pays for damage only if that term has a clause for it.
+  // Whoever is told to pay has a term that's within its limits, and whose wording takes in that
+  // part and the way that it failed.
   claim if succeeds {
     every outcome in result.outcomes { is_justified(case, outcome) }
   }
@@ -60,8 +63,11 @@ fn review_terms(case: Case) -> List<Review> {
     // What the facts show to be in force is live by the case's own records.
     proof in_force_is_live(case, facts, warranty, :parts)
     proof in_force_is_live(case, facts, warranty, :labor)  // The same goes for labor.
-    prove every failed in facts.failed_parts {
-      warranty.scope.bars(failed.lineage) == is_excluded(case, warranty.term, failed.lineage)
+    prove every at, failure in case.breakdown.failures {
+      takes_in(warranty, facts.failed_parts[at], facts)
+        == provides_for(case, warranty.term, failure)
+    } by {
+      taken_in_is_provided_for(case, facts, warranty, facts.failed_parts[at], failure)
     }
 
     reviews.push(Review(warranty, facts))

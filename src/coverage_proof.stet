@@ -7,6 +7,22 @@ proof fn in_force_is_live(case: Case, facts: Facts, warranty: Warranty, charge: 
   claim if is_in_force(warranty, charge, facts) { is_live(case, warranty.term, charge) }
 }
 
+proof fn taken_in_is_provided_for(
+  case: Case,
+  facts: Facts,
+  warranty: Warranty,
+  failed: FailedPart,
+  failure: Failure,
+) {
+  require warranty.is_scoped_by(case), failed.describes(case, failure, facts.history)
+
+  claim takes_in(warranty, failed, facts) == provides_for(case, warranty.term, failure)
+
+  prove warranty.scope.bars(failed.lineage) == is_excluded(case, warranty.term, failed.lineage)
+  prove warranty.scope.lists(failed.lineage) == is_listed(case, warranty.term, failed.lineage)
+  prove owns(warranty, failed, facts) == is_own_part(case, warranty.term, failed.lineage)
+}
+
 // Whether the review covers only what the case, as it was given, allows.
 spec fn Review.is_sound(self, case: Case) -> Bool {
   failures = case.breakdown.failures

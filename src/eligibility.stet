@@ -13,9 +13,9 @@ pub fn rule_on_failures(warranty: Warranty, charge: Charge, facts: Facts) -> Lis
     if ruling is :covers { is_in_force(warranty, charge, facts) }
   }
 
-  // Nor does it cover a part that it excludes.
+  // Nor does it cover a part or a cause that its wording leaves out.
   claim every at, ruling in result {
-    if ruling is :covers { not warranty.scope.bars(facts.failed_parts[at].lineage) }
+    if ruling is :covers { takes_in(warranty, facts.failed_parts[at], facts) }
   }
 
   // Damage is covered only if the term says so, and covers the failure that did it.
@@ -35,7 +35,7 @@ pub fn rule_on_failures(warranty: Warranty, charge: Charge, facts: Facts) -> Lis
     }
 
     invariant every i, ruling in rulings {
-      if ruling is some(:covers) { not warranty.scope.bars(facts.failed_parts[i].lineage) }
+      if ruling is some(:covers) { takes_in(warranty, facts.failed_parts[i], facts) }
     }
 
     invariant every i, ruling in rulings {
@@ -67,6 +67,29 @@ pub spec fn is_in_force(warranty: Warranty, charge: Charge, facts: Facts) -> Boo
     and limits.is_surely_unreached(warranty.counts_from, facts.meter.on(facts.date))
     and (warranty.term.transferable
       or every sale in facts.resales { sale <= warranty.begins or sale > facts.date })
+}
+
+// Whether the term's wording takes in this part and the way that it failed.
+pub spec fn takes_in(warranty: Warranty, failed: FailedPart, facts: Facts) -> Bool {
+  term = warranty.term
+  if warranty.scope.bars(failed.lineage) { return false }
+
+  if failed.failure.cause is :damage_from(_) {
+    term.resulting_damage == :any_part
+      or (term.resulting_damage == :own_parts and owns(warranty, failed, facts))
+  } else {
+    term.causes.has(failed.failure.cause) and owns(warranty, failed, facts)
+  }
+}
+
+pub spec fn owns(warranty: Warranty, failed: FailedPart, facts: Facts) -> Bool {
+  is_genuine = failed.origin?.source != :aftermarket
+  warranty.scope.lists(failed.lineage) and match warranty.term.kind {
+    :factory(factory) => is_genuine or factory.covers_aftermarket
+    :extended(plan) => is_genuine or plan.covers_aftermarket
+    :guarantee(guarantee) =>
+      facts.history.is_earlier(guarantee.replacement) and failed.origin?.id == guarantee.replacement
+  }
 }
 
 // Rules on whether the term was in force for this charge on the day, whichever part failed.
@@ -163,6 +186,9 @@ fn rule_on_damage(
 
 // Rules on whether the part that failed is one of the term's own, whenever and however it failed.
 fn rule_on_part(warranty: Warranty, failed: FailedPart, facts: Facts) -> Ruling {
+  claim (result is :covers) == owns(warranty, failed, facts)
+  claim (result is :excludes(:part_excluded(_))) == warranty.scope.bars(failed.lineage)
+
   match warranty.scope.standing(failed.lineage) {
     :unlisted => :does_not_apply
     :excluded(named) => :excludes(:part_excluded(named))

@@ -6,8 +6,8 @@ import ./maintenance { ServiceLog }
 import ./meter { Mark, Meter }
 import ./parts { PartsTree, walk_is_lineage }
 import ./problem { Problem }
-import ./promises { lineage_of, names }
-import ./replacements { History }
+import ./promises { came_from, lineage_of, names }
+import ./replacements { History, origin_is_true }
 import ./scope { Scope }
 
 pub type Facts {
@@ -24,6 +24,9 @@ pub type Facts {
   claim every link in @causes.cause_of {
     if link is some(cause) { cause < @failed_parts.size }
   }
+  claim every at, failed in @failed_parts {
+    (failed.failure.cause is :damage_from(_)) == (@causes.cause_of.get(at) is some(some(_)))
+  }
 
 // A failure, with its place in the tree. `origin` is none if the part came with the machine.
 pub data FailedPart { failure: Failure, lineage: List<Text>, origin: Replacement? }
@@ -37,7 +40,9 @@ pub spec fn Facts.describes(self, case: Case) -> Bool {
     and is_permutation(@resales, case.machine.resales)
     and @causes.describes(case.breakdown.failures)
     and @failed_parts.size == case.breakdown.failures.size
-    and (every at, failed in @failed_parts { failed.describes(case, case.breakdown.failures[at]) })
+    and (every at, failed in @failed_parts {
+      failed.describes(case, case.breakdown.failures[at], @history)
+    })
     and every warranty in @warranties {
       case.terms.has(warranty.term)
         and warranty.is_dated_by(case.machine, @meter)
@@ -45,8 +50,15 @@ pub spec fn Facts.describes(self, case: Case) -> Bool {
     }
 }
 
-pub spec fn FailedPart.describes(self, case: Case, failure: Failure) -> Bool {
-  @failure == failure and @lineage == lineage_of(case.machine.parts, failure.part)
+pub spec fn FailedPart.describes(self, case: Case, failure: Failure, history: History) -> Bool {
+  @failure == failure
+    and @lineage == lineage_of(case.machine.parts, failure.part)
+    and (if @origin is some(job) {
+      case.machine.replacements.has(job) and history.is_earlier(job.id)
+    })
+    and every job in case.machine.replacements {
+      came_from(case, @lineage, job) == (@origin == job)
+    }
 }
 
 pub spec fn Warranty.is_scoped_by(self, case: Case) -> Bool {
@@ -98,16 +110,20 @@ pub fn Facts.new(case: Case) -> Facts {
 }
 
 fn locate_failures(case: Case, tree: PartsTree, history: History) -> List<FailedPart> {
-  proved require tree.is_from(case.machine.parts)
+  proved require tree.is_from(case.machine.parts), history.is_from(case.machine.replacements)
+  proved require history.is_as_of(case.machine.replacements, case.breakdown)
   claim if succeeds {
-    result.size == case.breakdown.failures.size
-      and every at, failed in result { failed.describes(case, case.breakdown.failures[at]) }
+    result.size == case.breakdown.failures.size and every at, failed in result {
+      failed.describes(case, case.breakdown.failures[at], history)
+    }
   }
 
   case.breakdown.failures.map(failure => {
     lineage = tree.lineage(failure.part)
+    origin = history.origin(lineage)
     proof walk_is_lineage(case.machine.parts, tree, lineage, failure.part)
-    FailedPart { failure, lineage, origin: history.origin(lineage) }
+    proof origin_is_true(case, history, lineage, origin)
+    FailedPart { failure, lineage, origin }
   })
 }
 

@@ -1,7 +1,7 @@
 // The terms that the claims on `decide` are stated in. They read only the case as it was given, and
 // share no code with the rules.
 import time { Date }
-import ./case { Case, Charge, Failure, Term }
+import ./case { Breakdown, Case, Charge, Failure, Replacement, Term }
 import ./decision { Outcome }
 import ./limits { Limits, whole_months }
 import ./meter { Reading }
@@ -26,9 +26,71 @@ pub spec fn is_justified(case: Case, outcome: Outcome) -> Bool {
 }
 
 pub spec fn may_be_billed(case: Case, term: Term, failure: Failure, charge: Charge) -> Bool {
-  (if failure.cause is :damage_from(_) { term.resulting_damage != :not_covered })
-    and not is_excluded(case, term, lineage_of(case.machine.parts, failure.part))
-    and is_live(case, term, charge)
+  provides_for(case, term, failure) and is_live(case, term, charge)
+}
+
+// Whether the term's wording takes in this part and the way that it failed.
+pub spec fn provides_for(case: Case, term: Term, failure: Failure) -> Bool {
+  lineage = lineage_of(case.machine.parts, failure.part)
+  if is_excluded(case, term, lineage) { return false }
+
+  if failure.cause is :damage_from(_) {
+    term.resulting_damage == :any_part
+      or (term.resulting_damage == :own_parts and is_own_part(case, term, lineage))
+  } else {
+    term.causes.has(failure.cause) and is_own_part(case, term, lineage)
+  }
+}
+
+// A guarantee's own part is the very one that it was given with, and no earlier or later one.
+pub spec fn is_own_part(case: Case, term: Term, lineage: [Text]) -> Bool {
+  is_listed(case, term, lineage) and match term.kind {
+    :factory(factory) => factory.covers_aftermarket or not is_aftermarket(case, lineage)
+    :extended(plan) => plan.covers_aftermarket or not is_aftermarket(case, lineage)
+    :guarantee(guarantee) => any job in case.machine.replacements {
+      job.id == guarantee.replacement and came_from(case, lineage, job)
+    }
+  }
+}
+
+pub spec fn is_aftermarket(case: Case, lineage: [Text]) -> Bool {
+  any job in case.machine.replacements {
+    job.source == :aftermarket and came_from(case, lineage, job)
+  }
+}
+
+// Whether this replacement brought in the part that failed: no other was fitted over it later, or
+// on the same day and nearer to the part.
+pub spec fn came_from(case: Case, lineage: [Text], job: Replacement) -> Bool {
+  is_last_for_its_part(case.machine.replacements, case.breakdown, job)
+    and any depth, part in lineage {
+      part == job.part and every at in 0..lineage.size, other in case.machine.replacements {
+        if other.part == lineage[at] and was_fitted(other, case.breakdown) {
+          other.date < job.date or (other.date == job.date and depth <= at)
+        }
+      }
+    }
+}
+
+// Of two replacements of one part on one day, the one that's listed last stands.
+pub spec fn is_last_for_its_part(
+  jobs: [Replacement],
+  breakdown: Breakdown,
+  job: Replacement,
+) -> Bool {
+  was_fitted(job, breakdown) and any position, listed in jobs {
+    listed == job and every at, other in jobs {
+      if other.part == job.part and was_fitted(other, breakdown) {
+        other.date < job.date or (other.date == job.date and at <= position)
+      }
+    }
+  }
+}
+
+// Whether the replacement came before the breakdown.
+pub spec fn was_fitted(job: Replacement, breakdown: Breakdown) -> Bool {
+  job.date < breakdown.date
+    or (job.date == breakdown.date and breakdown.fitted_earlier_that_day.has(job.id))
 }
 
 // The part, and then each assembly that it's in, from the nearest outward.

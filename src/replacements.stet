@@ -1,7 +1,10 @@
 // Works out which part was in each position of the machine when it broke down.
-import ./case { Breakdown, Replacement }
+part replacements_proof
+
+import ./case { Breakdown, Case, Replacement }
 import ./parts { PartsTree }
 import ./problem { Problem }
+import ./promises { came_from, is_last_for_its_part, was_fitted }
 
 pub type History {
   by_id: Map<Text, Replacement>,
@@ -14,13 +17,40 @@ pub spec fn History.is_from(self, replacements: [Replacement]) -> Bool {
     and every replacement in replacements { @by_id.get(replacement.id) == replacement }
 }
 
+// Whether it knows which replacements came before the breakdown, and which was each part's last.
+pub spec fn History.is_as_of(self, replacements: [Replacement], breakdown: Breakdown) -> Bool {
+  (every id in @earlier { @by_id.has(id) })
+    and (every job in replacements { @earlier.has(job.id) == was_fitted(job, breakdown) })
+    and (every part, job in @latest_by_part {
+      job.part == part and is_last_for_its_part(replacements, breakdown, job)
+    })
+    and every job in replacements {
+      if was_fitted(job, breakdown) { @latest_by_part.has(job.part) }
+    }
+}
+
+// Whether this is the latest replacement along the lineage, and the nearest of that day's.
+pub spec fn History.is_origin(self, origin: Replacement?, lineage: [Text]) -> Bool {
+  job = origin else return every part in lineage { not @latest_by_part.has(part) }
+  any depth, part in lineage {
+    @latest_by_part.get(part) == job and every at in 0..lineage.size {
+      if @latest_by_part.get(lineage[at]) is some(other) {
+        other.date < job.date or (other.date == job.date and depth <= at)
+      }
+    }
+  }
+}
+
 pub fn History.new(replacements: [Replacement], breakdown: Breakdown, tree: PartsTree) -> History {
-  claim if succeeds { result.is_from(replacements) }
+  claim if succeeds {
+    result.is_from(replacements) and result.is_as_of(replacements, breakdown)
+  }
 
   var history = History { by_id: Map(), earlier: Set(), latest_by_part: Map() }
 
   for at, replacement in replacements {
     invariant history.is_from(replacements[..at])
+    invariant history.is_as_of(replacements[..at], breakdown)
 
     tree.check_known(replacement.part)
     if history.by_id.has(replacement.id) { fail Problem.duplicate_replacement(replacement.id) }
@@ -44,7 +74,9 @@ pub fn History.new(replacements: [Replacement], breakdown: Breakdown, tree: Part
 
 // A replacement on the day of the breakdown is its repair, unless the technician says otherwise.
 fn came_before(replacement: Replacement, breakdown: Breakdown) -> Bool {
-  replacement.date < breakdown.date or breakdown.fitted_earlier_that_day.has(replacement.id)
+  if replacement.date != breakdown.date { return replacement.date < breakdown.date }
+
+  breakdown.fitted_earlier_that_day.has(replacement.id)
 }
 
 pub fn History.get(self, id: Str) -> Replacement {
@@ -56,8 +88,12 @@ pub fn History.is_earlier(self, id: Str) -> Bool { @earlier.has(id) }
 // Returns the replacement that brought in the part with this lineage, or none if it's the original.
 // A new assembly replaces all that's in it, apart from a part that got its own on the same day.
 pub fn History.origin(self, lineage: [Text]) -> Replacement? {
+  claim @is_origin(result, lineage)
+
   var origin: Replacement? = none
-  for part in lineage {
+  for at, part in lineage {
+    invariant @is_origin(origin, lineage[..at])
+
     replacement = @latest_by_part.get(part) else continue
     if origin is some(nearer) and nearer.date >= replacement.date { continue }
     origin = replacement
