@@ -21,7 +21,9 @@ spec fn is_link(failure: Failure, link: Size?, failures: [Failure]) -> Bool {
 }
 
 pub fn Causes.new(failures: [Failure]) -> Causes {
-  claim if succeeds { result.describes(failures) }
+  claim if succeeds {
+    result.describes(failures) and result.order.size == failures.size
+  }
 
   var positions = Map<Text, Size>()
   for at, failure in failures {

@@ -3,12 +3,12 @@ part coverage_proof
 
 import ./case { Case, Charge, Failure, Kind, Term }
 import ./decision { Decision, Finding, Outcome, settle }
-import ./eligibility { is_in_force, owns, rule_on_failures, takes_in }
+import ./eligibility { is_in_force, owns, rule_on_failures, takes_in, takes_in_chain }
 import ./facts { Facts, FailedPart, Warranty }
 import ./problem { Problem }
 import ./promises {
   claimed_items, is_excluded, is_justified, is_listed, is_live, is_own_part, items_of,
-  may_be_billed, provides_for,
+  may_be_billed, provides_for, reaches, reaches_within, has_no_repeats,
 }
 import ./ruling { Ruling }
 
@@ -19,8 +19,11 @@ pub fn decide(case: Case) -> Decision fails Problem uses nothing {
     items_of(result.outcomes) == claimed_items(case.breakdown.failures)
   }
 
+  // No item is claimed twice, so none can be paid twice.
+  claim if succeeds { has_no_repeats(case.breakdown.failures) }
+
   // Whoever is told to pay has a term that's within its limits, and whose wording takes in that
-  // part and the way that it failed.
+  // part and the way that it failed. For damage, the same is true of each failure that led to it.
   claim if succeeds {
     every outcome in result.outcomes { is_justified(case, outcome) }
   }
@@ -52,6 +55,7 @@ fn settle_failure(case: Case, at: Size, reviews: [Review]) -> List<Outcome> {
 
 // Returns a review for each term, in the order that they pay.
 fn review_terms(case: Case) -> List<Review> {
+  claim if succeeds { has_no_repeats(case.breakdown.failures) }
   claim if succeeds {
     every review in result { review.is_sound(case) }
   }
@@ -64,10 +68,10 @@ fn review_terms(case: Case) -> List<Review> {
     proof in_force_is_live(case, facts, warranty, :parts)
     proof in_force_is_live(case, facts, warranty, :labor)  // The same goes for labor.
     prove every at, failure in case.breakdown.failures {
-      takes_in(warranty, facts.failed_parts[at], facts)
-        == provides_for(case, warranty.term, failure)
+      takes_in_chain(warranty, at, facts, facts.failed_parts.size)
+        == reaches(case, warranty.term, failure)
     } by {
-      taken_in_is_provided_for(case, facts, warranty, facts.failed_parts[at], failure)
+      chain_is_reached(case, facts, warranty, at, facts.failed_parts.size)
     }
 
     reviews.push(Review(warranty, facts))

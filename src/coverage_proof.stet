@@ -23,6 +23,26 @@ proof fn taken_in_is_provided_for(
   prove owns(warranty, failed, facts) == is_own_part(case, warranty.term, failed.lineage)
 }
 
+proof fn chain_is_reached(case: Case, facts: Facts, warranty: Warranty, at: Int, links: Int) {
+  require facts.describes(case), warranty.is_scoped_by(case)
+  require 0 <= at < case.breakdown.failures.size, links >= 0
+  decreases links
+
+  claim takes_in_chain(warranty, at, facts, links)
+    == reaches_within(case, warranty.term, case.breakdown.failures[at], links)
+
+  taken_in_is_provided_for(
+    case,
+    facts,
+    warranty,
+    facts.failed_parts[at],
+    case.breakdown.failures[at],
+  )
+  if links > 0 and facts.causes.cause_of[at] is some(cause) {
+    chain_is_reached(case, facts, warranty, cause, links - 1)
+  }
+}
+
 // Whether the review covers only what the case, as it was given, allows.
 spec fn Review.is_sound(self, case: Case) -> Bool {
   failures = case.breakdown.failures

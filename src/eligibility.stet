@@ -13,9 +13,9 @@ pub fn rule_on_failures(warranty: Warranty, charge: Charge, facts: Facts) -> Lis
     if ruling is :covers { is_in_force(warranty, charge, facts) }
   }
 
-  // Nor does it cover a part or a cause that its wording leaves out.
+  // Nor does it cover a part or a cause that its wording leaves out, at any link of a chain.
   claim every at, ruling in result {
-    if ruling is :covers { takes_in(warranty, facts.failed_parts[at], facts) }
+    if ruling is :covers { takes_in_chain(warranty, at, facts, result.size) }
   }
 
   // Damage is covered only if the term says so, and covers the failure that did it.
@@ -29,13 +29,13 @@ pub fn rule_on_failures(warranty: Warranty, charge: Charge, facts: Facts) -> Lis
 
   var rulings = List<Ruling?>()
   rulings.grow_to(facts.failed_parts.size, none)
-  for at in facts.causes.order {
+  for step, at in facts.causes.order {
     invariant every ruling in rulings {
       if ruling is some(:covers) { in_force is :covers }
     }
 
-    invariant every i, ruling in rulings {
-      if ruling is some(:covers) { takes_in(warranty, facts.failed_parts[i], facts) }
+    invariant every i in 0..rulings.size, links in step..=rulings.size {
+      if rulings[i] is some(:covers) { takes_in_chain(warranty, i, facts, links) }
     }
 
     invariant every i, ruling in rulings {
@@ -67,6 +67,17 @@ pub spec fn is_in_force(warranty: Warranty, charge: Charge, facts: Facts) -> Boo
     and limits.is_surely_unreached(warranty.counts_from, facts.meter.on(facts.date))
     and (warranty.term.transferable
       or every sale in facts.resales { sale <= warranty.begins or sale > facts.date })
+}
+
+// Whether the term's wording takes in the failure at this position, and each that led to it.
+pub spec fn takes_in_chain(warranty: Warranty, at: Int, facts: Facts, links: Int) -> Bool {
+  decreases max(links, 0)
+
+  0 <= at < facts.failed_parts.size
+    and takes_in(warranty, facts.failed_parts[at], facts)
+    and if facts.causes.cause_of[at] is some(cause) {
+      links > 0 and takes_in_chain(warranty, cause, facts, links - 1)
+    }
 }
 
 // Whether the term's wording takes in this part and the way that it failed.

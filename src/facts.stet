@@ -6,7 +6,7 @@ import ./maintenance { ServiceLog }
 import ./meter { Mark, Meter }
 import ./parts { PartsTree, walk_is_lineage }
 import ./problem { Problem }
-import ./promises { came_from, lineage_of, names }
+import ./promises { came_from, has_no_repeats, lineage_of, names }
 import ./replacements { History, origin_is_true }
 import ./scope { Scope }
 
@@ -21,6 +21,7 @@ pub type Facts {
   pub readonly warranties: List<Warranty>,
 }
   claim @causes.cause_of.size == @failed_parts.size
+  claim @causes.order.size == @failed_parts.size
   claim every link in @causes.cause_of {
     if link is some(cause) { cause < @failed_parts.size }
   }
@@ -38,6 +39,7 @@ pub spec fn Facts.describes(self, case: Case) -> Bool {
   @date == case.breakdown.date
     and is_permutation(@meter.readings, case.machine.readings)
     and is_permutation(@resales, case.machine.resales)
+    and has_no_repeats(case.breakdown.failures)
     and @causes.describes(case.breakdown.failures)
     and @failed_parts.size == case.breakdown.failures.size
     and (every at, failed in @failed_parts {
@@ -164,6 +166,8 @@ fn Warranty.new(
 
 // An item that's claimed twice could be paid twice.
 fn check_failures(failures: [Failure]) {
+  claim succeeds == has_no_repeats(failures)
+
   if first_repeat(failures.map(failure => failure.part)) is some(part) {
     fail Problem.claimed_twice(part)
   }
@@ -174,8 +178,12 @@ fn check_failures(failures: [Failure]) {
 }
 
 fn first_repeat<T: Key + Copy + Owned>(items: [T]) -> T? {
+  claim (result is none) == items.all_distinct(item => item)
+
   var seen = Set<T>()
-  for item in items {
+  for at, item in items {
+    invariant every each in seen { items[..at].has(each) }
+
     if seen.has(item) { return item }
     seen.add(item)
   }

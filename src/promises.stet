@@ -11,6 +11,11 @@ pub spec fn claimed_items(failures: [Failure]) -> [(Text, Charge)] {
   failures.flat_map(failure => failure.charges.map(charge => (failure.part, charge)))
 }
 
+pub spec fn has_no_repeats(failures: [Failure]) -> Bool {
+  failures.all_distinct(failure => failure.part)
+    and every failure in failures { failure.charges.all_distinct(charge => charge) }
+}
+
 pub spec fn items_of(outcomes: [Outcome]) -> [(Text, Charge)] {
   outcomes.map(outcome => (outcome.part, outcome.charge))
 }
@@ -26,7 +31,25 @@ pub spec fn is_justified(case: Case, outcome: Outcome) -> Bool {
 }
 
 pub spec fn may_be_billed(case: Case, term: Term, failure: Failure, charge: Charge) -> Bool {
-  provides_for(case, term, failure) and is_live(case, term, charge)
+  reaches(case, term, failure) and is_live(case, term, charge)
+}
+
+// Whether the term provides for this failure, for the one that caused it, and so on back to a part
+// that failed by itself.
+pub spec fn reaches(case: Case, term: Term, failure: Failure) -> Bool {
+  reaches_within(case, term, failure, case.breakdown.failures.size)
+}
+
+pub spec fn reaches_within(case: Case, term: Term, failure: Failure, links: Int) -> Bool {
+  decreases max(links, 0)
+
+  if not provides_for(case, term, failure) { return false }
+
+  :damage_from(part) = failure.cause else return true
+  failures = case.breakdown.failures
+  links > 0
+    and failures.find_where(other => other.part == part) is some(culprit)
+    and reaches_within(case, term, failures[culprit], links - 1)
 }
 
 // Whether the term's wording takes in this part and the way that it failed.
