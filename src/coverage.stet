@@ -3,12 +3,15 @@ part coverage_proof
 
 import ./case { Case, Charge, Failure, Kind, Term }
 import ./decision { Decision, Finding, Outcome, settle }
-import ./eligibility { is_in_force, owns, rule_on_failures, takes_in, takes_in_chain }
+import ./eligibility {
+  is_due, is_in_force, may_be_in_force, owns, rule_on_failures, takes_in, takes_in_chain,
+}
 import ./facts { Facts, FailedPart, Warranty }
 import ./problem { Problem }
 import ./promises {
-  claimed_items, is_excluded, is_justified, is_listed, is_live, is_own_part, items_of,
-  may_be_billed, provides_for, reaches, reaches_within, has_no_repeats,
+  claimed_items, has_no_repeats, is_excluded, is_explained, is_fair, is_justified, is_listed,
+  is_live, is_own_part, items_of, may_be_billed, may_cover, mentions, provides_for, reaches,
+  reaches_within,
 }
 import ./ruling { Ruling }
 
@@ -28,6 +31,16 @@ pub fn decide(case: Case) -> Decision fails Problem uses nothing {
     every outcome in result.outcomes { is_justified(case, outcome) }
   }
 
+  // An item that a term covers, or may cover, is never turned away.
+  claim if succeeds {
+    every outcome in result.outcomes { is_fair(case, outcome) }
+  }
+
+  // An item that isn't paid is told why.
+  claim if succeeds {
+    every outcome in result.outcomes { is_explained(case, outcome) }
+  }
+
   reviews = review_terms(case)
   var outcomes = List<Outcome>()
   for at in 0..case.breakdown.failures.size {
@@ -41,40 +54,48 @@ pub fn decide(case: Case) -> Decision fails Problem uses nothing {
 
 // Returns an outcome for each charge that's claimed for the failure at this position.
 fn settle_failure(case: Case, at: Size, reviews: [Review]) -> List<Outcome> {
-  proved require at < case.breakdown.failures.size
-  proved require every review in reviews { review.is_sound(case) }
+  proved require at < case.breakdown.failures.size, are_true_to(reviews, case)
   spec claimed = case.breakdown.failures[at]
   claim items_of(result) == claimed.charges.map(charge => (claimed.part, charge))
-  claim every outcome in result { is_justified(case, outcome) }
+  claim every outcome in result {
+    is_justified(case, outcome) and is_fair(case, outcome) and is_explained(case, outcome)
+  }
+
+  case.breakdown.failures[at].charges.map(charge => settle_item(case, at, charge, reviews))
+}
+
+fn settle_item(case: Case, at: Size, charge: Charge, reviews: [Review]) -> Outcome {
+  proved require at < case.breakdown.failures.size, are_true_to(reviews, case)
+  claim result.part == case.breakdown.failures[at].part and result.charge == charge
+  claim is_justified(case, result) and is_fair(case, result) and is_explained(case, result)
 
   failure = case.breakdown.failures[at]
-  failure.charges.map(
-    charge => settle(failure.part, charge, reviews.map(review => review.finding(at, charge)))
-  )
+  findings = reviews.map(review => review.finding(at, charge))
+  prove every i, finding in findings {
+    finding.term == reviews[i].term.id
+      and is_true_ruling(finding.ruling, case, reviews[i].term, failure, charge)
+  }
+
+  settle(failure.part, charge, findings)
 }
 
 // Returns a review for each term, in the order that they pay.
 fn review_terms(case: Case) -> List<Review> {
-  claim if succeeds { has_no_repeats(case.breakdown.failures) }
-  claim if succeeds {
-    every review in result { review.is_sound(case) }
-  }
+  claim if succeeds { are_true_to(result, case) }
 
   facts = Facts(case)
   in_order = facts.warranties.sorted_by(warranty => precedence(warranty.term.kind))
   var reviews = List<Review>()
-  for warranty in in_order {
-    // What the facts show to be in force is live by the case's own records.
-    proof in_force_is_live(case, facts, warranty, :parts)
-    proof in_force_is_live(case, facts, warranty, :labor)  // The same goes for labor.
-    prove every at, failure in case.breakdown.failures {
-      takes_in_chain(warranty, at, facts, facts.failed_parts.size)
-        == reaches(case, warranty.term, failure)
-    } by {
-      chain_is_reached(case, facts, warranty, at, facts.failed_parts.size)
+  for at, warranty in in_order {
+    invariant reviews.size == at
+    invariant every i, review in reviews {
+      review.term == in_order[i].term and review.is_true_to(case)
     }
 
-    reviews.push(Review(warranty, facts))
+    review = Review(warranty, facts)
+    proof rulings_are_true(review.parts, case, facts, warranty, :parts)
+    proof rulings_are_true(review.labor, case, facts, warranty, :labor)
+    reviews.push(review)
   }
 
   reviews

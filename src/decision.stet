@@ -38,6 +38,11 @@ pub fn settle(part: Str, charge: Charge, findings: [Finding]) -> Outcome {
     :no_term => findings.all(finding => finding.ruling is :does_not_apply)
   }
 
+  // If nobody pays, every term that applies says why.
+  claim if result.verdict is not :covered(_) {
+    result.passed_over == findings.filter(finding => finding.ruling is not :does_not_apply)
+  }
+
   paying = findings.find_where(finding => finding.ruling is :covers)
   asked_first = findings[..(paying else findings.size)]
   passed_over = asked_first.filter(finding => finding.ruling is not :does_not_apply)

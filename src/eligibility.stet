@@ -8,14 +8,15 @@ import ./ruling { Record, Ruling }
 pub fn rule_on_failures(warranty: Warranty, charge: Charge, facts: Facts) -> List<Ruling> {
   claim result.size == facts.failed_parts.size
 
-  // A term that isn't in force covers nothing, whether the part failed by itself or was damaged.
-  claim every ruling in result {
-    if ruling is :covers { is_in_force(warranty, charge, facts) }
+  claim every at, ruling in result {
+    is_due(ruling, warranty, charge, facts.failed_parts[at], facts)
   }
 
-  // Nor does it cover a part or a cause that its wording leaves out, at any link of a chain.
+  // The item stays open just if the term may be in force, and its wording takes in the whole chain.
   claim every at, ruling in result {
-    if ruling is :covers { takes_in_chain(warranty, at, facts, result.size) }
+    ruling.is_open()
+      == (may_be_in_force(warranty, charge, facts)
+        and takes_in_chain(warranty, at, facts, result.size))
   }
 
   // Damage is covered only if the term says so, and covers the failure that did it.
@@ -30,12 +31,16 @@ pub fn rule_on_failures(warranty: Warranty, charge: Charge, facts: Facts) -> Lis
   var rulings = List<Ruling?>()
   rulings.grow_to(facts.failed_parts.size, none)
   for step, at in facts.causes.order {
-    invariant every ruling in rulings {
-      if ruling is some(:covers) { in_force is :covers }
+    invariant every i, ruled in rulings {
+      if ruled is some(ruling) {
+        is_due(ruling, warranty, charge, facts.failed_parts[i], facts)
+      }
     }
 
     invariant every i in 0..rulings.size, links in step..=rulings.size {
-      if rulings[i] is some(:covers) { takes_in_chain(warranty, i, facts, links) }
+      if rulings[i] is some(ruling) {
+        ruling.is_open() == (in_force.is_open() and takes_in_chain(warranty, i, facts, links))
+      }
     }
 
     invariant every i, ruling in rulings {
@@ -61,10 +66,39 @@ pub fn rule_on_failures(warranty: Warranty, charge: Charge, facts: Facts) -> Lis
   rulings.map(ruling => ruling else panic("the order has every failure"))
 }
 
+// What's true of any ruling, whether the part failed by itself or was damaged.
+pub spec fn is_due(
+  ruling: Ruling,
+  warranty: Warranty,
+  charge: Charge,
+  failed: FailedPart,
+  facts: Facts,
+) -> Bool {
+  match ruling {
+    :covers => is_in_force(warranty, charge, facts)
+    :needs(records) => not records.is_empty()
+      and not (is_in_force(warranty, charge, facts) and warranty.term.maintenance.is_empty())
+    :excludes(_) => true
+    :does_not_apply =>
+      not warranty.scope.lists(failed.lineage) and not warranty.scope.bars(failed.lineage)
+  }
+}
+
 pub spec fn is_in_force(warranty: Warranty, charge: Charge, facts: Facts) -> Bool {
   warranty.term.limits(charge) is some(limits)
-    and warranty.begins <= facts.date
+    and is_held(warranty, facts)
     and limits.is_surely_unreached(warranty.counts_from, facts.meter.on(facts.date))
+}
+
+pub spec fn may_be_in_force(warranty: Warranty, charge: Charge, facts: Facts) -> Bool {
+  warranty.term.limits(charge) is some(limits)
+    and is_held(warranty, facts)
+    and not limits.is_surely_reached(warranty.counts_from, facts.meter.on(facts.date))
+}
+
+// Whether the term has begun, and no sale has ended it.
+pub spec fn is_held(warranty: Warranty, facts: Facts) -> Bool {
+  warranty.begins <= facts.date
     and (warranty.term.transferable
       or every sale in facts.resales { sale <= warranty.begins or sale > facts.date })
 }
@@ -106,6 +140,8 @@ pub spec fn owns(warranty: Warranty, failed: FailedPart, facts: Facts) -> Bool {
 // Rules on whether the term was in force for this charge on the day, whichever part failed.
 fn rule_on_term(warranty: Warranty, charge: Charge, facts: Facts) -> Ruling {
   claim (result is :covers) == is_in_force(warranty, charge, facts)
+  claim result.is_open() == may_be_in_force(warranty, charge, facts)
+  claim result is :covers | :excludes(_) | :needs([_, ..])
 
   limits = warranty.term.limits(charge) else return :excludes(:charge_not_covered)
   if facts.date < warranty.begins { return :excludes(:not_begun(warranty.begins)) }
@@ -151,6 +187,8 @@ table maintenance_matters(cause: Cause) -> Bool {
 // Only the maintenance of the part that failed counts, since the term began and that part was
 // fitted.
 fn missing_maintenance(warranty: Warranty, failed: FailedPart, facts: Facts) -> List<Record> {
+  claim if warranty.term.maintenance.is_empty() { result.is_empty() }
+
   since = max(warranty.begins, failed.origin?.date else warranty.begins)
   start = if since == warranty.counts_from.date {
     warranty.counts_from
@@ -199,6 +237,9 @@ fn rule_on_damage(
 fn rule_on_part(warranty: Warranty, failed: FailedPart, facts: Facts) -> Ruling {
   claim (result is :covers) == owns(warranty, failed, facts)
   claim (result is :excludes(:part_excluded(_))) == warranty.scope.bars(failed.lineage)
+  claim result is not :needs(_)
+  claim (result is :does_not_apply)
+    == (not warranty.scope.lists(failed.lineage) and not warranty.scope.bars(failed.lineage))
 
   match warranty.scope.standing(failed.lineage) {
     :unlisted => :does_not_apply

@@ -39,16 +39,16 @@ pub spec fn Facts.describes(self, case: Case) -> Bool {
   @date == case.breakdown.date
     and is_permutation(@meter.readings, case.machine.readings)
     and is_permutation(@resales, case.machine.resales)
+    and case.machine.replacements.all_distinct(job => job.id)
     and has_no_repeats(case.breakdown.failures)
     and @causes.describes(case.breakdown.failures)
     and @failed_parts.size == case.breakdown.failures.size
     and (every at, failed in @failed_parts {
       failed.describes(case, case.breakdown.failures[at], @history)
     })
+    and @warranties.map(warranty => warranty.term) == case.terms
     and every warranty in @warranties {
-      case.terms.has(warranty.term)
-        and warranty.is_dated_by(case.machine, @meter)
-        and warranty.is_scoped_by(case)
+      warranty.is_dated_by(case.machine, @meter) and warranty.is_scoped_by(case)
     }
 }
 

@@ -42,6 +42,7 @@ pub fn months_after(start: Date, months: Positive) -> Date? {
 pub fn Limits.rule(self, start: Mark, failed: Date, meter: Meter) -> Ruling {
   claim (result is :covers) == @is_surely_unreached(start, meter.on(failed))
   claim (result is :excludes(_)) == @is_surely_reached(start, meter.on(failed))
+  claim result is :covers | :excludes(_) | :needs([_, ..])
 
   if @months is some(months)
       and months_after(start.date, months) is some(ended)

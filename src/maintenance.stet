@@ -25,6 +25,8 @@ pub fn ServiceLog.missing_records(
   start: Mark,
   end: Mark,
 ) -> List<Record> {
+  claim if requirements.is_empty() { result.is_empty() }
+
   var missing = List<Record>(), doubts = List<Doubt>()
   for requirement in requirements {
     task = requirement.task
@@ -118,6 +120,8 @@ data Ceiling { until: Date, usage: i128 }
 // Each task's record may be possible, and not all of them at once: one task's interval can hold the
 // meter down in the spring, and another's in the fall. This runs the meter as high as they allow.
 fn could_all_be_in_time(doubts: [Doubt]) -> Bool {
+  claim if doubts.is_empty() { result }
+
   var ceilings = List<Ceiling>()
   for doubt in doubts.sorted_by(doubt => doubt.from.date) {
     // After the last reading, the meter needn't have moved at all.

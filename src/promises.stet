@@ -30,8 +30,52 @@ pub spec fn is_justified(case: Case, outcome: Outcome) -> Bool {
   }
 }
 
+// An item is turned away only if no term may cover it, and is paid if one surely does. Maintenance
+// can hold an item, but can't turn it away.
+pub spec fn is_fair(case: Case, outcome: Outcome) -> Bool {
+  every term in case.terms, failure in case.breakdown.failures {
+    if failure.part == outcome.part and outcome.verdict is not :covered(_) {
+      (if may_cover(case, term, failure, outcome.charge) { outcome.verdict is :pending })
+        and if may_be_billed(case, term, failure, outcome.charge) {
+          not term.maintenance.is_empty()
+        }
+    }
+  }
+}
+
+// An item that isn't paid comes with a reason.
+pub spec fn is_explained(case: Case, outcome: Outcome) -> Bool {
+  match outcome.verdict {
+    :covered(_) => true
+    :pending => any term in case.terms, failure in case.breakdown.failures, finding in outcome.passed_over {
+      failure.part == outcome.part
+        and may_cover(case, term, failure, outcome.charge)
+        and finding.term == term.id
+        and finding.ruling is :needs([_, ..])
+    }
+    :excluded => (any finding in outcome.passed_over { finding.ruling is :excludes(_) })
+      and every term in case.terms {
+        if mentions(case, term, outcome.part) {
+          any finding in outcome.passed_over {
+            finding.term == term.id and finding.ruling is :excludes(_)
+          }
+        }
+      }
+    :no_term => every term in case.terms { not mentions(case, term, outcome.part) }
+  }
+}
+
+pub spec fn mentions(case: Case, term: Term, part: Text) -> Bool {
+  lineage = lineage_of(case.machine.parts, part)
+  is_listed(case, term, lineage) or is_excluded(case, term, lineage)
+}
+
 pub spec fn may_be_billed(case: Case, term: Term, failure: Failure, charge: Charge) -> Bool {
-  reaches(case, term, failure) and is_live(case, term, charge)
+  reaches(case, term, failure) and is_live(case, term, charge, :surely)
+}
+
+pub spec fn may_cover(case: Case, term: Term, failure: Failure, charge: Charge) -> Bool {
+  reaches(case, term, failure) and is_live(case, term, charge, :possibly)
 }
 
 // Whether the term provides for this failure, for the one that caused it, and so on back to a part
@@ -156,16 +200,25 @@ pub spec fn is_listed(case: Case, term: Term, lineage: [Text]) -> Bool {
   }
 }
 
-pub spec fn is_live(case: Case, term: Term, charge: Charge) -> Bool {
+// Whether the readings have to show that usage is under its limit, or only to leave that open.
+pub spec type Certainty = surely | possibly
+
+pub spec fn is_live(case: Case, term: Term, charge: Charge, certainty: Certainty) -> Bool {
   in_service = case.machine.in_service
   limits = (if charge == :parts { term.parts } else { term.labor }) else return false
   match term.kind {
-    :factory(_) => is_live_since(case, term, limits, in_service, true)
-    :extended(plan) =>
-      is_live_since(case, term, limits, max(plan.bought, in_service), plan.counts_from == :new)
+    :factory(_) => is_live_since(case, term, limits, in_service, true, certainty)
+    :extended(plan) => is_live_since(
+      case,
+      term,
+      limits,
+      max(plan.bought, in_service),
+      plan.counts_from == :new,
+      certainty,
+    )
     :guarantee(guarantee) => any replacement in case.machine.replacements {
       replacement.id == guarantee.replacement
-        and is_live_since(case, term, limits, max(replacement.date, in_service), false)
+        and is_live_since(case, term, limits, max(replacement.date, in_service), false, certainty)
     }
   }
 }
@@ -177,6 +230,7 @@ pub spec fn is_live_since(
   limits: Limits,
   begins: Date,
   from_new: Bool,
+  certainty: Certainty,
 ) -> Bool {
   machine = case.machine
   failed = case.breakdown.date
@@ -186,10 +240,11 @@ pub spec fn is_live_since(
       whole_months(if from_new { machine.in_service } else { begins }, failed) < months
     })
     and if limits.usage is some(limit) {
-      if from_new {
-        reads_under(machine.readings, failed, limit)
-      } else {
-        gains_under(machine.readings, begins, failed, limit)
+      match certainty {
+        :surely if from_new => reads_under(machine.readings, failed, limit)
+        :surely => gains_under(machine.readings, begins, failed, limit)
+        :possibly if from_new => not reads_at_least(machine.readings, failed, limit)
+        :possibly => not gains_at_least(machine.readings, begins, failed, limit)
       }
     }
 }
@@ -203,5 +258,17 @@ pub spec fn reads_under(readings: [Reading], date: Date, limit: Int) -> Bool {
 pub spec fn gains_under(readings: [Reading], from: Date, to: Date, limit: Int) -> Bool {
   from == to or reads_under(readings, to, limit) or any before in readings {
     before.date <= from and reads_under(readings, to, before.usage + limit)
+  }
+}
+
+// Whether a reading from this day or earlier has reached the limit.
+pub spec fn reads_at_least(readings: [Reading], date: Date, limit: Int) -> Bool {
+  any reading in readings { reading.date <= date and reading.usage >= limit }
+}
+
+// Whether two readings from within these days are the limit or more apart.
+pub spec fn gains_at_least(readings: [Reading], from: Date, to: Date, limit: Int) -> Bool {
+  any first in readings {
+    first.date >= from and reads_at_least(readings, to, first.usage + limit)
   }
 }

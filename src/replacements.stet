@@ -14,6 +14,7 @@ pub type History {
 
 pub spec fn History.is_from(self, replacements: [Replacement]) -> Bool {
   (every id, replacement in @by_id { replacement.id == id and replacements.has(replacement) })
+    and replacements.all_distinct(replacement => replacement.id)
     and every replacement in replacements { @by_id.get(replacement.id) == replacement }
 }
 

@@ -8,6 +8,9 @@ pub type Ruling =
   | excludes(Exclusion)  // No record that's missing could change this.
   | does_not_apply       // The term isn't about this part.
 
+// Whether the term covers the item, or still may.
+pub spec fn Ruling.is_open(self) -> Bool { self is :covers | :needs(_) }
+
 pub type Exclusion =
   | part_excluded(Text)     // This holds the part, or the assembly around it, that the term names.
   | aftermarket_part(Text)  // This holds the id of the replacement that brought it in.
