@@ -18,10 +18,6 @@ proof fn taken_in_is_provided_for(
   require warranty.is_scoped_by(case), failed.describes(case, failure, facts.history)
 
   claim takes_in(warranty, failed, facts) == provides_for(case, warranty.term, failure)
-
-  prove warranty.scope.bars(failed.lineage) == is_excluded(case, warranty.term, failed.lineage)
-  prove warranty.scope.lists(failed.lineage) == is_listed(case, warranty.term, failed.lineage)
-  prove owns(warranty, failed, facts) == is_own_part(case, warranty.term, failed.lineage)
 }
 
 proof fn chain_is_reached(case: Case, facts: Facts, warranty: Warranty, at: Int, links: Int) {

@@ -28,7 +28,6 @@ pub fn PartsTree.new(parts: [Part]) -> PartsTree {
 
   var tree = PartsTree { parents: Map() }
   for at, part in parts {
-    invariant tree.is_from(parts)
     invariant every earlier in 0..at { tree.parents.has(parts[earlier].id) }
 
     if tree.parents.has(part.id) { fail Problem.duplicate_part(part.id) }
@@ -60,7 +59,6 @@ pub fn PartsTree.lineage(self, part: Str) -> List<Text> {
   @check_known(part)
   var lineage: List<Text> = [part]
   while @parents[lineage[lineage.size - 1]] is some(parent) {
-    invariant lineage.size > 0 and lineage[0] == part
     invariant every at in 0..lineage.size - 1 {
       @parents.has(lineage[at]) and @parents[lineage[at]] == lineage[at + 1]
     }

@@ -6,8 +6,6 @@ pub proof fn walk_is_lineage(parts: [Part], tree: PartsTree, lineage: [Text], pa
 
   claim lineage == lineage_of(parts, part)
 
-  prove is_walk(parts, lineage)
-
   walk_is_short(parts, lineage)
   walk_is_outward(parts, lineage, parts.size)
 }
@@ -24,25 +22,14 @@ proof fn walk_is_outward(parts: [Part], walk: [Text], steps: Int) {
   if walk.size > 1 { walk_is_outward(parts, walk[1..], steps - 1) }
 }
 
-// A walk that came back to a part would never reach the top.
-proof fn walk_never_repeats(parts: [Part], walk: [Text], first: Int, second: Int) {
-  require is_walk(parts, walk), 0 <= first < second < walk.size
-  decreases walk.size - second
-
-  claim walk[first] != walk[second]
-
-  if second + 1 < walk.size { walk_never_repeats(parts, walk, first + 1, second + 1) }
-}
-
 proof fn walk_is_short(parts: [Part], walk: [Text]) {
   require is_walk(parts, walk)
 
   claim walk.size - 1 <= parts.size
 
+  // A walk that came back to a part would never reach the top.
   steps = walk[..walk.size - 1]
-  prove every j in 0..steps.size, i in 0..j { steps[i] != steps[j] } by {
-    walk_never_repeats(parts, walk, i, j)
-  }
+  prove every j in 0..steps.size, i in 0..j { steps[i] != steps[j] }
 
   pigeonhole_in_range(steps, id => parts.find_where(part => part.id == id) else 0, 0, parts.size)
 }

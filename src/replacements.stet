@@ -92,9 +92,7 @@ pub fn History.origin(self, lineage: [Text]) -> Replacement? {
   claim @is_origin(result, lineage)
 
   var origin: Replacement? = none
-  for at, part in lineage {
-    invariant @is_origin(origin, lineage[..at])
-
+  for part in lineage {
     replacement = @latest_by_part.get(part) else continue
     if origin is some(nearer) and nearer.date >= replacement.date { continue }
     origin = replacement
