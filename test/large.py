@@ -46,15 +46,18 @@ def tree(size, parent_of):
     return [{"id": "p0"}] + [{"id": f"p{p}", "parent": f"p{parent_of(p)}"} for p in range(1, size)]
 
 
-def check(name, case):
-    """The factory has to pay for every part, and nobody for labor."""
+def decide(name, case):
     source = json.dumps(case).encode()
     started = time.monotonic()
     run = subprocess.run(
         [os.environ["PROGRAM"], "--json"], input=source, stdout=subprocess.PIPE, check=True)
     print(f"{name}: {time.monotonic() - started:.1f} s")
+    return json.loads(run.stdout)
 
-    decision = json.loads(run.stdout)
+
+def check(name, case):
+    """The factory has to pay for every part, and nobody for labor."""
+    decision = decide(name, case)
     count = len(case["breakdown"]["failures"])
     verdicts = collections.Counter(
         (outcome["charge"], json.dumps(outcome["verdict"])) for outcome in decision["outcomes"])
@@ -65,7 +68,26 @@ def check(name, case):
     assert decision["missing_records"] == []
 
 
+def check_gaps(parts):
+    """The 51 intervals around each pair of readings allow 765 hours, and the meter gained 800."""
+    case = case_with(parts, range(1, 21), [])
+    case["breakdown"]["failures"] = [{"part": f"p{p}", "cause": "defect"} for p in range(1, 21)]
+    case["machine"]["readings"] = [{"date": day(n), "usage": 8 * n} for n in range(0, 5001, 100)]
+    case["machine"]["services"] = [{"task": "oil", "date": day(n)} for n in range(1, 5000, 2)]
+    case["terms"][0]["maintenance"][0]["interval"] = {"usage": 15}
+    decision = decide("a long schedule with few readings", case)
+
+    gaps = [record["service"] for record in decision["missing_records"] if "service" in record]
+    assert gaps == [
+        {"task": "oil", "after": day(max(n - 1, 0)), "before": day(min(n + 101, 5000)),
+         "on_record": 50}
+        for n in range(0, 5000, 100)
+    ], gaps
+    assert len(decision["missing_records"]) == len(gaps) + 2500
+
+
 wide = tree(100_000, lambda p: (p - 1) // 10)
 check("many terms", case_with(wide, range(98_000, 100_000), range(99_500, 100_000)))
 check("a long chain of damage", case_with(wide, range(50_000), []))
 check("a deep tree", case_with(tree(100_000, lambda p: p - 1), range(99_990, 100_000), []))
+check_gaps(wide)

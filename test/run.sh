@@ -38,5 +38,13 @@ expect_text err machine
 expect_exit 2 "$PROGRAM" missing
 expect_text err 'no such file or folder'
 
+expect_exit 2 "$PROGRAM" case.json --xml
+expect_text err xml
+
+if [ -c /dev/full ]; then
+  expect_exit 3 sh -c '"$PROGRAM" case.json > /dev/full'
+  expect_text err 'the output is incomplete'
+fi
+
 expect_exit 0 "$PROGRAM" --help
 expect_text out usage
