@@ -13,6 +13,14 @@ SPEC.md is a short brief. Each of these could change who pays, and the owner may
   item pending for good: waiving or denying it is left to the desk.
 - **Must damage be covered by the same term as its cause?** Yes, for the same charge, and at every
   link of a chain. That term needn't be the one that pays for the cause.
+- **Does rule 5 keep a guarantee from paying for damage to other parts?** No. If its own part fails
+  and its clause is `any_part`, it pays for the damage, as rule 3 allows.
+- **Under rule 6, which answer must a record be able to change?** That of one term that's asked before
+  the payer, on one of its limits or intervals. So when two terms wait, both name their records, even
+  if the first would pay whenever the second could.
+- **Does usage before delivery count toward the first service?** Yes, for a term that counts from new,
+  and a service on or before that day doesn't restart it. So a machine that's delivered with more than
+  an interval on its meter stays pending, for the desk to waive or deny.
 - **Did a replacement on the day of the breakdown come before it?** No, it's taken to be the repair,
   unless the case lists it in `fitted_earlier_that_day`.
 - **Can a failure have two causes?** No. The technician names one.

@@ -24,6 +24,10 @@ An item's verdict is `covered`, `pending`, `excluded` or `no_term`, and only `co
 are asked in order (guarantees, the factory warranty, then plans), and each one that applies but doesn't
 pay says why. Usage is never interpolated: if the readings don't settle a limit, one is asked for.
 
+A missing record is a `meter_reading` for a `date`, or a `service` of a `task` between `after` and `before`.
+If some services between those days are recorded, but too few, `on_record` counts them. It's
+`one_of_services`, with `tasks`, when the readings show that a service is missing but not of which task.
+
 It exits with 0 for any decision, 1 for a case that's malformed or contradicts itself, 2 for a wrong
 option or a file that can't be read, and 3 if the output was lost.
 
@@ -82,25 +86,39 @@ pub fn print_bills(source: Str) {
 
 ## What's proved, and what's only tested
 
-These are proved of every decision that `decide` returns:
+These are proved of every decision that `decide` returns. They're stated from the case as it was given, in
+src/promises.stet:
 - Each entry in the claim gets exactly one verdict, in order, and nothing else gets one. A verdict has room
-  for only one payer.
+  for only one payer, and a case that repeats an item gets no decision.
 - A payer is named only under one of its own terms that pays that charge, has begun, and wasn't ended by a
   resale. The dates and readings in the case show that it had reached neither its age limit nor its usage
   limit.
-- Damage from another part is paid only under a term that has a clause for resulting damage.
+- That term doesn't exclude the part. If the part failed by itself, the term lists that cause, and the part
+  is its own: it covers the part or an assembly around it, and allows an aftermarket part if this is one. A
+  guarantee's own part is the one that it was given with, and no earlier or later one.
+- Damage is paid only under a clause for resulting damage, and unless that's `any_part`, only to the term's
+  own part. All of this holds too for the failure that did the damage, and so on back to the first.
+- If a term meets those conditions, or would but for a missing reading, the item is covered or pending, and
+  is never turned away. If the term meets them and requires no maintenance, the item is covered.
+- An item is pending only if there's such a term, and it names a record that it needs. An excluded item has
+  an exclusion, and has one from each term that covers or excludes its part. An item is `no_term` only if no
+  term covers or excludes its part.
 
-These are proved of the steps inside it:
-- A term covers damage only if it covers the failure that did it, for the same charge.
-- Of the rulings on an item, the first that covers it pays, and an item is turned away only if none covers
-  it or waits for a record.
-- A term's limits rule an item out only when the dates or readings show that one was reached.
+It's also proved, of a step inside `decide`, that the first of an item's rulings that covers it pays.
 
-The rest is only tested: that a term covers all that it should, the order of the terms, which parts and
-causes a term reaches, which replacement a part came from, maintenance, which exclusion or record is named,
-that a case is refused when it repeats an item or contradicts itself, and reading and printing. Besides the
-examples, 6,000 random cases are compared with a model that tries every way that the meter could have run.
-That each cause is ruled on before its damage is checked at run time.
+The proofs stop there, and say nothing of a case that's refused. These are only tested:
+- That a sound case gets a decision, and that one which contradicts itself is refused, with the reason.
+- The order of the terms.
+- Maintenance: that a gap holds an item, and that a full record doesn't.
+- Which exclusion and which records are named, and whether damage to a part that no term mentions is
+  `excluded` or `no_term`.
+- Reading and printing.
+
+Besides the examples, thousands of random cases, with dates around the ends of months, are compared with a
+model that tries every way that the meter could have run. It checks who pays, each exclusion, and each record
+that's asked for. It also checks that supplying the records closes the gaps that were named, and that a term
+asks for readings alone only if some values for them would get the item covered. That each cause is ruled on
+before its damage is checked at run time.
 
 A case with 100,000 parts, 2,000 failures and 500 terms takes under a second. Time and memory grow with the
 number of failures times the number of terms, and with how deep in the tree the failed parts are.
