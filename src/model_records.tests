@@ -184,7 +184,7 @@ fn supply(edit case: Case, records: [Record], truth: World) {
   }
 }
 
-test "supplying what's asked for closes every gap that was named, and no reading is asked for next" {
+test "supplying what's asked for closes each named gap, and leaves no reading to ask for" {
   var settled = 0
   for seed in 0..9000 {
     var case = case_for(seed), rng = random.new(seed)

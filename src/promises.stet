@@ -47,11 +47,12 @@ pub spec fn is_fair(case: Case, outcome: Outcome) -> Bool {
 pub spec fn is_explained(case: Case, outcome: Outcome) -> Bool {
   match outcome.verdict {
     :covered(_) => true
-    :pending => any term in case.terms, failure in case.breakdown.failures, finding in outcome.passed_over {
+    :pending => any term in case.terms, failure in case.breakdown.failures {
       failure.part == outcome.part
         and may_cover(case, term, failure, outcome.charge)
-        and finding.term == term.id
-        and finding.ruling is :needs([_, ..])
+        and any finding in outcome.passed_over {
+          finding.term == term.id and finding.ruling is :needs([_, ..])
+        }
     }
     :excluded => (any finding in outcome.passed_over { finding.ruling is :excludes(_) })
       and every term in case.terms {
