@@ -143,6 +143,37 @@ test "the schedule starts again with a new part, or a new plan" {
   expect missing(case) == [oil_between("2025-11-30", "2026-06-01")]
 }
 
+// A dealer's demonstrator, whose oil was changed when it was delivered with 600 hours.
+fn demonstrator() -> Case {
+  var case = serviced(every_500_hours, ["2025-01-01", "2025-09-01"])
+  case.machine.readings += [reading("2025-01-01", 600), reading("2025-09-01", 1100)]
+  case
+}
+
+test "the first interval counts from the meter at delivery" {
+  var case = demonstrator()
+  expect missing(case) == []
+  expect decide(case).outcomes[0].verdict is :covered(_)
+
+  case.machine.readings[1].usage = 599
+  expect missing(case) == [oil_between("2025-01-01", "2025-09-01")]
+}
+
+test "the reading at delivery is asked for if the machine had been used before then" {
+  var case = demonstrator()
+  case.machine.readings[1] = reading("2024-10-01", 450)
+  expect missing(case) == [reading_for("2025-01-01")]
+}
+
+test "no maintenance is due on the day of delivery" {
+  var case = serviced(every_500_hours, [])
+  case.breakdown.date = day("2025-01-01")
+  expect missing(case) == []
+
+  case.machine.readings.push(reading("2025-01-01", 600))
+  expect missing(case) == []
+}
+
 test "a requirement on an unknown part is refused" {
   var case = serviced(twice_a_year, [])
   case.terms[0].maintenance[0].part = "wing"
