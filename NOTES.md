@@ -18,9 +18,9 @@ SPEC.md is a short brief. Each of these could change who pays, and the owner may
 - **Under rule 6, which answer must a record be able to change?** That of one term that's asked before
   the payer, on one of its limits or intervals. So when two terms wait, both name their records, even
   if the first would pay whenever the second could.
-- **Does usage before delivery count toward the first service?** Yes, for a term that counts from new,
-  and a service on or before that day doesn't restart it. So a machine that's delivered with more than
-  an interval on its meter stays pending, for the desk to waive or deny.
+- **Does usage before delivery count toward the first service?** No, though it counts toward the usage
+  limit of a term that counts from new. Such a term takes the meter at delivery to be zero, without
+  asking, unless a reading from that day or earlier shows usage. So a demonstrator's case needs one.
 - **Did a replacement on the day of the breakdown come before it?** No, it's taken to be the repair,
   unless the case lists it in `fitted_earlier_that_day`.
 - **Can a failure have two causes?** No. The technician names one.

@@ -38,7 +38,7 @@ number in any one unit. A field in brackets may be left out, and an unknown one 
 
 | Machine | |
 |-|-|
-| `in_service` | The day that it was delivered |
+| `in_service` | The day that it was delivered. If it had been used before then, give that day's reading |
 | `parts` | The tree, as a list of `id` and [`parent`] |
 | [`readings`] | Each has a `date` and a `usage` |
 | [`resales`] | The days on which it changed owners |

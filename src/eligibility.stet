@@ -190,11 +190,12 @@ fn missing_maintenance(warranty: Warranty, failed: FailedPart, facts: Facts) -> 
   claim if warranty.term.maintenance.is_empty() { result.is_empty() }
 
   since = max(warranty.begins, failed.origin?.date else warranty.begins)
-  start = if since == warranty.counts_from.date {
-    warranty.counts_from
-  } else {
-    facts.meter.on(since)
-  }
+  if since == facts.date { return [] }
+
+  // Under a term that counts from new, the meter was at zero on delivery unless a reading says not.
+  then = facts.meter.on(since)
+  is_unused = since == warranty.counts_from.date and then.meter.low == 0
+  start = if is_unused { warranty.counts_from } else { then }
 
   required = warranty.term.maintenance.filter(requirement => failed.lineage.has(requirement.part))
   facts.services.missing_records(required, start, facts.meter.on(facts.date))

@@ -154,11 +154,19 @@ pub fn is_in_force(case: Case, contract: Contract, charge: Charge, world: World)
     and (limits.usage is none or usage < (limits.usage else 0))
 }
 
+// Whether a schedule that runs from this day takes the machine to have been delivered unused.
+pub fn starts_from_zero(case: Case, contract: Contract, first_day: Date) -> Bool {
+  contract.counts_from_new
+    and first_day == case.machine.in_service
+    and first_day < case.breakdown.date
+    and case.machine.readings.all(reading => reading.date > first_day or reading.usage == 0)
+}
+
 pub fn was_maintained(case: Case, contract: Contract, root: Failure, world: World) -> Bool {
   if root.cause is :accident | :misuse { return true }
 
   first_day = max(contract.first_day, installed(case, root.part)?.date else contract.first_day)
-  is_new = contract.counts_from_new and first_day == case.machine.in_service
+  is_new = starts_from_zero(case, contract, first_day)
   for requirement in contract.term.maintenance {
     if not is_within(root.part, requirement.part) { continue }
 

@@ -5,7 +5,7 @@ import ./case { Case, Charge, Failure, Requirement, Service }
 import ./coverage { decide }
 import ./model {
   Contract, World, anniversary, contract, covered_root, installed, is_in_force, is_within,
-  possible_worlds, usage_on, was_maintained,
+  possible_worlds, starts_from_zero, usage_on, was_maintained,
 }
 import ./meter { Reading }
 import ./random_cases { any_case, any_serviced_case, pick }
@@ -46,7 +46,7 @@ fn schedules(case: Case, wait: Wait) -> List<Schedule> {
   begins = wait.terms.first_day
   first_day = max(begins, installed(case, wait.root.part)?.date else begins)
   today = case.breakdown.date
-  is_from_zero = wait.terms.counts_from_new and first_day == case.machine.in_service
+  is_from_zero = starts_from_zero(case, wait.terms, first_day)
   wait.terms.term.maintenance
     .filter(requirement => is_within(wait.root.part, requirement.part))
     .map(requirement => {
