@@ -77,8 +77,8 @@ test "a gap is no wider than the readings make it, and two may overlap" {
   ]
 }
 
-test "a service is asked for if the readings show that one is missing, but not of which task" {
-  // The air filter allows 500 hours until September, and the oil 500 from then on.
+// The air filter allows 500 hours until September, and the oil 500 from then on.
+fn with_oil_and_air() -> Case {
   var case = serviced(every_500_hours, ["2025-03-01", "2025-09-01"])
   case.terms[0].maintenance.push(Requirement {
     task: "air",
@@ -90,6 +90,11 @@ test "a service is asked for if the readings show that one is missing, but not o
     case.machine.services.push(Service { task: "air", date: day(date) })
   }
 
+  case
+}
+
+test "a service is asked for if the readings show that one is missing, but not of which task" {
+  var case = with_oil_and_air()
   readings = ["2025-03-01", "2025-09-01", "2026-03-01"].map(reading_for)
   case.machine.readings[0].usage = 1000
   expect missing(case) == readings
@@ -97,6 +102,20 @@ test "a service is asked for if the readings show that one is missing, but not o
   case.machine.readings[0].usage = 1001
   gap = MissingOneOf { tasks: ["oil", "air"], after: day("2025-01-01"), before: day("2026-06-01") }
   expect missing(case) == readings + [:one_of_services(gap)]
+}
+
+test "a task isn't offered as the missing one if its record would settle nothing" {
+  var case = with_oil_and_air()
+  case.machine.readings[0].usage = 1001
+  case.machine.services.push(Service { task: "coolant", date: day("2025-07-01") })
+  case.terms[0].maintenance.push(Requirement {
+    task: "coolant",
+    part: "engine",
+    interval: Limits { usage: 1000 },
+  })
+
+  gap = MissingOneOf { tasks: ["oil", "air"], after: day("2025-01-01"), before: day("2026-06-01") }
+  expect missing(case).filter(record => record is not :meter_reading(_)) == [:one_of_services(gap)]
 }
 
 test "the readings at the ends of a gap are asked for with it" {
