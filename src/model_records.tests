@@ -213,6 +213,13 @@ test "supplying what's asked for closes each named gap, and leaves no reading to
   expect settled > 300
 }
 
+// Whether there's any way that the meter ran in which none of these lacks a service.
+fn could_all_do(schedules: [Schedule], worlds: [World]) -> Bool {
+  worlds.any(world => schedules.all(schedule => schedule.could_do(0, schedule.days.size - 1, [
+    world,
+  ])))
+}
+
 // This is the harm, whatever the rules are: the desk fetches readings that can't get anything paid.
 test "a term asks for readings alone just when some values for them would get the item covered" {
   var of_either_task = 0
@@ -233,9 +240,14 @@ test "a term asks for readings alone just when some values for them would get th
         expect named.all(
           schedule => schedule.days[0] == gap.after and schedule.days.last() == gap.before
         )
-        expect not worlds.any(
-          world => named.all(schedule => schedule.could_do(0, schedule.days.size - 1, [world]))
-        )
+        expect not could_all_do(named, worlds)
+
+        // The desk may fetch any of them, so each has to be one whose records would close the gap.
+        for task in gap.tasks {
+          others = named.filter(schedule => schedule.requirement.task != task)
+          expect (seed, task, could_all_do(others, worlds)) == (seed, task, true)
+        }
+
         of_either_task += 1
       }
     }

@@ -130,6 +130,7 @@ pub fn any_case(edit rng: Rng) -> Case {
 // readings.
 pub fn any_serviced_case(edit rng: Rng) -> Case {
   days = any_days(edit rng, 6)
+  tasks = ["oil", "air", "coolant"]
   var machine = Machine { in_service: days[0], parts: [Part { id: "m" }] }, usage = 0
   for date in days[1..] {
     usage += rng.below(3)
@@ -137,12 +138,14 @@ pub fn any_serviced_case(edit rng: Rng) -> Case {
       machine.readings.push(Reading { date, usage })
     }
 
-    for task in ["oil", "air"] {
+    for task in tasks {
       if not one_in(edit rng, 3) { machine.services.push(Service { task, date }) }
     }
   }
 
-  maintenance = ["oil", "air"].map(task => Requirement {
+  // The term requires two of the tasks or all three, and may give one of them a second interval.
+  required = tasks.first_items(2 + rng.below(2)) + tasks.filter(_ => one_in(edit rng, 10))
+  maintenance = required.map(task => Requirement {
     task,
     part: "m",
     interval: Limits {
