@@ -57,7 +57,8 @@ SPEC.md is a short brief. Each of these could change who pays, and the owner may
   readings on that run's days are asked for with it, and may show another gap once they're known. Where
   an interval has a usage, a service that's supplied needs its day's reading too.
 - If no one task is sure to lack a service, but their records can't all be complete, a further record
-  of one of them is asked for.
+  of one of them is asked for. Only tasks whose records could close that gap are named. If there are
+  several such gaps, one is named, and the readings that are asked for show the rest.
 - A maintenance schedule runs from when the term began or the failed part was fitted, whichever is
   later. It matters only to a defect or wear, and to the damage that those do.
 - Damage is held only for its cause's records, and never for the damaged part's own maintenance.

@@ -51,7 +51,7 @@ pub fn ServiceLog.missing_records(
   }
 
   if missing.all(record => record is :meter_reading(_)) and not could_all_be_in_time(doubts) {
-    tasks = Set.of(doubts.map(doubt => doubt.task)).keys()
+    tasks = tasks_in_conflict(doubts)
     missing.push(:one_of_services(MissingOneOf { tasks, after: start.date, before: end.date }))
   }
 
@@ -137,3 +137,16 @@ fn could_all_be_in_time(doubts: [Doubt]) -> Bool {
 
   true
 }
+
+// Of these doubts, which can't all have been in time, returns tasks that can't either, with none to
+// spare. So the records of any one of them would settle that conflict.
+fn tasks_in_conflict(take doubts: List<Doubt>) -> List<Text> {
+  for task in tasks_of(doubts).reversed() {
+    others = doubts.filter(doubt => doubt.task != task)
+    if not could_all_be_in_time(others) { doubts = others }
+  }
+
+  tasks_of(doubts)
+}
+
+fn tasks_of(doubts: [Doubt]) -> List<Text> { Set.of(doubts.map(doubt => doubt.task)).keys() }
