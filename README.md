@@ -66,16 +66,16 @@ NOTES.md has the finer rules, and the choices that were made where the spec is s
 
 ## The library
 
-`coverage.decide` takes a `Case` (src/case.stet) and returns a `Decision` (src/decision.stet), or fails with
-a `Problem` (src/problem.stet). It reads no file and no clock. From a file in src/:
+`warranty.decide` takes a `Case` (src/case.stet) and returns a `Decision` (src/decision.stet), or fails with
+a `Problem` (src/problem.stet). It reads no file and no clock. Add this folder to your program with
+`stet add FOLDER desk/warranty`, and then:
 
 ```stet
 import json
-import ./case { Case }
-import ./coverage
+import desk/warranty { Case }
 
 pub fn print_bills(source: Str) {
-  decision = coverage.decide(json.decode_strict<Case>(source))
+  decision = warranty.decide(json.decode_strict<Case>(source))
   for outcome in decision.outcomes {
     if outcome.verdict is :covered(cover) {
       Console.print("bill {cover.payer} for {outcome.part} ({outcome.charge})")

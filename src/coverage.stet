@@ -1,4 +1,4 @@
-// The library's entry point. It uses no ports, so the same case always gets the same decision.
+// Decides a whole case. It uses no ports, so the same case always gets the same decision.
 part coverage_proof
 
 import ./case { Case, Charge, Failure, Kind, Term }

@@ -14,7 +14,7 @@ pub spec fn whole_months(from: Date, to: Date) -> Int {
 }
 
 // Whether the records show that neither limit had been reached at the failure.
-pub spec fn Limits.is_surely_unreached(self, start: Mark, failure: Mark) -> Bool {
+internal spec fn Limits.is_surely_unreached(self, start: Mark, failure: Mark) -> Bool {
   (if @months is some(months) { whole_months(start.date, failure.date) < months })
     and if @usage is some(limit) {
       start.usage_until(failure).high is some(high) and high < limit
@@ -22,7 +22,7 @@ pub spec fn Limits.is_surely_unreached(self, start: Mark, failure: Mark) -> Bool
 }
 
 // Whether the records show that one of the limits had been reached at the failure.
-pub spec fn Limits.is_surely_reached(self, start: Mark, failure: Mark) -> Bool {
+internal spec fn Limits.is_surely_reached(self, start: Mark, failure: Mark) -> Bool {
   (@months is some(months) and whole_months(start.date, failure.date) >= months)
     or (@usage is some(limit) and start.usage_until(failure).low >= limit)
 }
@@ -39,7 +39,7 @@ pub fn months_after(start: Date, months: Positive) -> Date? {
 }
 
 // Rules on a failure by these limits alone, which count from `start`.
-pub fn Limits.rule(self, start: Mark, failed: Date, meter: Meter) -> Ruling {
+internal fn Limits.rule(self, start: Mark, failed: Date, meter: Meter) -> Ruling {
   claim (result is :covers) == @is_surely_unreached(start, meter.on(failed))
   claim (result is :excludes(_)) == @is_surely_reached(start, meter.on(failed))
   claim result is :covers | :excludes(_) | :needs([_, ..])

@@ -3,8 +3,7 @@ import cli
 import io
 import json
 import system
-import ./case { Case }
-import ./coverage
+import warranty { Case }
 import ./report { report }
 
 // Decides which warranty covers each failed part of a machine.
@@ -33,7 +32,7 @@ fn main() -> u8 {
 
   // Reading is strict, since a misspelled limit that was skipped would mean no limit.
   case = json.decode_strict<Case>(input) catch e { return stop(:invalid_case, "{e}") }
-  decision = coverage.decide(case) catch e { return stop(:invalid_case, "{e}") }
+  decision = warranty.decide(case) catch e { return stop(:invalid_case, "{e}") }
 
   output = if options.as_json {
     json.pretty(json.encode(decision)) + "\n"

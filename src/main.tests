@@ -104,6 +104,6 @@ test "damaged input doesn't hang or crash the program" (position: u16, new_byte:
   index = Int(position) % input.size
   if new_byte is some(byte) { input[index] = byte } else { input.truncate(index) }
   _ = tasks.isolated(limits: tasks.Limits { cpu: :total(1s), memory: 1 << 28 }, () => {
-    coverage.decide(json.decode_strict<Case>(input)).outcomes.size catch _ { 0 }
+    warranty.decide(json.decode_strict<Case>(input)).outcomes.size catch _ { 0 }
   })
 }
