@@ -10,7 +10,7 @@ const every_500_hours = Limits { usage: 500 }
 fn serviced(interval: Limits, dates: [Str], failures: [Failure] = [failure("pump")]) -> Case {
   term = Term {
     ..factory(),
-    causes: [:defect, :accident],
+    causes: [:defect, :accident, :misuse],
     resulting_damage: :own_parts,
     maintenance: [Requirement { task: "oil", part: "engine", interval }],
   }
@@ -63,6 +63,11 @@ test "a service is asked for at once if the readings show that one is missing, b
   }
 }
 
+test "a service that's entered twice counts once" {
+  expect missing(serviced(every_500_hours, ["2025-06-01", "2025-06-01"]))
+    == [reading_for("2025-06-01"), oil_between("2025-01-01", "2026-06-01", on_record: 1)]
+}
+
 test "a gap is no wider than the readings make it, and two may overlap" {
   var case = serviced(every_500_hours, ["2025-03-01", "2025-06-01", "2025-12-01"])
   case.machine.readings = [reading("2025-03-01", 490), reading("2026-06-01", 1999)]
@@ -107,12 +112,14 @@ test "a service is asked for if the readings show that one is missing, but not o
 test "a task isn't offered as the missing one if its record would settle nothing" {
   var case = with_oil_and_air()
   case.machine.readings[0].usage = 1001
-  case.machine.services.push(Service { task: "coolant", date: day("2025-07-01") })
-  case.terms[0].maintenance.push(Requirement {
-    task: "coolant",
-    part: "engine",
-    interval: Limits { usage: 1000 },
-  })
+  for task in ["coolant", "grease"] {
+    case.machine.services.push(Service { task, date: day("2025-07-01") })
+    case.terms[0].maintenance.push(Requirement {
+      task,
+      part: "engine",
+      interval: Limits { usage: 1000 },
+    })
+  }
 
   gap = MissingOneOf { tasks: ["oil", "air"], after: day("2025-01-01"), before: day("2026-06-01") }
   expect missing(case).filter(record => record is not :meter_reading(_)) == [:one_of_services(gap)]
@@ -139,6 +146,7 @@ test "an interval too large for any meter is never overrun" {
 test "a gap matters only to a part that the task protects, and that failed from within" {
   expect missing(serviced(twice_a_year, [], [failure("cab")])) == []
   expect missing(serviced(twice_a_year, [], [failure("pump", :accident)])) == []
+  expect missing(serviced(twice_a_year, [], [failure("pump", :misuse)])) == []
   expect missing(serviced(twice_a_year, [], [failure("cab"), damage("pump", "cab")])) == []
 }
 
