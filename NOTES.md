@@ -3,6 +3,12 @@
 ## Open questions about the spec
 SPEC.md is a short brief. Each of these could change who pays, and the owner may want another answer.
 
+- **Can an assembly and a part inside it both be claimed?** Yes, and each is judged alone. So the factory
+  may pay for an engine while a guarantee pays for its pump, and it's left to the desk not to bill that
+  pump twice. An assembly is also paid whole, whatever is excluded or was replaced inside it. The
+  alternative is to refuse a claim for the parts of both.
+- **Does a plan that's bought on the day of the breakdown cover it?** Yes, even though it may have been
+  bought after the failure. The alternative is to begin a plan on the next day.
 - **Is the limit itself still covered?** No. Twelve months from 10 March end as the next 10 March
   begins, and a limit of 2,000 hours ends when the meter reaches 2,000.
 - **Who pays when several terms cover an item?** A replacement part's guarantee, then the factory
@@ -51,7 +57,6 @@ SPEC.md is a short brief. Each of these could change who pays, and the owner may
   revive a term.
 - If a part and its assembly are replaced on one day, the part's own replacement stands. If one part
   is replaced twice in a day, the replacement that's listed last stands.
-- An assembly that's claimed is judged as a whole, whatever is excluded or was replaced inside it.
 - A service on the day or at the usage when it's due is in time.
 - A missing service is placed in the shortest run of recorded services that's sure to lack one. The
   readings on that run's days are asked for with it, and may show another gap once they're known. Where

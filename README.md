@@ -29,7 +29,7 @@ If some services between those days are recorded, but too few, `on_record` count
 `one_of_services`, with `tasks`, when the readings show that a service is missing but not of which task.
 
 It exits with 0 for any decision, 1 for a case that's malformed or contradicts itself, 2 for a wrong
-option or a file that can't be read, and 3 if the output was lost.
+option or a file that can't be read, 3 if the output was lost, and 141 if its reader went away.
 
 ## A case
 
@@ -49,7 +49,7 @@ number in any one unit. A field in brackets may be left out, and an unknown one 
 |-|-|
 | `id`, `payer` | Its name, and who pays under it |
 | `kind` | `factory`, with `covers`; `extended`, with `covers`, `bought` and `counts_from` (`new` or `purchase`); or `guarantee`, with a `replacement`'s id. The first two cover genuine replacements, and others too with [`covers_aftermarket`] |
-| [`parts`], [`labor`] | That charge's limits, [`months`] and [`usage`]. `{}` has no limit. A charge that's left out isn't paid |
+| [`parts`], [`labor`] | That charge's limits, [`months`] and [`usage`]. A limit that's left out or `null` doesn't apply, so `{}` has none. A charge that's left out isn't paid |
 | [`excludes`] | Parts that it never pays for. Here and in `covers`, an assembly includes what's in it, and the nearest mention wins |
 | [`causes`] | Any of `defect`, `wear`, `accident` and `misuse`. The default is just `defect` |
 | [`resulting_damage`] | What it pays for when a failure that it covers does damage: `not_covered` (the default), `own_parts`, or `any_part` that it doesn't exclude |
@@ -89,7 +89,8 @@ pub fn print_bills(source: Str) {
 These are proved of every decision that `decide` returns. They're stated from the case as it was given, in
 src/promises.stet:
 - Each entry in the claim gets exactly one verdict, in order, and nothing else gets one. A verdict has room
-  for only one payer, and a case that repeats an item gets no decision.
+  for only one payer, and a case that repeats an item gets no decision. An assembly and a part inside it
+  count as different items.
 - A payer is named only under one of its own terms that pays that charge, has begun, and wasn't ended by a
   resale. The dates and readings in the case show that it had reached neither its age limit nor its usage
   limit.
@@ -100,9 +101,9 @@ src/promises.stet:
   own part. All of this holds too for the failure that did the damage, and so on back to the first.
 - If a term meets those conditions, or would but for a missing reading, the item is covered or pending, and
   is never turned away. If the term meets them and requires no maintenance, the item is covered.
-- An item is pending only if there's such a term, and it names a record that it needs. An excluded item has
-  an exclusion, and has one from each term that covers or excludes its part. An item is `no_term` only if no
-  term covers or excludes its part.
+- An item is pending only if there's such a term, and that term names at least one record. An excluded item
+  has an exclusion, and has one from each term that covers or excludes its part. An item is `no_term` only if
+  no term covers or excludes its part.
 
 It's also proved, of a step inside `decide`, that the first of an item's rulings that covers it pays.
 
@@ -110,15 +111,19 @@ The proofs stop there, and say nothing of a case that's refused. These are only 
 - That a sound case gets a decision, and that one which contradicts itself is refused, with the reason.
 - The order of the terms.
 - Maintenance: that a gap holds an item, and that a full record doesn't.
-- Which exclusion and which records are named, and whether damage to a part that no term mentions is
-  `excluded` or `no_term`.
+- That the exclusion that's named is true, that the records that are named are needed, and that they're all
+  listed in `missing_records`.
+- Whether damage to a part that no term mentions is `excluded` or `no_term`.
 - Reading and printing.
 
 Besides the examples, thousands of random cases, with dates around the ends of months, are compared with a
 model that tries every way that the meter could have run. It checks who pays, each exclusion, and each record
 that's asked for. It also checks that supplying the records closes the gaps that were named, and that a term
-asks for readings alone only if some values for them would get the item covered. That each cause is ruled on
-before its damage is checked at run time.
+asks for readings alone only if some values for them would get the item covered. Other cases follow an owner
+who does every service in time, and who must be paid. That each cause is ruled on before its damage is
+checked at run time.
 
 A case with 100,000 parts, 2,000 failures and 500 terms takes under a second. Time and memory grow with the
-number of failures times the number of terms, and with how deep in the tree the failed parts are.
+number of failures times the number of terms, and with how deep in the tree the failed parts are. Time also
+grows with the services that each term requires: if all 500 terms check 360 services for every failure, that
+case takes about ten seconds.
