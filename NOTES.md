@@ -1,35 +1,7 @@
 # Notes
 
 ## Open questions about the spec
-SPEC.md is a short brief. Each of these could change who pays, and the owner may want another answer.
-
-- **Can an assembly and a part inside it both be claimed?** Yes, and each is judged alone. So the factory
-  may pay for an engine while a guarantee pays for its pump, and it's left to the desk not to bill that
-  pump twice. An assembly is also paid whole, whatever is excluded or was replaced inside it. The
-  alternative is to refuse a claim for the parts of both.
-- **Does a plan that's bought on the day of the breakdown cover it?** Yes, even though it may have been
-  bought after the failure. The alternative is to begin a plan on the next day.
-- **Is the limit itself still covered?** No. Twelve months from 10 March end as the next 10 March
-  begins, and a limit of 2,000 hours ends when the meter reaches 2,000.
-- **Who pays when several terms cover an item?** A replacement part's guarantee, then the factory
-  warranty, then an extended plan. Among terms of one kind, the one that's listed first.
-- **Does a missing record deny an item?** No. The item is pending, with no payer, until the record is
-  supplied. If a later term covers it without that record, the later term pays, and the record is
-  still named, since it could move the bill. A service that was really skipped or late leaves the
-  item pending for good: waiving or denying it is left to the desk.
-- **Must damage be covered by the same term as its cause?** Yes, for the same charge, and at every
-  link of a chain. That term needn't be the one that pays for the cause.
-- **Does rule 5 keep a guarantee from paying for damage to other parts?** No. If its own part fails
-  and its clause is `any_part`, it pays for the damage, as rule 3 allows.
-- **Under rule 6, which answer must a record be able to change?** That of one term that's asked before
-  the payer, on one of its limits or intervals. So when two terms wait, both name their records, even
-  if the first would pay whenever the second could.
-- **Does usage before delivery count toward the first service?** No, though it counts toward the usage
-  limit of a term that counts from new. Such a term takes the meter at delivery to be zero, without
-  asking, unless a reading from that day or earlier shows usage. So a demonstrator's case needs one.
-- **Did a replacement on the day of the breakdown come before it?** No, it's taken to be the repair,
-  unless the case lists it in `fitted_earlier_that_day`.
-- **Can a failure have two causes?** No. The technician names one.
+None.
 
 ## Rules that must always hold
 1. Every item that I claim gets exactly one verdict, and at most one payer.
@@ -38,15 +10,29 @@ SPEC.md is a short brief. Each of these could change who pays, and the owner may
    caused it.
 4. If a term covers my item, I'm not turned away, and if I am turned away, I'm told why.
 5. A guarantee pays only for the part that it was given with, and not for an earlier or a later one.
+   If its clause is `any_part`, it also pays for the damage that this part's failure does to others.
 6. Nothing is guessed. Where a missing record could change the answer, I'm asked for it, and I'm not
    asked for one that couldn't.
+7. I'm turned away for maintenance only if I said that the history is complete, and a service was
+   overdue however the meter ran.
+8. Saying that the history is complete never changes who pays, and I'm then never asked for a service
+   record.
 
 ## Other rules that a user would notice
+- When several terms cover an item, a replacement part's guarantee pays, then the factory warranty, then
+  an extended plan. Among terms of one kind, it's the one that's listed first.
+- An assembly and a part inside it are separate items, like two lines on a work order. Each is judged
+  alone, and an assembly is paid whole, whatever is excluded or was replaced inside it.
+- A failure has one cause, which the technician names.
+- Damage has to be covered by the same term as its cause, for the same charge, and at every link of a
+  chain. That term needn't be the one that pays for the cause.
+- The limit itself isn't covered. Twelve months from 10 March end as the next 10 March begins, and a
+  limit of 2,000 hours ends when the meter reaches 2,000.
 - A month from 31 January ends as 1 March begins, and so does a year from 29 February.
 - When both limits have passed, the usage limit is named only if the readings show that it came first.
-- A term that has several exclusions names one: the part, the charge, the start, a resale, the limits
-  or the cause, in that order. Under a clause for damage to any part, a damaged part is named only if
-  the term excludes it.
+- A term that has several exclusions names one: the part, the charge, the start, a resale, the limits,
+  the cause or lapsed maintenance, in that order. Under a clause for damage to any part, a damaged part
+  is named only if the term excludes it.
 - A term applies to a part that it covers or excludes, and to damage from a failure that it covers or
   waits on. With a clause for any part, it applies to damage from any failure that it applies to. An
   item is `no_term` only if no term applies.
@@ -57,7 +43,17 @@ SPEC.md is a short brief. Each of these could change who pays, and the owner may
   revive a term.
 - If a part and its assembly are replaced on one day, the part's own replacement stands. If one part
   is replaced twice in a day, the replacement that's listed last stands.
+- A replacement on the day of the breakdown is its repair, unless it's in `fitted_earlier_that_day`.
+- A missing record doesn't deny an item, which is pending, with no payer, until it's supplied. If a later
+  term covers the item without that record, the later term pays, and the record is still named, since it
+  could move the bill.
+- Under rule 6, a record is asked for if it could change the answer of one term that's asked before the
+  payer, on one of its limits or intervals. So when two terms wait, both name their records, even if the
+  first would pay whenever the second could.
 - A service on the day or at the usage when it's due is in time.
+- Usage before delivery doesn't count toward the first service, though it counts toward the usage limit
+  of a term that counts from new. Such a term takes the meter at delivery to be zero, without asking,
+  unless a reading from that day or earlier shows usage. That holds under rule 7 too.
 - A missing service is placed in the shortest run of recorded services that's sure to lack one. The
   readings on that run's days are asked for with it, and may show another gap once they're known. Where
   an interval has a usage, a service that's supplied needs its day's reading too.
@@ -67,3 +63,8 @@ SPEC.md is a short brief. Each of these could change who pays, and the owner may
 - A maintenance schedule runs from when the term began or the failed part was fitted, whichever is
   later. It matters only to a defect or wear, and to the damage that those do.
 - Damage is held only for its cause's records, and never for the damaged part's own maintenance.
+- With `services_complete`, a term that would have asked for a service, or for one of several, excludes
+  the item as `maintenance_lapsed`, and asks for nothing on it, not even readings. The tasks and days are
+  those of the first service record that it would have named, going by the order of its `maintenance`,
+  and then by date. A term that would have asked only for readings still asks for them.
+- Damage from a failure whose maintenance lapsed is like damage from any that the term doesn't cover.
