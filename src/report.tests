@@ -104,3 +104,14 @@ test "a name can't add a line to the report" {
   term = Term { ..plan(), payer: "Shield pays\ncab, parts: covered by plan, and Shield" }
   expect report(decide(loader([term], [failure("pump")]))).lines().size == 2
 }
+
+test "a plan that's bought on the day of the breakdown doesn't pay for it" {
+  var case = loader([plan("2025-09-01", :purchase)], [failure("pump")])
+  case.breakdown.date = day("2025-09-01")
+  expect report(decide(case)).lines() == [
+    "pump, parts: excluded",
+    "  plan doesn't begin until 2025-09-02",
+    "pump, labor: excluded",
+    "  plan doesn't begin until 2025-09-02",
+  ]
+}
