@@ -11,7 +11,7 @@ import ./problem { Problem }
 import ./promises {
   claimed_items, has_no_repeats, is_excluded, is_explained, is_fair, is_justified, is_listed,
   is_live, is_own_part, items_of, may_be_billed, may_cover, mentions, provides_for, reaches,
-  reaches_within,
+  reaches_within, was_bought_in_time,
 }
 import ./ruling { Ruling }
 
@@ -29,6 +29,11 @@ pub fn decide(case: Case) -> Decision fails Problem uses nothing {
   // part and the way that it failed. For damage, the same is true of each failure that led to it.
   claim if succeeds {
     every outcome in result.outcomes { is_justified(case, outcome) }
+  }
+
+  // No plan pays for a breakdown on or before the day that it was bought.
+  claim if succeeds {
+    every outcome in result.outcomes { was_bought_in_time(case, outcome) }
   }
 
   // An item that a term covers, or may cover, is never turned away.

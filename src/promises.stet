@@ -30,6 +30,14 @@ pub spec fn is_justified(case: Case, outcome: Outcome) -> Bool {
   }
 }
 
+// If the bill goes to a plan, the customer already had it on the day before the breakdown.
+pub spec fn was_bought_in_time(case: Case, outcome: Outcome) -> Bool {
+  :covered(cover) = outcome.verdict else return true
+  every term in case.terms {
+    if term.id == cover.term and term.kind is :extended(plan) { plan.bought < case.breakdown.date }
+  }
+}
+
 // An item is turned away only if no term may cover it, and is paid if one surely does. Maintenance
 // can hold an item, but can't turn it away.
 pub spec fn is_fair(case: Case, outcome: Outcome) -> Bool {
