@@ -17,6 +17,7 @@ None.
    overdue however the meter ran.
 8. Saying that the history is complete never changes who pays, and I'm then never asked for a service
    record.
+9. No plan pays for a breakdown on or before the day that it was bought.
 
 ## Other rules that a user would notice
 - When several terms cover an item, a replacement part's guarantee pays, then the factory warranty, then
@@ -39,6 +40,10 @@ None.
 - The meter has one value for each day, and starts from zero. Two different readings for one day are
   refused, and so is a meter that goes down, so convert a replaced meter's readings to totals first.
 - No term begins before the machine goes into service.
+- A plan covers breakdowns from the day after it was bought, or from delivery if that's later, and
+  "doesn't begin until" names that day. If it was bought on 9999-12-31, it's excluded as `never_begins`.
+- Whose plan it is, its maintenance schedule and limits that count from its purchase all go by the day
+  that it was bought, or by delivery if that's later.
 - The day of a sale counts as the buyer's. Owners have no names, so buying a machine back doesn't
   revive a term.
 - If a part and its assembly are replaced on one day, the part's own replacement stands. If one part
@@ -60,8 +65,8 @@ None.
 - If no one task is sure to lack a service, but their records can't all be complete, a further record
   of one of them is asked for. Only tasks whose records could close that gap are named. If there are
   several such gaps, one is named, and the readings that are asked for show the rest.
-- A maintenance schedule runs from when the term began or the failed part was fitted, whichever is
-  later. It matters only to a defect or wear, and to the damage that those do.
+- A maintenance schedule runs from when the term began (for a plan, see above) or the failed part was
+  fitted, whichever is later. It matters only to a defect or wear, and to the damage that those do.
 - Damage is held only for its cause's records, and never for the damaged part's own maintenance.
 - With `services_complete`, a term that would have asked for a service, or for one of several, excludes
   the item as `maintenance_lapsed`, and asks for nothing on it, not even readings. The tasks and days are

@@ -48,7 +48,7 @@ number in any one unit. A field in brackets may be left out, and an unknown one 
 | Term | |
 |-|-|
 | `id`, `payer` | Its name, and who pays under it |
-| `kind` | `factory`, with `covers`; `extended`, with `covers`, `bought` and `counts_from` (`new` or `purchase`); or `guarantee`, with a `replacement`'s id. The first two cover genuine replacements, and others too with [`covers_aftermarket`] |
+| `kind` | `factory`, with `covers`; `extended`, with `covers`, `bought` and `counts_from` (`new` or `purchase`); or `guarantee`, with a `replacement`'s id. A plan covers from the day after it's bought. The first two cover genuine replacements, and others too with [`covers_aftermarket`] |
 | [`parts`], [`labor`] | That charge's limits, [`months`] and [`usage`]. A limit that's left out or `null` doesn't apply, so `{}` has none. A charge that's left out isn't paid |
 | [`excludes`] | Parts that it never pays for. Here and in `covers`, an assembly includes what's in it, and the nearest mention wins |
 | [`causes`] | Any of `defect`, `wear`, `accident` and `misuse`. The default is just `defect` |
@@ -94,7 +94,8 @@ src/promises.stet:
 - A payer is named only under one of its own terms that pays that charge, has begun, and wasn't ended by a
   resale. The dates and readings in the case show that it had reached neither its age limit nor its usage
   limit.
-- That term doesn't exclude the part. If the part failed by itself, the term lists that cause, and the part
+- No plan pays for a breakdown on or before the day that it was bought.
+- The payer's term doesn't exclude the part. If the part failed by itself, the term lists that cause, and the part
   is its own: it covers the part or an assembly around it, and allows an aftermarket part if this is one. A
   guarantee's own part is the one that it was given with, and no earlier or later one.
 - Damage is paid only under a clause for resulting damage, and unless that's `any_part`, only to the term's

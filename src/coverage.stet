@@ -66,6 +66,8 @@ fn settle_failure(case: Case, at: Size, reviews: [Review]) -> List<Outcome> {
     is_justified(case, outcome) and is_fair(case, outcome) and is_explained(case, outcome)
   }
 
+  claim every outcome in result { was_bought_in_time(case, outcome) }
+
   case.breakdown.failures[at].charges.map(charge => settle_item(case, at, charge, reviews))
 }
 
@@ -73,6 +75,7 @@ fn settle_item(case: Case, at: Size, charge: Charge, reviews: [Review]) -> Outco
   proved require at < case.breakdown.failures.size, are_true_to(reviews, case)
   claim result.part == case.breakdown.failures[at].part and result.charge == charge
   claim is_justified(case, result) and is_fair(case, result) and is_explained(case, result)
+  claim was_bought_in_time(case, result)
 
   failure = case.breakdown.failures[at]
   findings = reviews.map(review => review.finding(at, charge))

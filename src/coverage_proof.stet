@@ -93,9 +93,11 @@ spec fn Review.is_true_to(self, case: Case) -> Bool {
     and (every at, failure in failures { is_true_ruling(@labor[at], case, @term, failure, :labor) })
 }
 
-// Whether each term has a true review, in a case where an item's part says which failure it's for.
+// Whether each term has a true review, in a case where an item's part says which failure it's for,
+// and an id says which term.
 spec fn are_true_to(reviews: [Review], case: Case) -> Bool {
   has_no_repeats(case.breakdown.failures)
+    and case.terms.all_distinct(term => term.id)
     and (every review in reviews { review.is_true_to(case) })
     and every term in case.terms {
       any review in reviews { review.term == term }

@@ -2,7 +2,7 @@
 import time { Date }
 import ./case { Cause, Charge, Guarantee, Replacement, Term }
 import ./facts { Facts, FailedPart, Warranty }
-import ./ruling { Record, Ruling }
+import ./ruling { Exclusion, Record, Ruling }
 
 // Returns a ruling for each of the failed parts, in their order.
 pub fn rule_on_failures(warranty: Warranty, charge: Charge, facts: Facts) -> List<Ruling> {
@@ -99,6 +99,7 @@ pub spec fn may_be_in_force(warranty: Warranty, charge: Charge, facts: Facts) ->
 // Whether the term has begun, and no sale has ended it.
 pub spec fn is_held(warranty: Warranty, facts: Facts) -> Bool {
   warranty.begins <= facts.date
+    and (if warranty.term.kind is :extended(plan) { plan.bought < facts.date })
     and (warranty.term.transferable
       or every sale in facts.resales { sale <= warranty.begins or sale > facts.date })
 }
@@ -144,10 +145,20 @@ fn rule_on_term(warranty: Warranty, charge: Charge, facts: Facts) -> Ruling {
   claim result is :covers | :excludes(_) | :needs([_, ..])
 
   limits = warranty.term.limits(charge) else return :excludes(:charge_not_covered)
-  if facts.date < warranty.begins { return :excludes(:not_begun(warranty.begins)) }
+  if too_early(warranty, facts.date) is some(exclusion) { return :excludes(exclusion) }
   if ending_resale(warranty, facts) is some(date) { return :excludes(:resold(date)) }
 
   limits.rule(warranty.counts_from, facts.date, facts.meter)
+}
+
+// A plan could be bought after the part had failed, so it covers breakdowns only from the next day.
+fn too_early(warranty: Warranty, date: Date) -> Exclusion? {
+  if warranty.term.kind is :extended(plan) and date <= plan.bought {
+    next_day = plan.bought.plus_days(1) else return :never_begins
+    return :not_begun(max(next_day, warranty.begins))
+  }
+
+  if date < warranty.begins { :not_begun(warranty.begins) } else { none }
 }
 
 // A term belongs to whoever owned the machine on the day that it began. The day of a sale counts as

@@ -35,10 +35,34 @@ test "a term covers only the causes that it lists" {
     == [:excludes(:cause_not_covered(:wear)), :covers]
 }
 
-test "a plan doesn't cover a failure from before it was bought" {
-  expect rulings(loader([plan("2026-06-01")], [failure("pump")])) == [:covers]
-  expect rulings(loader([plan("2026-06-02")], [failure("pump")]))
-    == [:excludes(:not_begun(day("2026-06-02")))]
+fn begins_on(date: Str) -> Ruling { :excludes(:not_begun(day(date))) }
+
+test "a plan covers failures from the day after it was bought" {
+  expect rulings(loader([plan("2026-05-31")], [failure("pump")])) == [:covers]
+  expect rulings(loader([plan("2026-06-01")], [failure("pump")])) == [begins_on("2026-06-02")]
+  expect rulings(loader([plan("2026-06-02")], [failure("pump")])) == [begins_on("2026-06-03")]
+}
+
+test "a plan covers from delivery, if it was bought before that day" {
+  var case = loader([plan("2024-12-31")], [failure("pump")])
+  case.breakdown.date = day("2025-01-01")
+  expect rulings(case) == [:covers]
+
+  case.terms = [plan("2025-01-01")]
+  expect rulings(case) == [begins_on("2025-01-02")]
+
+  case.terms = [plan("2024-10-01")]
+  case.breakdown.date = day(each("2024-09-30", "2024-10-01", "2024-12-31"))
+  expect rulings(case) == [begins_on("2025-01-01")]
+}
+
+test "a plan's age and owner go by the day that it was bought, and not the next" {
+  term = Term { ..plan("2025-12-01", :purchase), parts: Limits { months: 6 } }
+  var case = loader([term], [failure("pump")])
+  expect rulings(case) == [aged_out(6, "2026-06-01")]
+
+  case.machine.resales = [day("2025-12-02")]
+  expect rulings(case) == [:excludes(:resold(day("2025-12-02")))]
 }
 
 test "a plan counts from new, or from its purchase" {

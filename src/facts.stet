@@ -32,7 +32,8 @@ pub type Facts {
 // A failure, with its place in the tree. `origin` is none if the part came with the machine.
 pub data FailedPart { failure: Failure, lineage: List<Text>, origin: Replacement? }
 
-// A term, as it applies to this machine.
+// A term, as it applies to this machine. `begins` decides whose it is, and starts its maintenance
+// schedule. For a plan that can be the day of purchase, on which it covers no breakdown yet.
 pub data Warranty { term: Term, scope: Scope, begins: Date, counts_from: Mark }
 
 pub spec fn Facts.describes(self, case: Case) -> Bool {
@@ -40,6 +41,7 @@ pub spec fn Facts.describes(self, case: Case) -> Bool {
     and is_permutation(@meter.readings, case.machine.readings)
     and is_permutation(@resales, case.machine.resales)
     and case.machine.replacements.all_distinct(job => job.id)
+    and case.terms.all_distinct(term => term.id)
     and has_no_repeats(case.breakdown.failures)
     and @causes.describes(case.breakdown.failures)
     and @failed_parts.size == case.breakdown.failures.size

@@ -108,6 +108,12 @@ pub fn contract(case: Case, term: Term) -> Contract {
   }
 }
 
+// A plan covers breakdowns from the day after it was bought, or from delivery if that's later.
+pub fn first_covered_day(case: Case, contract: Contract) -> Date {
+  :extended(plan) = contract.term.kind else return contract.first_day
+  max(case.machine.in_service, Date.from_day_number(plan.bought.day_number() + 1))
+}
+
 // A longer path is a nearer mention.
 pub fn nearest(mentions: [Text], part: Str) -> Int {
   mentions.filter(mention => is_within(part, mention)).map(mention => Int(mention.size)).max()
@@ -148,7 +154,7 @@ pub fn is_in_force(case: Case, contract: Contract, charge: Charge, world: World)
   was_sold = case.machine.resales.any(sale => contract.first_day < sale <= today)
   born = if contract.counts_from_new { case.machine.in_service } else { contract.first_day }
   usage = usage_on(world, today) - if contract.counts_from_new { 0 } else { usage_on(world, born) }
-  today >= contract.first_day
+  today >= first_covered_day(case, contract)
     and (contract.term.transferable or not was_sold)
     and (limits.months is none or today < anniversary(born, limits.months else 0))
     and (limits.usage is none or usage < (limits.usage else 0))

@@ -3,8 +3,8 @@ import random
 import ./case { Case, Charge, Failure }
 import ./coverage { decide }
 import ./model {
-  Contract, World, anniversary, contract, covered_root, in_paying_order, installed, is_in_force,
-  is_own_part, is_within, nearest, possible_worlds, usage_on,
+  Contract, World, anniversary, contract, covered_root, first_covered_day, in_paying_order,
+  installed, is_in_force, is_own_part, is_within, nearest, possible_worlds, usage_on,
 }
 import ./random_cases { any_case }
 import ./ruling { AgeLimit, Exclusion, UsageLimit }
@@ -54,7 +54,8 @@ fn against_the_day(case: Case, terms: Contract, charge: Charge, worlds: [World])
   term = terms.term
   today = case.breakdown.date
   limits = (if charge == :parts { term.parts } else { term.labor }) else return :charge_not_covered
-  if today < terms.first_day { return :not_begun(terms.first_day) }
+  begins = first_covered_day(case, terms)
+  if today < begins { return :not_begun(begins) }
 
   sales = case.machine.resales.filter(sale => terms.first_day < sale <= today)
   if not term.transferable and sales.min() is some(sale) { return :resold(sale) }
@@ -117,7 +118,7 @@ table kind_of(exclusion: Exclusion) -> Str {
   :replaced_since(_)                  => "earlier part"
   :fitted_after_failure               => "later part"
   :charge_not_covered                 => "charge"
-  :not_begun(_)                       => "start"
+  :not_begun(_) or :never_begins      => "start"
   :resold(_)                          => "resale"
   :age_limit(_)                       => "age"
   :usage_limit(_)                     => "usage"

@@ -217,14 +217,15 @@ pub spec fn is_live(case: Case, term: Term, charge: Charge, certainty: Certainty
   limits = (if charge == :parts { term.parts } else { term.labor }) else return false
   match term.kind {
     :factory(_) => is_live_since(case, term, limits, in_service, true, certainty)
-    :extended(plan) => is_live_since(
-      case,
-      term,
-      limits,
-      max(plan.bought, in_service),
-      plan.counts_from == :new,
-      certainty,
-    )
+    :extended(plan) => plan.bought < case.breakdown.date
+      and is_live_since(
+        case,
+        term,
+        limits,
+        max(plan.bought, in_service),
+        plan.counts_from == :new,
+        certainty,
+      )
     :guarantee(guarantee) => any replacement in case.machine.replacements {
       replacement.id == guarantee.replacement
         and is_live_since(case, term, limits, max(replacement.date, in_service), false, certainty)

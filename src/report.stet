@@ -51,6 +51,7 @@ fn describe_exclusion(exclusion: Exclusion, charge: Charge) -> Text {
     :fitted_after_failure => "is for a part that was fitted after this failure"
     :charge_not_covered => "doesn't pay for {charge}"
     :not_begun(begins) => "doesn't begin until {begins}"
+    :never_begins => "was bought on the calendar's last day, so it never begins"
     :resold(date) => "didn't pass to the new owner on {date}"
     :age_limit(age) =>
       "reached its age limit of {age.months.with_noun("month", "months")} on {age.ended}"

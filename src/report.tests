@@ -24,7 +24,7 @@ test "a term that hasn't begun, or doesn't pay a charge, says so" {
   term = Term { ..plan("2026-07-01"), labor: none }
   expect report(decide(loader([term], [failure("pump")]))).lines() == [
     "pump, parts: excluded",
-    "  plan doesn't begin until 2026-07-01",
+    "  plan doesn't begin until 2026-07-02",
     "pump, labor: excluded",
     "  plan doesn't pay for labor",
   ]
@@ -114,4 +114,11 @@ test "a plan that's bought on the day of the breakdown doesn't pay for it" {
     "pump, labor: excluded",
     "  plan doesn't begin until 2025-09-02",
   ]
+}
+
+test "a plan that's bought on the calendar's last day pays for nothing" {
+  var case = loader([plan("9999-12-31", :purchase)], [failure("pump")])
+  case.breakdown.date = day(each("2026-06-01", "9999-12-31"))
+  expect report(decide(case)).lines()[..2]
+    == ["pump, parts: excluded", "  plan was bought on the calendar's last day, so it never begins"]
 }

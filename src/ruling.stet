@@ -17,7 +17,8 @@ pub type Exclusion =
   | replaced_since(Text)    // The guaranteed part had given way to the replacement with this id.
   | fitted_after_failure    // The guaranteed part isn't the one that failed, but a later one.
   | charge_not_covered
-  | not_begun(Date)
+  | not_begun(Date)  // This holds the first day on which it covers a breakdown.
+  | never_begins     // The plan was bought on 9999-12-31, so there's no next day to name.
   | resold(Date)
   | age_limit(AgeLimit)
   | usage_limit(UsageLimit)
