@@ -82,6 +82,16 @@ test "a bad case is refused with 1, and the reason" with scenarios {
   })
 }
 
+test "a term with a blank id or payer is refused with 1, and the field" with scenarios {
+  with_tool(() => {
+    for blank in [`""`, `"  "`] {
+      expect run_edited(`"Acme"`, blank) == refused("the payer of the term 'factory' is blank")
+      expect run_edited(`"id": "factory"`, `"id": ` + blank)
+        == refused("the id of terms[0] is blank")
+    }
+  })
+}
+
 test "a file that can't be read is reported with 2" with scenarios {
   with_tool(() => {
     expect run_command("x")
