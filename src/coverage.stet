@@ -9,9 +9,9 @@ import ./eligibility {
 import ./facts { Facts, FailedPart, Warranty }
 import ./problem { Problem }
 import ./promises {
-  claimed_items, has_no_repeats, is_excluded, is_explained, is_fair, is_justified, is_listed,
-  is_live, is_own_part, items_of, may_be_billed, may_cover, mentions, provides_for, reaches,
-  reaches_within, was_bought_in_time,
+  are_named, claimed_items, has_no_repeats, is_excluded, is_explained, is_fair, is_justified,
+  is_listed, is_live, is_own_part, items_of, may_be_billed, may_cover, mentions, provides_for,
+  reaches, reaches_within, was_bought_in_time,
 }
 import ./ruling { Ruling }
 
@@ -24,6 +24,9 @@ pub fn decide(case: Case) -> Decision fails Problem uses nothing {
 
   // No item is claimed twice, so none can be paid twice.
   claim if succeeds { has_no_repeats(case.breakdown.failures) }
+
+  // Every term has an id and a payer, so a bill always says who pays it, and under which term.
+  claim if succeeds { are_named(case.terms) }
 
   // Whoever is told to pay has a term that's within its limits, and whose wording takes in that
   // part and the way that it failed. For damage, the same is true of each failure that led to it.

@@ -16,6 +16,10 @@ pub spec fn has_no_repeats(failures: [Failure]) -> Bool {
     and every failure in failures { failure.charges.all_distinct(charge => charge) }
 }
 
+pub spec fn are_named(terms: [Term]) -> Bool {
+  every term in terms { not term.id.is_blank() and not term.payer.is_blank() }
+}
+
 pub spec fn items_of(outcomes: [Outcome]) -> [(Text, Charge)] {
   outcomes.map(outcome => (outcome.part, outcome.charge))
 }
