@@ -47,7 +47,7 @@ number in any one unit. A field in brackets may be left out, and an unknown one 
 
 | Term | |
 |-|-|
-| `id`, `payer` | Its name, and who pays under it |
+| `id`, `payer` | Its name, and who pays under it. If either is empty or only white space, the case is refused |
 | `kind` | `factory`, with `covers`; `extended`, with `covers`, `bought` and `counts_from` (`new` or `purchase`); or `guarantee`, with a `replacement`'s id. A plan covers from the day after it's bought. The first two cover genuine replacements, and others too with [`covers_aftermarket`] |
 | [`parts`], [`labor`] | That charge's limits, [`months`] and [`usage`]. A limit that's left out or `null` doesn't apply, so `{}` has none. A charge that's left out isn't paid |
 | [`excludes`] | Parts that it never pays for. Here and in `covers`, an assembly includes what's in it, and the nearest mention wins |
@@ -91,6 +91,7 @@ src/promises.stet:
 - Each entry in the claim gets exactly one verdict, in order, and nothing else gets one. A verdict has room
   for only one payer, and a case that repeats an item gets no decision. An assembly and a part inside it
   count as different items.
+- A case gets no decision if a term's id or payer is blank.
 - A payer is named only under one of its own terms that pays that charge, has begun, and wasn't ended by a
   resale. The dates and readings in the case show that it had reached neither its age limit nor its usage
   limit.

@@ -10,8 +10,8 @@ import ./src/parts
 import ./src/problem
 import ./src/ruling
 
-// Decides who pays for each claimed item. It fails if the case contradicts itself. The claims about
-// its answer are in src/coverage.stet.
+// Decides who pays for each claimed item. It fails if the case contradicts itself, or a term's id
+// or payer is blank. The claims about its answer are in src/coverage.stet.
 pub fn decide(given: Case) -> Decision fails Problem uses nothing { coverage.decide(given) }
 
 // ---- The case ----

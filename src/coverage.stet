@@ -15,7 +15,7 @@ import ./promises {
 }
 import ./ruling { Ruling }
 
-// Decides who pays for each claimed item. It fails if the case contradicts itself.
+// Decides who pays for each claimed item. It fails if the case has a Problem.
 pub fn decide(case: Case) -> Decision fails Problem uses nothing {
   // Every claimed item gets exactly one outcome, and nothing else gets one.
   claim if succeeds {
@@ -92,7 +92,7 @@ fn settle_item(case: Case, at: Size, charge: Charge, reviews: [Review]) -> Outco
 
 // Returns a review for each term, in the order that they pay.
 fn review_terms(case: Case) -> List<Review> {
-  claim if succeeds { are_true_to(result, case) }
+  claim if succeeds { are_true_to(result, case) and are_named(case.terms) }
 
   facts = Facts(case)
   in_order = facts.warranties.sorted_by(warranty => precedence(warranty.term.kind))

@@ -6,7 +6,7 @@ import ./maintenance { ServiceLog }
 import ./meter { Mark, Meter }
 import ./parts { PartsTree, walk_is_lineage }
 import ./problem { Problem }
-import ./promises { came_from, has_no_repeats, lineage_of, names }
+import ./promises { are_named, came_from, has_no_repeats, lineage_of, names }
 import ./replacements { History, origin_is_true }
 import ./scope { Scope }
 
@@ -41,6 +41,7 @@ pub spec fn Facts.describes(self, case: Case) -> Bool {
     and is_permutation(@meter.readings, case.machine.readings)
     and is_permutation(@resales, case.machine.resales)
     and case.machine.replacements.all_distinct(job => job.id)
+    and are_named(case.terms)
     and case.terms.all_distinct(term => term.id)
     and has_no_repeats(case.breakdown.failures)
     and @causes.describes(case.breakdown.failures)
@@ -94,7 +95,7 @@ pub fn Facts.new(case: Case) -> Facts {
   meter = Meter(case.machine.readings)
   history = History(case.machine.replacements, case.breakdown, tree)
   check_failures(case.breakdown.failures)
-  if first_repeat(case.terms.map(term => term.id)) is some(id) { fail Problem.duplicate_term(id) }
+  check_terms(case.terms)
 
   failed_parts = locate_failures(case, tree, history)
   causes = Causes(case.breakdown.failures)
@@ -164,6 +165,18 @@ fn Warranty.new(
       Warranty { term, scope, begins, counts_from: meter.on(begins) }
     }
   }
+}
+
+// A bill has to say who pays it, and under which term.
+fn check_terms(terms: [Term]) {
+  claim succeeds == (are_named(terms) and terms.all_distinct(term => term.id))
+
+  for at, term in terms {
+    if term.id.is_blank() { fail Problem.blank_term_id(at) }
+    if term.payer.is_blank() { fail Problem.blank_payer(term.id) }
+  }
+
+  if first_repeat(terms.map(term => term.id)) is some(id) { fail Problem.duplicate_term(id) }
 }
 
 // An item that's claimed twice could be paid twice.

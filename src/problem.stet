@@ -1,5 +1,5 @@
-// The ways that a case can contradict itself. Such a case is refused, since any verdict on it would
-// be a guess.
+// The ways that a case can contradict itself, or leave a term unnamed. Such a case is refused,
+// since any verdict on it would be a guess.
 import time { Date }
 
 pub type Problem =
@@ -8,6 +8,8 @@ pub type Problem =
   | part_inside_itself(Text)
   | readings_disagree(Date)
   | meter_runs_backward(Date)
+  | blank_term_id(Int)  // This holds the term's position in the case, counted from 0.
+  | blank_payer(Text)   // This holds the term's id.
   | duplicate_term(Text)
   | covered_and_excluded(Text)
   | claimed_twice(Text)
@@ -25,6 +27,8 @@ pub Problem is Shown {
       :part_inside_itself(part) => "the parts tree puts '{part}' inside itself"
       :readings_disagree(date) => "there are two different meter readings for {date}"
       :meter_runs_backward(date) => "the meter reading for {date} is below an earlier one"
+      :blank_term_id(at) => "the id of terms[{at}] is blank"
+      :blank_payer(id) => "the payer of the term '{id}' is blank"
       :duplicate_term(id) => "there are two terms with the id '{id}'"
       :covered_and_excluded(part) => "a term both covers and excludes '{part}'"
       :claimed_twice(part) => "'{part}' is claimed twice"

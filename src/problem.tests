@@ -10,6 +10,8 @@ test message {
   :part_inside_itself("cab")    => "the parts tree puts 'cab' inside itself"
   :readings_disagree(may_day)   => "there are two different meter readings for 2026-05-01"
   :meter_runs_backward(may_day) => "the meter reading for 2026-05-01 is below an earlier one"
+  :blank_term_id(2)             => "the id of terms[2] is blank"
+  :blank_payer("plan")          => "the payer of the term 'plan' is blank"
   :duplicate_term("plan")       => "there are two terms with the id 'plan'"
   :covered_and_excluded("cab")  => "a term both covers and excludes 'cab'"
   :claimed_twice("cab")         => "'cab' is claimed twice"
