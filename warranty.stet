@@ -55,6 +55,7 @@ pub type Ruling = ruling.Ruling
 pub type Exclusion = ruling.Exclusion
 pub type AgeLimit = ruling.AgeLimit
 pub type UsageLimit = ruling.UsageLimit
+pub type Lapse = ruling.Lapse
 
 pub type Record = ruling.Record
 pub type MissingReading = ruling.MissingReading

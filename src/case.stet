@@ -14,6 +14,7 @@ pub data Machine {
   resales: List<Date> = [],  // These are the days on which it changed owners.
   replacements: List<Replacement> = [],
   services: List<Service> = [],
+  services_complete: Bool = false,  // Whether every service that was done is in `services`.
 }
 
 pub data Service { task: Text, date: Date }

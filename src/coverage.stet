@@ -4,14 +4,15 @@ part coverage_proof
 import ./case { Case, Charge, Failure, Kind, Term }
 import ./decision { Decision, Finding, Outcome, settle }
 import ./eligibility {
-  is_due, is_in_force, may_be_in_force, owns, rule_on_failures, takes_in, takes_in_chain,
+  is_due, is_in_force, may_be_in_force, may_have_lapsed, owns, rule_on_failures, takes_in,
+  takes_in_chain,
 }
 import ./facts { Facts, FailedPart, Warranty }
 import ./problem { Problem }
 import ./promises {
-  are_named, claimed_items, has_no_repeats, is_excluded, is_explained, is_fair, is_justified,
-  is_listed, is_live, is_own_part, items_of, may_be_billed, may_cover, mentions, provides_for,
-  reaches, reaches_within, was_bought_in_time,
+  are_named, claimed_items, could_be_for_lapse, has_no_repeats, is_excluded, is_explained, is_fair,
+  is_justified, is_listed, is_live, is_own_part, items_of, may_be_billed, may_cover, may_lapse,
+  mentions, provides_for, reaches, reaches_within, was_bought_in_time,
 }
 import ./ruling { Ruling }
 
@@ -39,7 +40,8 @@ pub fn decide(case: Case) -> Decision fails Problem uses nothing {
     every outcome in result.outcomes { was_bought_in_time(case, outcome) }
   }
 
-  // An item that a term covers, or may cover, is never turned away.
+  // An item that a term covers, or may cover, is never turned away, but for a lapse in the
+  // maintenance that the term requires, in a history that's complete.
   claim if succeeds {
     every outcome in result.outcomes { is_fair(case, outcome) }
   }

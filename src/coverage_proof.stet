@@ -54,9 +54,10 @@ proof fn rulings_are_true(
   }
 
   require every at, ruling in rulings {
-    ruling.is_open()
-      == (may_be_in_force(warranty, charge, facts)
-        and takes_in_chain(warranty, at, facts, rulings.size))
+    may_have_lapsed(ruling, warranty, facts)
+      or ruling.is_open()
+        == (may_be_in_force(warranty, charge, facts)
+          and takes_in_chain(warranty, at, facts, rulings.size))
   }
 
   claim every at, failure in case.breakdown.failures {
@@ -77,7 +78,8 @@ spec fn is_true_ruling(
   charge: Charge,
 ) -> Bool {
   is_billable = may_be_billed(case, term, failure, charge)
-  ruling.is_open() == may_cover(case, term, failure, charge)
+  (ruling.is_open() == may_cover(case, term, failure, charge)
+      or (may_lapse(case, term) and could_be_for_lapse(ruling)))
     and (if ruling is :covers { is_billable })
     and (if is_billable and term.maintenance.is_empty() { ruling is :covers })
     and (if ruling is :needs(records) { not records.is_empty() })

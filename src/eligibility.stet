@@ -2,6 +2,8 @@
 import time { Date }
 import ./case { Cause, Charge, Guarantee, Replacement, Term }
 import ./facts { Facts, FailedPart, Warranty }
+import ./maintenance { first_lapse }
+import ./promises { could_be_for_lapse }
 import ./ruling { Exclusion, Record, Ruling }
 
 // Returns a ruling for each of the failed parts, in their order.
@@ -12,11 +14,13 @@ pub fn rule_on_failures(warranty: Warranty, charge: Charge, facts: Facts) -> Lis
     is_due(ruling, warranty, charge, facts.failed_parts[at], facts)
   }
 
-  // The item stays open just if the term may be in force, and its wording takes in the whole chain.
+  // Unless its maintenance lapsed, the item stays open just if the term may be in force, and its
+  // wording takes in the whole chain.
   claim every at, ruling in result {
-    ruling.is_open()
-      == (may_be_in_force(warranty, charge, facts)
-        and takes_in_chain(warranty, at, facts, result.size))
+    may_have_lapsed(ruling, warranty, facts)
+      or ruling.is_open()
+        == (may_be_in_force(warranty, charge, facts)
+          and takes_in_chain(warranty, at, facts, result.size))
   }
 
   // Damage is covered only if the term says so, and covers the failure that did it.
@@ -39,7 +43,8 @@ pub fn rule_on_failures(warranty: Warranty, charge: Charge, facts: Facts) -> Lis
 
     invariant every i in 0..rulings.size, links in step..=rulings.size {
       if rulings[i] is some(ruling) {
-        ruling.is_open() == (in_force.is_open() and takes_in_chain(warranty, i, facts, links))
+        may_have_lapsed(ruling, warranty, facts)
+          or ruling.is_open() == (in_force.is_open() and takes_in_chain(warranty, i, facts, links))
       }
     }
 
@@ -82,6 +87,12 @@ pub spec fn is_due(
     :does_not_apply =>
       not warranty.scope.lists(failed.lineage) and not warranty.scope.bars(failed.lineage)
   }
+}
+
+pub spec fn may_have_lapsed(ruling: Ruling, warranty: Warranty, facts: Facts) -> Bool {
+  facts.services_complete
+    and not warranty.term.maintenance.is_empty()
+    and could_be_for_lapse(ruling)
 }
 
 pub spec fn is_in_force(warranty: Warranty, charge: Charge, facts: Facts) -> Bool {
@@ -185,7 +196,15 @@ fn rule_on_failure(
 
   var missing = Set<Record>()
   if in_force is :needs(readings) { missing.extend(readings) }
-  if maintenance_matters(cause) { missing.extend(missing_maintenance(warranty, failed, facts)) }
+  if maintenance_matters(cause) {
+    records = missing_maintenance(warranty, failed, facts)
+    if facts.services_complete and first_lapse(records) is some(lapse) {
+      return :excludes(:maintenance_lapsed(lapse))
+    }
+
+    missing.extend(records)
+  }
+
   if missing.is_empty() { in_force } else { :needs(missing.keys()) }
 }
 

@@ -16,6 +16,7 @@ pub type Facts {
   pub readonly resales: List<Date>,
   pub readonly history: History,
   pub readonly services: ServiceLog,
+  pub readonly services_complete: Bool,
   pub readonly failed_parts: List<FailedPart>,
   pub readonly causes: Causes,
   pub readonly warranties: List<Warranty>,
@@ -40,6 +41,7 @@ pub spec fn Facts.describes(self, case: Case) -> Bool {
   @date == case.breakdown.date
     and is_permutation(@meter.readings, case.machine.readings)
     and is_permutation(@resales, case.machine.resales)
+    and @services_complete == case.machine.services_complete
     and case.machine.replacements.all_distinct(job => job.id)
     and are_named(case.terms)
     and case.terms.all_distinct(term => term.id)
@@ -108,6 +110,7 @@ pub fn Facts.new(case: Case) -> Facts {
     resales,
     history,
     services,
+    services_complete: case.machine.services_complete,
     failed_parts,
     causes,
     warranties,

@@ -3,7 +3,7 @@ import time { Date }
 import ./case { Requirement, Service }
 import ./limits { Limits, Positive, missing_readings, months_after }
 import ./meter { Mark, Meter }
-import ./ruling { MissingOneOf, MissingService, Record }
+import ./ruling { Lapse, MissingOneOf, MissingService, Record }
 
 // Each task's services are in order of date, with one for each day.
 pub type ServiceLog { by_task: Map<Text, List<Mark>> }
@@ -56,6 +56,23 @@ pub fn ServiceLog.missing_records(
   }
 
   missing
+}
+
+// In a complete history, a service whose record is missing wasn't done. This returns the first.
+pub fn first_lapse(missing: [Record]) -> Lapse? {
+  for record in missing {
+    match record {
+      :meter_reading(_) => {}
+      :service(gap) => return Lapse { tasks: [gap.task], after: gap.after, before: gap.before }
+      :one_of_services(gap) => return Lapse {
+        tasks: gap.tasks,
+        after: gap.after,
+        before: gap.before,
+      }
+    }
+  }
+
+  none
 }
 
 // Returns the two ends, with the task's services between them.

@@ -1,6 +1,7 @@
 import ./case { Case, Failure, Term }
 import ./coverage { decide }
 import ./helpers { damage, day, factory, failure, loader, plan, reading, reading_for, replaced }
+import ./report { report }
 
 const twice_a_year = Limits { months: 6 }
 const every_500_hours = Limits { usage: 500 }
@@ -107,6 +108,15 @@ test "a service is asked for if the readings show that one is missing, but not o
   case.machine.readings[0].usage = 1001
   gap = MissingOneOf { tasks: ["oil", "air"], after: day("2025-01-01"), before: day("2026-06-01") }
   expect missing(case) == readings + [:one_of_services(gap)]
+}
+
+test "in a complete history, a lapse of one task or another names both" {
+  var case = with_oil_and_air()
+  case.machine.readings[0].usage = 1001
+  case.machine.services_complete = true
+  expect missing(case) == []
+  expect report(decide(case)).lines()[1]
+    == "  factory requires oil or air, which wasn't done in time between 2025-01-01 and 2026-06-01"
 }
 
 test "a task isn't offered as the missing one if its record would settle nothing" {

@@ -125,6 +125,7 @@ table kind_of(exclusion: Exclusion) -> Str {
   :cause_not_covered(:damage_from(_)) => "culprit"
   :cause_not_covered(_)               => "cause"
   :damage_not_covered(_)              => "damage"
+  :maintenance_lapsed(_)              => "maintenance"
 }
 
 test "each term that applies and doesn't pay names the first exclusion that's true" {

@@ -6,6 +6,7 @@ import ./decision { Outcome }
 import ./limits { Limits, whole_months }
 import ./meter { Reading }
 import ./parts { Part }
+import ./ruling { Ruling }
 
 pub spec fn claimed_items(failures: [Failure]) -> [(Text, Charge)] {
   failures.flat_map(failure => failure.charges.map(charge => (failure.part, charge)))
@@ -43,16 +44,33 @@ pub spec fn was_bought_in_time(case: Case, outcome: Outcome) -> Bool {
 }
 
 // An item is turned away only if no term may cover it, and is paid if one surely does. Maintenance
-// can hold an item, but can't turn it away.
+// can hold an item, but can turn it away only if the history is complete.
 pub spec fn is_fair(case: Case, outcome: Outcome) -> Bool {
   every term in case.terms, failure in case.breakdown.failures {
     if failure.part == outcome.part and outcome.verdict is not :covered(_) {
-      (if may_cover(case, term, failure, outcome.charge) { outcome.verdict is :pending })
+      (if may_cover(case, term, failure, outcome.charge) {
+        outcome.verdict is :pending or (may_lapse(case, term) and is_refused_by(term, outcome))
+      })
         and if may_be_billed(case, term, failure, outcome.charge) {
           not term.maintenance.is_empty()
         }
     }
   }
+}
+
+pub spec fn may_lapse(case: Case, term: Term) -> Bool {
+  case.machine.services_complete and not term.maintenance.is_empty()
+}
+
+// Whether the term names a lapse, or for damage, the failure that it was turned away for.
+spec fn is_refused_by(term: Term, outcome: Outcome) -> Bool {
+  any finding in outcome.passed_over {
+    finding.term == term.id and could_be_for_lapse(finding.ruling)
+  }
+}
+
+pub spec fn could_be_for_lapse(ruling: Ruling) -> Bool {
+  ruling is :excludes(:maintenance_lapsed(_) | :cause_not_covered(:damage_from(_)))
 }
 
 // An item that isn't paid comes with a reason.

@@ -61,6 +61,10 @@ fn describe_exclusion(exclusion: Exclusion, charge: Charge) -> Text {
       "doesn't cover the failure of {part}, which did this damage"
     :cause_not_covered(cause) => "doesn't cover {cause}"
     :damage_not_covered(part) => "doesn't extend to this damage from {part}"
+    :maintenance_lapsed(lapse) => {
+      tasks = lapse.tasks.join(" or ")
+      "requires {tasks}, which wasn't done in time between {lapse.after} and {lapse.before}"
+    }
   }
 }
 

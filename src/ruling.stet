@@ -24,10 +24,14 @@ pub type Exclusion =
   | usage_limit(UsageLimit)
   | cause_not_covered(Cause)  // For damage, the term doesn't cover the failure that did it.
   | damage_not_covered(Text)  // The term covers that part's failure, but not this damage from it.
+  | maintenance_lapsed(Lapse)
 
 // `ended` is the first day that isn't covered.
 pub data AgeLimit { months: Int, ended: Date }
 pub data UsageLimit { limit: Int, used_at_least: Int }
+
+// The service history is complete, and one of these tasks wasn't done in time between these days.
+pub data Lapse { tasks: List<Text>, after: Date, before: Date }
 
 // A record that the case doesn't have.
 pub type Record =
