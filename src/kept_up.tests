@@ -13,8 +13,9 @@ const longest_workday = 20
 
 // Returns a case that has a reading for every day. Its term has no limits, so only maintenance
 // could hold the item.
-fn kept_up_case(edit rng: Rng) -> Case {
+fn kept_up_case(edit rng: Rng, is_complete: Bool) -> Case {
   var case = loader([], [failure("pump")])
+  case.machine.services_complete = is_complete
   delivered = case.machine.in_service
   days = List.filled_by(
     pick(edit rng, [1, 2, 30, 150]),
@@ -80,19 +81,21 @@ fn is_settled(case: Case) -> Bool {
 }
 
 test "an owner who kept the schedule is paid, and is asked for nothing" {
+  is_complete = each(false, true)
   for seed in 0..2000 {
     var rng = random.new(seed)
-    case = kept_up_case(edit rng)
+    case = kept_up_case(edit rng, is_complete)
     expect (seed, decide(case).missing_records) == (seed, [])
     expect is_settled(case)
   }
 }
 
 test "if that owner has lost some readings, supplying those that are asked for is enough" {
+  is_complete = each(false, true)
   var held = 0
   for seed in 0..2000 {
     var rng = random.new(seed)
-    var case = kept_up_case(edit rng)
+    var case = kept_up_case(edit rng, is_complete)
     log = copy case.machine.readings
     case.machine.readings = [log[0]] + log[1..].filter(_ => rng.below(10) == 0)
 

@@ -119,6 +119,14 @@ test "in a complete history, a lapse of one task or another names both" {
     == "  factory requires oil or air, which wasn't done in time between 2025-01-01 and 2026-06-01"
 }
 
+test "of several lapses, the one that's named is the earliest of the first task that has one" {
+  var case = serviced(twice_a_year, ["2025-03-01", "2025-10-01"])
+  case.machine.services_complete = true
+  case.terms[0].maintenance.push(Requirement { task: "air", part: "pump", interval: twice_a_year })
+  expect report(decide(case)).lines()[1]
+    == "  factory requires oil, which wasn't done in time between 2025-03-01 and 2025-10-01"
+}
+
 test "a task isn't offered as the missing one if its record would settle nothing" {
   var case = with_oil_and_air()
   case.machine.readings[0].usage = 1001

@@ -198,6 +198,12 @@ pub fn was_maintained(case: Case, contract: Contract, root: Failure, world: Worl
   true
 }
 
+// Whether the history is complete, and a service was overdue however the meter ran.
+pub fn has_lapsed(case: Case, contract: Contract, root: Failure, worlds: [World]) -> Bool {
+  case.machine.services_complete
+    and not worlds.any(world => was_maintained(case, contract, root, world))
+}
+
 pub fn in_paying_order(case: Case) -> List<Term> {
   case.terms.filter(term => term.kind is :guarantee(_))
     + case.terms.filter(term => term.kind is :factory(_))
@@ -212,6 +218,7 @@ fn model_answer(case: Case, failure: Failure, charge: Charge, worlds: [World]) -
   for term in in_paying_order(case) {
     terms = contract(case, term)
     root = covered_root(case, terms, failure) else continue
+    if has_lapsed(case, terms, root, worlds) { continue }
     if worlds.all(
       world => is_in_force(case, terms, charge, world) and was_maintained(case, terms, root, world)
     ) {
@@ -239,10 +246,12 @@ fn answer_in(outcome: Outcome) -> Answer {
 }
 
 test "every item gets the model's answer" {
+  is_complete = each(false, true)
   var paid = 0, damage_paid = 0, waiting = 0, denied = 0
   for seed in 0..6000 {
     var rng = random.new(seed)
-    case = any_case(edit rng)
+    var case = any_case(edit rng)
+    case.machine.services_complete = is_complete
     worlds = possible_worlds(case)
     var expected = List<(Text, Charge, Answer)>()
     for failure in case.breakdown.failures {

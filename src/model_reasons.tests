@@ -1,17 +1,23 @@
 // Checks what a decision says of each term that didn't pay, against the model in model.tests.
 import random
-import ./case { Case, Charge, Failure }
+import ./case { Breakdown, Case, Charge, Failure, Machine }
 import ./coverage { decide }
 import ./model {
-  Contract, World, anniversary, contract, covered_root, first_covered_day, in_paying_order,
-  installed, is_in_force, is_own_part, is_within, nearest, possible_worlds, usage_on,
+  Contract, World, anniversary, contract, covered_root, first_covered_day, has_lapsed,
+  in_paying_order, installed, is_in_force, is_own_part, is_within, nearest, possible_worlds,
+  usage_on,
 }
 import ./random_cases { any_case }
-import ./ruling { AgeLimit, Exclusion, UsageLimit }
+import ./ruling { AgeLimit, Exclusion, Lapse, UsageLimit }
 
 fn culprit_of(case: Case, failure: Failure) -> Failure? {
   :damage_from(part) = failure.cause else return none
   case.breakdown.failures.first_where(other => other.part == part)
+}
+
+// Whether the term's wording reaches the failure, and its maintenance hasn't lapsed.
+fn stands(case: Case, terms: Contract, failure: Failure, worlds: [World]) -> Bool {
+  covered_root(case, terms, failure) is some(root) and not has_lapsed(case, terms, root, worlds)
 }
 
 // Whether the term has to account for itself. It does for a part that it mentions, for damage from
@@ -24,7 +30,7 @@ fn applies(case: Case, terms: Contract, failure: Failure, charge: Charge, worlds
     return applies(case, terms, culprit, charge, worlds)
   }
 
-  covered_root(case, terms, culprit) is not none
+  stands(case, terms, culprit, worlds)
     and worlds.any(world => is_in_force(case, terms, charge, world))
 }
 
@@ -78,14 +84,40 @@ fn against_the_day(case: Case, terms: Contract, charge: Charge, worlds: [World])
   if age is some(limit) and limit.ended <= today { :age_limit(limit) } else { none }
 }
 
-fn against_the_cause(case: Case, terms: Contract, failure: Failure) -> Exclusion? {
-  if covered_root(case, terms, failure) is not none { return none }
-
-  if culprit_of(case, failure) is some(culprit) and covered_root(case, terms, culprit) is not none {
-    :damage_not_covered(culprit.part)
-  } else {
-    :cause_not_covered(failure.cause)
+fn against_the_cause(case: Case, terms: Contract, failure: Failure, worlds: [World]) -> Exclusion? {
+  if culprit_of(case, failure) is some(culprit) {
+    if not stands(case, terms, culprit, worlds) { return :cause_not_covered(failure.cause) }
+    if not stands(case, terms, failure, worlds) { return :damage_not_covered(culprit.part) }
   }
+
+  if covered_root(case, terms, failure) is none { :cause_not_covered(failure.cause) } else { none }
+}
+
+// A lapse is named by the first service record that the term asks for if the history isn't said to
+// be complete. Those records are checked in model_records.tests.
+fn against_the_upkeep(
+  case: Case,
+  terms: Contract,
+  failure: Failure,
+  charge: Charge,
+  worlds: [World],
+) -> Exclusion? {
+  if stands(case, terms, failure, worlds) { return none }
+
+  machine = Machine { ..case.machine, services_complete: false }
+  claimed = Breakdown { ..case.breakdown, failures: [Failure { ..failure, charges: [charge] }] }
+  ruling = decide(Case {
+    machine,
+    terms: [terms.term],
+    breakdown: claimed,
+  }).outcomes[0].passed_over[0].ruling
+
+  :needs(records) = ruling else panic("the term would have waited")
+  :maintenance_lapsed(match records.first_where(record => record is not :meter_reading(_)) {
+    some(:service(gap)) => Lapse { tasks: [gap.task], after: gap.after, before: gap.before }
+    some(:one_of_services(gap)) => Lapse { tasks: gap.tasks, after: gap.after, before: gap.before }
+    else => panic("the term would have asked for a service")
+  })
 }
 
 // Returns each term that applies, until the one that pays. A term with no exclusion is waiting.
@@ -105,7 +137,8 @@ fn model_reasons(
 
     exclusion = against_the_part(case, terms, failure)
       else against_the_day(case, terms, charge, worlds)
-      else against_the_cause(case, terms, failure)
+      else against_the_cause(case, terms, failure, worlds)
+      else against_the_upkeep(case, terms, failure, charge, worlds)
     reasons.push((term.id, exclusion))
   }
 
@@ -129,10 +162,12 @@ table kind_of(exclusion: Exclusion) -> Str {
 }
 
 test "each term that applies and doesn't pay names the first exclusion that's true" {
+  is_complete = each(false, true)
   var seen = Map<Text, Int>()
   for seed in 0..6000 {
     var rng = random.new(seed)
-    case = any_case(edit rng)
+    var case = any_case(edit rng)
+    case.machine.services_complete = is_complete
     worlds = possible_worlds(case)
     for outcome in decide(case).outcomes {
       failure = case.breakdown.failures.first_where(failure => failure.part == outcome.part)
@@ -158,6 +193,7 @@ test "each term that applies and doesn't pay names the first exclusion that's tr
     }
   }
 
-  // Each of the twelve kinds of exclusion came up often, and so did an item with no term.
-  expect seen.size == 13 and seen.all((_, count) => count > 100)
+  // Each kind of exclusion came up often, and so did an item with no term.
+  expect seen.has("maintenance") == is_complete
+  expect seen.size == (if is_complete { 14 } else { 13 }) and seen.all((_, count) => count > 100)
 }

@@ -1,11 +1,12 @@
 // Checks the records that a decision asks for, against the model in model.tests.
 import random
 import time { Date }
-import ./case { Case, Charge, Failure, Requirement, Service }
+import ./case { Case, Charge, Failure, Machine, Requirement, Service }
 import ./coverage { decide }
+import ./decision { Cover }
 import ./model {
-  Contract, World, anniversary, contract, covered_root, installed, is_in_force, is_within,
-  possible_worlds, starts_from_zero, usage_on, was_maintained,
+  Contract, World, anniversary, contract, covered_root, has_lapsed, installed, is_in_force,
+  is_within, possible_worlds, starts_from_zero, usage_on, was_maintained,
 }
 import ./meter { Reading }
 import ./random_cases { any_case, any_serviced_case, pick }
@@ -254,4 +255,47 @@ test "a term asks for readings alone just when some values for them would get th
   }
 
   expect of_either_task > 20
+}
+
+fn completed(case: Case) -> Case {
+  Case { ..case, machine: Machine { ..case.machine, services_complete: true } }
+}
+
+fn payers(case: Case) -> List<Cover?> {
+  decide(case).outcomes
+    .map(outcome => if outcome.verdict is :covered(cover) { cover } else { none })
+}
+
+test "a complete history changes no payer, and the desk is left only readings that it had to get" {
+  for seed in 0..30_000 {
+    case = case_for(seed)
+    expect (seed, payers(completed(case))) == (seed, payers(case))
+
+    of_readings_alone =
+      waits_in(case).filter(wait => wait.records.all(record => record is :meter_reading(_)))
+    expect (seed, waits_in(completed(case))) == (seed, of_readings_alone)
+  }
+}
+
+// This is the harm: a customer is turned away over a service that may have been done in time.
+test "of the tasks that a lapse names, one was overdue however the meter ran" {
+  var of_one_task = 0, of_several = 0
+  for seed in 0..30_000 {
+    case = completed(case_for(seed))
+    for outcome in decide(case).outcomes {
+      for finding in outcome.passed_over {
+        :excludes(:maintenance_lapsed(lapse)) = finding.ruling else continue
+        var term =
+          copy case.terms.first_where(term => term.id == finding.term) else panic("it's the case's")
+        term.maintenance.retain(requirement => lapse.tasks.has(requirement.task))
+        failure = case.breakdown.failures.first_where(failure => failure.part == outcome.part)
+          else panic("it was claimed")
+        expect (seed, has_lapsed(case, contract(case, term), failure, possible_worlds(case)))
+          == (seed, true)
+        if lapse.tasks.size == 1 { of_one_task += 1 } else { of_several += 1 }
+      }
+    }
+  }
+
+  expect of_one_task > 1000 and of_several > 20
 }
