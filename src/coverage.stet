@@ -10,9 +10,10 @@ import ./eligibility {
 import ./facts { Facts, FailedPart, Warranty }
 import ./problem { Problem }
 import ./promises {
-  are_named, claimed_items, could_be_for_lapse, has_no_repeats, is_excluded, is_explained, is_fair,
-  is_justified, is_listed, is_live, is_own_part, items_of, may_be_billed, may_cover, may_lapse,
-  mentions, provides_for, reaches, reaches_within, was_bought_in_time,
+  are_named, are_readings, claimed_items, could_be_for_lapse, fits_history, has_no_repeats,
+  heeds_history, is_excluded, is_explained, is_fair, is_justified, is_listed, is_live, is_own_part,
+  items_of, may_be_billed, may_cover, may_lapse, mentions, provides_for, reaches, reaches_within,
+  was_bought_in_time,
 }
 import ./ruling { Ruling }
 
@@ -51,6 +52,14 @@ pub fn decide(case: Case) -> Decision fails Problem uses nothing {
     every outcome in result.outcomes { is_explained(case, outcome) }
   }
 
+  // Nobody is turned away for a lapse unless they said that the history is complete, and then
+  // they're never asked for a service record.
+  claim if succeeds {
+    every outcome in result.outcomes { heeds_history(case, outcome) }
+  }
+
+  claim if succeeds and case.machine.services_complete { are_readings(result.missing_records) }
+
   reviews = review_terms(case)
   var outcomes = List<Outcome>()
   for at in 0..case.breakdown.failures.size {
@@ -71,7 +80,9 @@ fn settle_failure(case: Case, at: Size, reviews: [Review]) -> List<Outcome> {
     is_justified(case, outcome) and is_fair(case, outcome) and is_explained(case, outcome)
   }
 
-  claim every outcome in result { was_bought_in_time(case, outcome) }
+  claim every outcome in result {
+    was_bought_in_time(case, outcome) and heeds_history(case, outcome)
+  }
 
   case.breakdown.failures[at].charges.map(charge => settle_item(case, at, charge, reviews))
 }
@@ -80,7 +91,7 @@ fn settle_item(case: Case, at: Size, charge: Charge, reviews: [Review]) -> Outco
   proved require at < case.breakdown.failures.size, are_true_to(reviews, case)
   claim result.part == case.breakdown.failures[at].part and result.charge == charge
   claim is_justified(case, result) and is_fair(case, result) and is_explained(case, result)
-  claim was_bought_in_time(case, result)
+  claim was_bought_in_time(case, result) and heeds_history(case, result)
 
   failure = case.breakdown.failures[at]
   findings = reviews.map(review => review.finding(at, charge))

@@ -80,6 +80,7 @@ spec fn is_true_ruling(
   is_billable = may_be_billed(case, term, failure, charge)
   (ruling.is_open() == may_cover(case, term, failure, charge)
       or (may_lapse(case, term) and could_be_for_lapse(ruling)))
+    and fits_history(ruling, case.machine.services_complete)
     and (if ruling is :covers { is_billable })
     and (if is_billable and term.maintenance.is_empty() { ruling is :covers })
     and (if ruling is :needs(records) { not records.is_empty() })

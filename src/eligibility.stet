@@ -3,7 +3,7 @@ import time { Date }
 import ./case { Cause, Charge, Guarantee, Replacement, Term }
 import ./facts { Facts, FailedPart, Warranty }
 import ./maintenance { first_lapse }
-import ./promises { could_be_for_lapse }
+import ./promises { could_be_for_lapse, fits_history }
 import ./ruling { Exclusion, Record, Ruling }
 
 // Returns a ruling for each of the failed parts, in their order.
@@ -79,7 +79,7 @@ pub spec fn is_due(
   failed: FailedPart,
   facts: Facts,
 ) -> Bool {
-  match ruling {
+  fits_history(ruling, facts.services_complete) and match ruling {
     :covers => is_in_force(warranty, charge, facts)
     :needs(records) => not records.is_empty()
       and not (is_in_force(warranty, charge, facts) and warranty.term.maintenance.is_empty())
@@ -154,6 +154,7 @@ fn rule_on_term(warranty: Warranty, charge: Charge, facts: Facts) -> Ruling {
   claim (result is :covers) == is_in_force(warranty, charge, facts)
   claim result.is_open() == may_be_in_force(warranty, charge, facts)
   claim result is :covers | :excludes(_) | :needs([_, ..])
+  claim fits_history(result, facts.services_complete)
 
   limits = warranty.term.limits(charge) else return :excludes(:charge_not_covered)
   if too_early(warranty, facts.date) is some(exclusion) { return :excludes(exclusion) }
@@ -188,6 +189,11 @@ fn rule_on_failure(
   in_force: Ruling,
   facts: Facts,
 ) -> Ruling {
+  claim if fits_history(by_part, facts.services_complete)
+      and fits_history(in_force, facts.services_complete) {
+    fits_history(result, facts.services_complete)
+  }
+
   if by_part is not :covers { return by_part }
   if in_force is :excludes(_) { return in_force }
 

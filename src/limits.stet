@@ -42,7 +42,8 @@ pub fn months_after(start: Date, months: Positive) -> Date? {
 internal fn Limits.rule(self, start: Mark, failed: Date, meter: Meter) -> Ruling {
   claim (result is :covers) == @is_surely_unreached(start, meter.on(failed))
   claim (result is :excludes(_)) == @is_surely_reached(start, meter.on(failed))
-  claim result is :covers | :excludes(_) | :needs([_, ..])
+  claim result is :covers | :excludes(:age_limit(_) | :usage_limit(_)) | :needs([_, ..])
+  claim if result is :needs(records) { records.all(record => record is :meter_reading(_)) }
 
   if @months is some(months)
       and months_after(start.date, months) is some(ended)

@@ -60,6 +60,8 @@ pub fn ServiceLog.missing_records(
 
 // In a complete history, a service whose record is missing wasn't done. This returns the first.
 pub fn first_lapse(missing: [Record]) -> Lapse? {
+  claim (result is none) == missing.all(record => record is :meter_reading(_))
+
   for record in missing {
     match record {
       :meter_reading(_) => {}

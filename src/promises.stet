@@ -6,7 +6,7 @@ import ./decision { Outcome }
 import ./limits { Limits, whole_months }
 import ./meter { Reading }
 import ./parts { Part }
-import ./ruling { Ruling }
+import ./ruling { Record, Ruling }
 
 pub spec fn claimed_items(failures: [Failure]) -> [(Text, Charge)] {
   failures.flat_map(failure => failure.charges.map(charge => (failure.part, charge)))
@@ -71,6 +71,26 @@ spec fn is_refused_by(term: Term, outcome: Outcome) -> Bool {
 
 pub spec fn could_be_for_lapse(ruling: Ruling) -> Bool {
   ruling is :excludes(:maintenance_lapsed(_) | :cause_not_covered(:damage_from(_)))
+}
+
+// A service's record is asked for only if the history may be incomplete, and a lapse is named only
+// if it's complete.
+pub spec fn fits_history(ruling: Ruling, is_complete: Bool) -> Bool {
+  match ruling {
+    :needs(records) => if is_complete { are_readings(records) }
+    :excludes(exclusion) => if exclusion is :maintenance_lapsed(_) { is_complete }
+    :covers | :does_not_apply => true
+  }
+}
+
+pub spec fn are_readings(records: [Record]) -> Bool {
+  every record in records { record is :meter_reading(_) }
+}
+
+pub spec fn heeds_history(case: Case, outcome: Outcome) -> Bool {
+  every finding in outcome.passed_over {
+    fits_history(finding.ruling, case.machine.services_complete)
+  }
 }
 
 // An item that isn't paid comes with a reason.
