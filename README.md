@@ -28,8 +28,28 @@ A missing record is a `meter_reading` for a `date`, or a `service` of a `task` b
 If some services between those days are recorded, but too few, `on_record` counts them. It's
 `one_of_services`, with `tasks`, when the readings show that a service is missing but not of which task.
 
-It exits with 0 for any decision, 1 for a case that's malformed or contradicts itself, 2 for a wrong
-option or a file that can't be read, 3 if the output was lost, and 141 if its reader went away.
+## When a service was late
+
+A service that was late or skipped looks like one whose record is missing, so the item is pending. Set
+`services_complete` once the customer has confirmed that every service that was done is in `services`. A
+term that would have asked for a service then excludes the item, and asks for nothing on it:
+
+    pump, parts: excluded
+      factory requires oil, which wasn't done in time between 2025-01-01 and 2025-06-01
+
+In JSON that's `maintenance_lapsed`, with `tasks`, `after` and `before`. If there are several tasks, one of
+them was late. If a service may have been in time, the term still asks for the readings that would show it.
+
+Before you set it:
+- If the payer allows some grace, enter that as a longer interval. Oil that's due every 500 hours, with 50
+  hours' grace, has an interval of 550.
+- If the machine had been used before delivery, give that day's reading. Otherwise the first interval may
+  count from zero, and a service that was in time can look late.
+
+## Exit codes
+
+The command exits with 0 for any decision, 1 for a case that's malformed or contradicts itself, 2 for a
+wrong option or a file that can't be read, 3 if the output was lost, and 141 if its reader went away.
 
 ## A case
 
@@ -44,6 +64,7 @@ number in any one unit. A field in brackets may be left out, and an unknown one 
 | [`resales`] | The days on which it changed owners |
 | [`replacements`] | Each has an `id`, a `part`, a `date` and a `source`, which is `genuine` or `aftermarket`. A new assembly replaces all that's in it |
 | [`services`] | Each has a `task` and a `date` |
+| [`services_complete`] | Whether every service that was done is in `services`. The default is false |
 
 | Term | |
 |-|-|
@@ -102,17 +123,22 @@ src/promises.stet:
 - Damage is paid only under a clause for resulting damage, and unless that's `any_part`, only to the term's
   own part. All of this holds too for the failure that did the damage, and so on back to the first.
 - If a term meets those conditions, or would but for a missing reading, the item is covered or pending, and
-  is never turned away. If the term meets them and requires no maintenance, the item is covered.
+  is never turned away. The one exception is a complete history, under a term that requires maintenance:
+  that term may name a lapse, or for damage, the failure that did it. If the term meets those conditions
+  and requires no maintenance, the item is covered.
 - An item is pending only if there's such a term, and that term names at least one record. An excluded item
   has an exclusion, and has one from each term that covers or excludes its part. An item is `no_term` only if
   no term covers or excludes its part.
+- A lapse is named only if the history is said to be complete. If it is, no service record is asked for.
 
 It's also proved, of a step inside `decide`, that the first of an item's rulings that covers it pays.
 
 The proofs stop there, and say nothing of a case that's refused. These are only tested:
 - That a sound case gets a decision, and that one which contradicts itself is refused, with the reason.
 - The order of the terms.
-- Maintenance: that a gap holds an item, and that a full record doesn't.
+- Maintenance: that a gap holds an item, or excludes it if the history is complete, and that a full record
+  doesn't. That a lapse is named only if a service was overdue however the meter ran, and that saying that
+  the history is complete never changes who pays.
 - That the exclusion that's named is true, that the records that are named are needed, and that they're all
   listed in `missing_records`.
 - Whether damage to a part that no term mentions is `excluded` or `no_term`.

@@ -85,6 +85,16 @@ def check_gaps(parts):
     ], gaps
     assert len(decision["missing_records"]) == len(gaps) + 2500
 
+    case["machine"]["services_complete"] = True
+    decision = decide("the same, as a complete history", case)
+    lapse = {"maintenance_lapsed": {"tasks": ["oil"], "after": day(0), "before": day(101)}}
+    rulings = [
+        outcome["passed_over"][0]["ruling"]
+        for outcome in decision["outcomes"] if outcome["charge"] == "parts"
+    ]
+    assert rulings == [{"excludes": lapse}] * 20, rulings
+    assert decision["missing_records"] == []
+
 
 wide = tree(100_000, lambda p: (p - 1) // 10)
 check("many terms", case_with(wide, range(98_000, 100_000), range(99_500, 100_000)))
