@@ -205,7 +205,7 @@ fn rule_on_failure(
   if maintenance_matters(cause) {
     records = missing_maintenance(warranty, failed, facts)
     if facts.services_complete and first_lapse(records) is some(lapse) {
-      return :excludes(:maintenance_lapsed(lapse))
+      return :excludes(:maintenance_lapsed(Box.of(lapse)))
     }
 
     missing.extend(records)

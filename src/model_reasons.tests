@@ -113,11 +113,13 @@ fn against_the_upkeep(
   }).outcomes[0].passed_over[0].ruling
 
   :needs(records) = ruling else panic("the term would have waited")
-  :maintenance_lapsed(match records.first_where(record => record is not :meter_reading(_)) {
+  lapse = match records.first_where(record => record is not :meter_reading(_)) {
     some(:service(gap)) => Lapse { tasks: [gap.task], after: gap.after, before: gap.before }
     some(:one_of_services(gap)) => Lapse { tasks: gap.tasks, after: gap.after, before: gap.before }
     else => panic("the term would have asked for a service")
-  })
+  }
+
+  :maintenance_lapsed(Box.of(lapse))
 }
 
 // Returns each term that applies, until the one that pays. A term with no exclusion is waiting.

@@ -24,7 +24,7 @@ pub type Exclusion =
   | usage_limit(UsageLimit)
   | cause_not_covered(Cause)  // For damage, the term doesn't cover the failure that did it.
   | damage_not_covered(Text)  // The term covers that part's failure, but not this damage from it.
-  | maintenance_lapsed(Lapse)
+  | maintenance_lapsed(Box<Lapse>)  // The box keeps every other ruling small.
 
 // `ended` is the first day that isn't covered.
 pub data AgeLimit { months: Int, ended: Date }
