@@ -117,9 +117,9 @@ src/promises.stet:
   resale. The dates and readings in the case show that it had reached neither its age limit nor its usage
   limit.
 - No plan pays for a breakdown on or before the day that it was bought.
-- The payer's term doesn't exclude the part. If the part failed by itself, the term lists that cause, and the part
-  is its own: it covers the part or an assembly around it, and allows an aftermarket part if this is one. A
-  guarantee's own part is the one that it was given with, and no earlier or later one.
+- The payer's term doesn't exclude the part. If the part failed by itself, the term lists that cause, and
+  the part is its own: it covers the part or an assembly around it, and allows an aftermarket part if this
+  is one. A guarantee's own part is the one that it was given with, and no earlier or later one.
 - Damage is paid only under a clause for resulting damage, and unless that's `any_part`, only to the term's
   own part. All of this holds too for the failure that did the damage, and so on back to the first.
 - If a term meets those conditions, or would but for a missing reading, the item is covered or pending, and
