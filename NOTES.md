@@ -5,7 +5,8 @@ None.
 
 ## Rules that must always hold
 1. Every item that I claim gets exactly one verdict, and at most one payer.
-2. Nobody pays under a term that has reached its age limit or its usage limit, for that charge.
+2. Nobody pays under a term that has reached its age limit or its usage limit, for that charge, or
+   whose cap is used up.
 3. Damage from another part is paid only by a term that says so, and that covers the failure which
    caused it.
 4. If a term covers my item, I'm not turned away, and if I am turned away, I'm told why.
@@ -18,6 +19,10 @@ None.
 8. Saying that the history is complete never changes who pays, and I'm then never asked for a service
    record.
 9. No plan pays for a breakdown on or before the day that it was bought.
+10. Each item's price is exactly its one payer's share, plus the customer's, plus what's undecided. None
+    is negative, and the bill's figures are the sums of the items'.
+11. No term pays more than is left of its cap, or takes its deductible more than once.
+12. Prices never change a verdict, and the order of the failures never changes the bill.
 
 ## Other rules that a user would notice
 - When several terms cover an item, a replacement part's guarantee pays, then the factory warranty, then
@@ -32,8 +37,8 @@ None.
 - A month from 31 January ends as 1 March begins, and so does a year from 29 February.
 - When both limits have passed, the usage limit is named only if the readings show that it came first.
 - A term that has several exclusions names one: the part, the charge, the start, a resale, the limits,
-  the cause or lapsed maintenance, in that order. Under a clause for damage to any part, a damaged part
-  is named only if the term excludes it.
+  a cap that's used up, the cause or lapsed maintenance, in that order. Under a clause for damage to any
+  part, a damaged part is named only if the term excludes it.
 - A term applies to a part that it covers or excludes, and to damage from a failure that it covers or
   waits on. With a clause for any part, it applies to damage from any failure that it applies to. An
   item is `no_term` only if no term applies.
@@ -73,3 +78,10 @@ None.
   those of the first service record that it would have named, going by the order of its `maintenance`,
   and then by date. A term that would have asked only for readings still asks for them.
 - Damage from a failure whose maintenance lapsed is like damage from any that the term doesn't cover.
+- A cap is used up only by what was `used` before this breakdown, so a cap of 0 always is. One that runs
+  out during the repair ends no cover: the term keeps its items, and the customer pays the rest.
+- Under rule 8, who pays is an item's payer. A complete history can turn a pending item into an excluded
+  one, and its price is then the customer's.
+- A price for a charge that isn't claimed is refused even if no claimed item has one, and is named before
+  a price that's missing. A `prices` that's empty or `null` gives no price.
+- Two terms have the same payer only if its name is spelled exactly alike.
