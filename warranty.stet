@@ -37,6 +37,8 @@ pub type Positive = limits.Positive
 pub type OwnCauses = case.OwnCauses
 pub type DamageClause = case.DamageClause
 pub type Requirement = case.Requirement
+pub type Cap = case.Cap
+pub type Cents = case.Cents
 
 pub type Breakdown = case.Breakdown
 pub type Failure = case.Failure
@@ -55,6 +57,7 @@ pub type Ruling = ruling.Ruling
 pub type Exclusion = ruling.Exclusion
 pub type AgeLimit = ruling.AgeLimit
 pub type UsageLimit = ruling.UsageLimit
+pub type CapReached = ruling.CapReached
 pub type Lapse = ruling.Lapse
 
 pub type Record = ruling.Record

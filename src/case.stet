@@ -44,7 +44,13 @@ pub data Term {
   resulting_damage: DamageClause = :not_covered,
   transferable: Bool = false,
   maintenance: List<Requirement> = [],
+  cap: Cap? = none,
 }
+
+pub type Cents = Int where 0 <= it <= 100_000_000_000
+
+// The most that a term pays in its life, and what it had paid before this breakdown.
+pub data Cap { total: Cents, used: Cents }
 
 // A task that has to be done at least this often, for the term to cover this part or assembly.
 pub data Requirement { task: Text, part: Text, interval: Limits }

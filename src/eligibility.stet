@@ -4,7 +4,7 @@ import ./case { Cause, Charge, Guarantee, Replacement, Term }
 import ./facts { Facts, FailedPart, Warranty }
 import ./maintenance { first_lapse }
 import ./promises { could_be_for_lapse, fits_history }
-import ./ruling { Exclusion, Record, Ruling }
+import ./ruling { CapReached, Exclusion, Record, Ruling }
 
 // Returns a ruling for each of the failed parts, in their order.
 pub fn rule_on_failures(warranty: Warranty, charge: Charge, facts: Facts) -> List<Ruling> {
@@ -107,9 +107,10 @@ pub spec fn may_be_in_force(warranty: Warranty, charge: Charge, facts: Facts) ->
     and not limits.is_surely_reached(warranty.counts_from, facts.meter.on(facts.date))
 }
 
-// Whether the term has begun, and no sale has ended it.
+// Whether the term has begun, and neither a sale nor its cap has ended it.
 pub spec fn is_held(warranty: Warranty, facts: Facts) -> Bool {
   warranty.begins <= facts.date
+    and (if warranty.term.cap is some(cap) { cap.used < cap.total })
     and (if warranty.term.kind is :extended(plan) { plan.bought < facts.date })
     and (warranty.term.transferable
       or every sale in facts.resales { sale <= warranty.begins or sale > facts.date })
@@ -160,7 +161,13 @@ fn rule_on_term(warranty: Warranty, charge: Charge, facts: Facts) -> Ruling {
   if too_early(warranty, facts.date) is some(exclusion) { return :excludes(exclusion) }
   if ending_resale(warranty, facts) is some(date) { return :excludes(:resold(date)) }
 
-  limits.rule(warranty.counts_from, facts.date, facts.meter)
+  // No reading could revive a term whose cap is used up, so it asks for none.
+  by_limits = limits.rule(warranty.counts_from, facts.date, facts.meter)
+  if by_limits is not :excludes(_) and warranty.term.cap is some(cap) and cap.used >= cap.total {
+    return :excludes(:cap_reached(CapReached { total: cap.total }))
+  }
+
+  by_limits
 }
 
 // A plan could be bought after the part had failed, so it covers breakdowns only from the next day.

@@ -1,7 +1,7 @@
 // Helpers that several test files share.
 import time { Date }
 import ./case {
-  Breakdown, Case, Cause, CountsFrom, Factory, Failure, Guarantee, Machine, Plan, Replacement,
+  Breakdown, Cap, Case, Cause, CountsFrom, Factory, Failure, Guarantee, Machine, Plan, Replacement,
   Source, Term,
 }
 import ./limits { Limits }
@@ -83,5 +83,48 @@ pub fn guarantee(replacement: Str) -> Term {
     kind: :guarantee(Guarantee { replacement }),
     parts: Limits { months: 12, usage: 1000 },
     labor: Limits { months: 3 },
+  }
+}
+
+// An engine's pump failed after 14 months and damaged the gasket, and its belt is worn. The factory
+// still pays for parts, and the plan has all of its cap left.
+pub fn engine_repair() -> Case {
+  factory = Term {
+    id: "factory",
+    payer: "Acme",
+    kind: :factory(Factory { covers: ["engine"] }),
+    parts: Limits { months: 24 },
+    labor: Limits { months: 12 },
+    excludes: ["belt"],
+  }
+
+  plan = Term { ..extra_plan(), id: "plan", payer: "Shield", cap: Cap { total: 500_000, used: 0 } }
+
+  var parts: List<Part> = [Part { id: "engine" }]
+  for id in ["pump", "gasket", "belt"] { parts.push(Part { id, parent: "engine" }) }
+
+  failures: List<Failure> = [
+    failure("pump"),
+    damage("gasket", "pump"),
+    Failure { ..failure("belt", :wear), charges: [:parts] },
+  ]
+
+  Case {
+    machine: Machine { in_service: day("2025-01-01"), parts },
+    terms: [factory, plan],
+    breakdown: Breakdown { date: day("2026-03-01"), failures },
+  }
+}
+
+// A second plan for that engine, which pays in full.
+pub fn extra_plan() -> Term {
+  Term {
+    id: "extra",
+    payer: "Zenith",
+    kind: :extended(Plan { covers: ["engine"], bought: day("2025-01-01"), counts_from: :new }),
+    parts: Limits { months: 60 },
+    labor: Limits { months: 60 },
+    excludes: ["belt"],
+    resulting_damage: :own_parts,
   }
 }

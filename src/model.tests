@@ -6,7 +6,7 @@ import ./case { Case, Charge, Failure, Replacement, Service, Term }
 import ./coverage { decide }
 import ./decision { Outcome }
 import ./meter { Reading }
-import ./random_cases { any_case, part_ids, pick }
+import ./random_cases { add_caps, any_case, part_ids, pick }
 
 pub fn is_within(part: Str, assembly: Str) -> Bool { part.starts_with(assembly) }
 
@@ -147,6 +147,8 @@ pub fn covered_root(case: Case, contract: Contract, failure: Failure) -> Failure
   covered_root(case, contract, try case.breakdown.failures.first_where(other => other.part == part))
 }
 
+pub fn is_paid_out(term: Term) -> Bool { term.cap is some(cap) and not cap.used < cap.total }
+
 pub fn is_in_force(case: Case, contract: Contract, charge: Charge, world: World) -> Bool {
   limits =
     (if charge == :parts { contract.term.parts } else { contract.term.labor }) else return false
@@ -155,6 +157,7 @@ pub fn is_in_force(case: Case, contract: Contract, charge: Charge, world: World)
   born = if contract.counts_from_new { case.machine.in_service } else { contract.first_day }
   usage = usage_on(world, today) - if contract.counts_from_new { 0 } else { usage_on(world, born) }
   today >= first_covered_day(case, contract)
+    and not is_paid_out(contract.term)
     and (contract.term.transferable or not was_sold)
     and (limits.months is none or today < anniversary(born, limits.months else 0))
     and (limits.usage is none or usage < (limits.usage else 0))
@@ -247,11 +250,13 @@ fn answer_in(outcome: Outcome) -> Answer {
 
 test "every item gets the model's answer" {
   is_complete = each(false, true)
+  has_caps = each(false, true)
   var paid = 0, damage_paid = 0, waiting = 0, denied = 0
   for seed in 0..6000 {
     var rng = random.new(seed)
     var case = any_case(edit rng)
     case.machine.services_complete = is_complete
+    if has_caps { add_caps(edit rng, edit case) }
     worlds = possible_worlds(case)
     var expected = List<(Text, Charge, Answer)>()
     for failure in case.breakdown.failures {

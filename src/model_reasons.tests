@@ -4,11 +4,11 @@ import ./case { Breakdown, Case, Charge, Failure, Machine }
 import ./coverage { decide }
 import ./model {
   Contract, World, anniversary, contract, covered_root, first_covered_day, has_lapsed,
-  in_paying_order, installed, is_in_force, is_own_part, is_within, nearest, possible_worlds,
-  usage_on,
+  in_paying_order, installed, is_in_force, is_own_part, is_paid_out, is_within, nearest,
+  possible_worlds, usage_on,
 }
-import ./random_cases { any_case }
-import ./ruling { AgeLimit, Exclusion, Lapse, UsageLimit }
+import ./random_cases { add_caps, any_case }
+import ./ruling { AgeLimit, CapReached, Exclusion, Lapse, UsageLimit }
 
 fn culprit_of(case: Case, failure: Failure) -> Failure? {
   :damage_from(part) = failure.cause else return none
@@ -84,6 +84,11 @@ fn against_the_day(case: Case, terms: Contract, charge: Charge, worlds: [World])
   if age is some(limit) and limit.ended <= today { :age_limit(limit) } else { none }
 }
 
+fn against_the_cap(terms: Contract) -> Exclusion? {
+  cap = try terms.term.cap
+  if is_paid_out(terms.term) { :cap_reached(CapReached { total: cap.total }) } else { none }
+}
+
 fn against_the_cause(case: Case, terms: Contract, failure: Failure, worlds: [World]) -> Exclusion? {
   if culprit_of(case, failure) is some(culprit) {
     if not stands(case, terms, culprit, worlds) { return :cause_not_covered(failure.cause) }
@@ -139,6 +144,7 @@ fn model_reasons(
 
     exclusion = against_the_part(case, terms, failure)
       else against_the_day(case, terms, charge, worlds)
+      else against_the_cap(terms)
       else against_the_cause(case, terms, failure, worlds)
       else against_the_upkeep(case, terms, failure, charge, worlds)
     reasons.push((term.id, exclusion))
@@ -157,6 +163,7 @@ table kind_of(exclusion: Exclusion) -> Str {
   :resold(_)                          => "resale"
   :age_limit(_)                       => "age"
   :usage_limit(_)                     => "usage"
+  :cap_reached(_)                     => "cap"
   :cause_not_covered(:damage_from(_)) => "culprit"
   :cause_not_covered(_)               => "cause"
   :damage_not_covered(_)              => "damage"
@@ -165,11 +172,13 @@ table kind_of(exclusion: Exclusion) -> Str {
 
 test "each term that applies and doesn't pay names the first exclusion that's true" {
   is_complete = each(false, true)
+  has_caps = each(false, true)
   var seen = Map<Text, Int>()
-  for seed in 0..6000 {
+  for seed in 0..7000 {
     var rng = random.new(seed)
     var case = any_case(edit rng)
     case.machine.services_complete = is_complete
+    if has_caps { add_caps(edit rng, edit case) }
     worlds = possible_worlds(case)
     for outcome in decide(case).outcomes {
       failure = case.breakdown.failures.first_where(failure => failure.part == outcome.part)
@@ -196,6 +205,7 @@ test "each term that applies and doesn't pay names the first exclusion that's tr
   }
 
   // Each kind of exclusion came up often, and so did an item with no term.
-  expect seen.has("maintenance") == is_complete
-  expect seen.size == (if is_complete { 14 } else { 13 }) and seen.all((_, count) => count > 100)
+  expect seen.has("maintenance") == is_complete and seen.has("cap") == has_caps
+  expect seen.size == 13 + [is_complete, has_caps].count(is_on => is_on)
+  expect seen.all((_, count) => count > 100)
 }

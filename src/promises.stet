@@ -255,6 +255,8 @@ pub spec fn is_listed(case: Case, term: Term, lineage: [Text]) -> Bool {
 pub spec type Certainty = surely | possibly
 
 pub spec fn is_live(case: Case, term: Term, charge: Charge, certainty: Certainty) -> Bool {
+  if term.cap is some(cap) and cap.total - cap.used <= 0 { return false }
+
   in_service = case.machine.in_service
   limits = (if charge == :parts { term.parts } else { term.labor }) else return false
   match term.kind {

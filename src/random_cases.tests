@@ -2,7 +2,7 @@
 import random { Rng }
 import time { Date }
 import ./case {
-  Breakdown, Case, Cause, Charge, CountsFrom, DamageClause, Factory, Failure, Guarantee, Kind,
+  Breakdown, Cap, Case, Cause, Charge, CountsFrom, DamageClause, Factory, Failure, Guarantee, Kind,
   Machine, Plan, Replacement, Requirement, Service, Source, Term,
 }
 import ./helpers { day }
@@ -124,6 +124,16 @@ pub fn any_case(edit rng: Rng) -> Case {
   machine = any_machine(edit rng, days)
   terms = List.filled_by(1 + rng.below(4), n => any_term(edit rng, "T{n}", machine, days))
   Case { machine, terms, breakdown: any_breakdown(edit rng, machine, days) }
+}
+
+// Gives half of the terms a cap, which is often just short of used up, just used up or overdrawn.
+pub fn add_caps(edit rng: Rng, edit case: Case) {
+  for edit term in case.terms {
+    if one_in(edit rng, 2) { continue }
+    total = pick(edit rng, [0, 1, 300, 1000, 100_000_000_000 - 1])
+    used = pick(edit rng, [0, 0, total / 2, max(total - 1, 0), total, total + 1])
+    term.cap = Cap { total, used }
+  }
 }
 
 // A case that turns on maintenance alone. Its machine works hard, and has many services and few

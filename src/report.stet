@@ -57,6 +57,7 @@ fn describe_exclusion(exclusion: Exclusion, charge: Charge) -> Text {
       "reached its age limit of {age.months.with_noun("month", "months")} on {age.ended}"
     :usage_limit(usage) =>
       "reached its usage limit of {usage.limit} (at least {usage.used_at_least} used)"
+    :cap_reached(cap) => "has paid out its cap of {money(cap.total)}"
     :cause_not_covered(:damage_from(part)) =>
       "doesn't cover the failure of {part}, which did this damage"
     :cause_not_covered(cause) => "doesn't cover {cause}"
@@ -79,3 +80,5 @@ fn describe_record(record: Record) -> Text {
       "a further record of {gap.tasks.join(" or ")} between {gap.after} and {gap.before}"
   }
 }
+
+fn money(cents: Int) -> Text { "{cents / 100}.{(cents % 100).zero_pad(2)}" }

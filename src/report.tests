@@ -122,3 +122,10 @@ test "a plan that's bought on the calendar's last day pays for nothing" {
   expect report(decide(case)).lines()[..2]
     == ["pump, parts: excluded", "  plan was bought on the calendar's last day, so it never begins"]
 }
+
+test money {
+  0               => "0.00"
+  5               => "0.05"
+  102_001         => "1020.01"
+  100_000_000_000 => "1000000000.00"
+}

@@ -1,6 +1,6 @@
 // What one term says about one claimed item.
 import time { Date }
-import ./case { Cause }
+import ./case { Cause, Cents }
 
 pub type Ruling =
   | covers
@@ -22,6 +22,7 @@ pub type Exclusion =
   | resold(Date)
   | age_limit(AgeLimit)
   | usage_limit(UsageLimit)
+  | cap_reached(CapReached)
   | cause_not_covered(Cause)  // For damage, the term doesn't cover the failure that did it.
   | damage_not_covered(Text)  // The term covers that part's failure, but not this damage from it.
   | maintenance_lapsed(Box<Lapse>)  // The box keeps every other ruling small.
@@ -29,6 +30,7 @@ pub type Exclusion =
 // `ended` is the first day that isn't covered.
 pub data AgeLimit { months: Int, ended: Date }
 pub data UsageLimit { limit: Int, used_at_least: Int }
+pub data CapReached { total: Cents }
 
 // The service history is complete, and one of these tasks wasn't done in time between these days.
 pub data Lapse { tasks: List<Text>, after: Date, before: Date }
