@@ -10,8 +10,8 @@ import ./src/parts
 import ./src/problem
 import ./src/ruling
 
-// Decides who pays for each claimed item. It fails if the case contradicts itself, or a term's id
-// or payer is blank. The claims about its answer are in src/coverage.stet.
+// Decides who pays for each claimed item. It fails if the case contradicts itself, a term's id or
+// payer is blank, or only some items have a price. Its claims are in src/coverage.stet.
 pub fn decide(given: Case) -> Decision fails Problem uses nothing { coverage.decide(given) }
 
 // ---- The case ----
@@ -42,6 +42,7 @@ pub type Cents = case.Cents
 
 pub type Breakdown = case.Breakdown
 pub type Failure = case.Failure
+pub type Prices = case.Prices
 pub type Cause = case.Cause
 pub type Charge = case.Charge
 

@@ -28,7 +28,14 @@ pub data Breakdown {
 }
 
 // The technician's account of one part. A failure can be reported with no charges claimed for it.
-pub data Failure { part: Text, cause: Cause, charges: List<Charge> = [:parts, :labor] }
+pub data Failure {
+  part: Text,
+  cause: Cause,
+  charges: List<Charge> = [:parts, :labor],
+  prices: Prices? = none,
+}
+
+pub data Prices { parts: Cents? = none, labor: Cents? = none }
 
 pub type Cause = defect | wear | accident | misuse | damage_from(Text)
 pub type Charge = parts | labor
@@ -87,6 +94,13 @@ pub fn Term.limits(self, charge: Charge) -> Limits? {
   match charge {
     :parts => @parts
     :labor => @labor
+  }
+}
+
+pub fn Failure.price(self, charge: Charge) -> Cents? {
+  match charge {
+    :parts => @prices?.parts
+    :labor => @prices?.labor
   }
 }
 

@@ -8,6 +8,7 @@ import ./eligibility {
   takes_in_chain,
 }
 import ./facts { Facts, FailedPart, Warranty }
+import ./prices { claimed_prices }
 import ./problem { Problem }
 import ./promises {
   are_named, are_readings, claimed_items, could_be_for_lapse, fits_history, has_no_repeats,
@@ -61,6 +62,7 @@ pub fn decide(case: Case) -> Decision fails Problem uses nothing {
   claim if succeeds and case.machine.services_complete { are_readings(result.missing_records) }
 
   reviews = review_terms(case)
+  _ = claimed_prices(case.breakdown.failures)
   var outcomes = List<Outcome>()
   for at in 0..case.breakdown.failures.size {
     invariant items_of(outcomes) == claimed_items(case.breakdown.failures[..at])

@@ -1,8 +1,8 @@
 // Helpers that several test files share.
 import time { Date }
 import ./case {
-  Breakdown, Cap, Case, Cause, CountsFrom, Factory, Failure, Guarantee, Machine, Plan, Replacement,
-  Source, Term,
+  Breakdown, Cap, Case, Cause, CountsFrom, Factory, Failure, Guarantee, Machine, Plan, Prices,
+  Replacement, Source, Term,
 }
 import ./limits { Limits }
 import ./parts { Part }
@@ -114,6 +114,14 @@ pub fn engine_repair() -> Case {
     terms: [factory, plan],
     breakdown: Breakdown { date: day("2026-03-01"), failures },
   }
+}
+
+pub fn priced_repair() -> Case {
+  var case = engine_repair()
+  case.breakdown.failures[0].prices = Prices { parts: 90_000, labor: 30_000 }
+  case.breakdown.failures[1].prices = Prices { parts: 12_001, labor: 60_000 }
+  case.breakdown.failures[2].prices = Prices { parts: 4000 }
+  case
 }
 
 // A second plan for that engine, which pays in full.

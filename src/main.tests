@@ -92,6 +92,28 @@ test "a term with a blank id or payer is refused with 1, and the field" with sce
   })
 }
 
+fn run_priced(prices: Str) -> CommandResult {
+  run_edited(`"defect"`, `"defect", "prices": ` + prices)
+}
+
+test "a price that's missing, unclaimed or not whole cents in range is refused with 1"
+    with scenarios {
+  with_tool(() => {
+    expect run_priced(`{"parts": 0, "labor": 100000000000}`).exit_code == 0
+    expect run_priced(`{"parts": 1}`)
+      == refused("'pump' needs a price for labor, since others have one")
+    expect run_priced(`{"parts": 1, "labor": 1}, "charges": ["parts"]`)
+      == refused("'pump' has a price for labor, which isn't claimed")
+
+    expect run_priced(`{"parts": 1, "labor": 12.5}`)
+      == refused(`"breakdown.failures[0].prices.labor": must be a whole number`)
+    for price in ["-1", "100000000001"] {
+      expect run_priced(`{"parts": 1, "labor": ` + price + "}")
+        == refused(`"breakdown.failures[0].prices.labor": must be 0 to 100000000000`)
+    }
+  })
+}
+
 test "a file that can't be read is reported with 2" with scenarios {
   with_tool(() => {
     expect run_command("x")

@@ -1,6 +1,7 @@
-// The ways that a case can contradict itself, or leave a term unnamed. Such a case is refused,
-// since any verdict on it would be a guess.
+// The ways that a case can contradict itself, or leave a term unnamed or an item unpriced. Such a
+// case is refused, since any answer to it would be a guess.
 import time { Date }
+import ./case { Charge }
 
 pub type Problem =
   | duplicate_part(Text)
@@ -18,6 +19,8 @@ pub type Problem =
   | not_fitted_that_day(Text)
   | cause_not_reported(Text)
   | circular_cause(Text)
+  | price_not_claimed(part: Text, charge: Charge)
+  | price_missing(part: Text, charge: Charge)
 
 pub Problem is Shown {
   fn text(self) -> Text {
@@ -37,6 +40,8 @@ pub Problem is Shown {
       :not_fitted_that_day(id) => "the replacement '{id}' isn't dated the day of the breakdown"
       :cause_not_reported(part) => "'{part}' is named as a cause, but isn't among the failures"
       :circular_cause(part) => "the failure of '{part}' is traced back to itself"
+      :price_not_claimed(part, charge) => "'{part}' has a price for {charge}, which isn't claimed"
+      :price_missing(part, charge) => "'{part}' needs a price for {charge}, since others have one"
     }
   }
 }
