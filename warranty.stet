@@ -39,6 +39,7 @@ pub type DamageClause = case.DamageClause
 pub type Requirement = case.Requirement
 pub type Cap = case.Cap
 pub type Cents = case.Cents
+pub type Percent = case.Percent
 
 pub type Breakdown = case.Breakdown
 pub type Failure = case.Failure
@@ -53,6 +54,7 @@ pub type Outcome = decision.Outcome
 pub type Verdict = decision.Verdict
 pub type Cover = decision.Cover
 pub type Finding = decision.Finding
+pub type Amounts = decision.Amounts
 
 pub type Ruling = ruling.Ruling
 pub type Exclusion = ruling.Exclusion

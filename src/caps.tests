@@ -1,6 +1,6 @@
 // What the desk is told of a term whose cap is used up.
 import json
-import ./case { Cap, Case, Cents, Requirement }
+import ./case { Cap, Case, Cents, Requirement, Term }
 import ./coverage { decide }
 import ./decision { Cover }
 import ./helpers { aged_out, engine_repair, extra_plan, reading, used_up }
@@ -18,10 +18,11 @@ const paid_out = Ruling.excludes(:cap_reached(CapReached { total: 500_000 }))
 
 fn plan_on_pump_labor(case: Case) -> Ruling { decide(case).outcomes[1].passed_over[1].ruling }
 
-test "a cap with anything left changes nothing" {
-  var uncapped = engine_repair()
-  uncapped.terms[1].cap = none
-  expect decide(with_used(each(0, 499_999))) == decide(uncapped)
+test "with no prices, a deductible, a percent and a cap with anything left change nothing" {
+  var plain = engine_repair()
+  plain.terms[1] = Term { ..plain.terms[1], deductible: 0, percent: 100, cap: none }
+  expect decide(with_used(each(0, 499_999))) == decide(plain)
+  expect decide(plain).outcomes.all(outcome => outcome.amounts is none)
 }
 
 test "a term whose cap is used up has ended, and asks for no reading" {

@@ -51,10 +51,13 @@ pub data Term {
   resulting_damage: DamageClause = :not_covered,
   transferable: Bool = false,
   maintenance: List<Requirement> = [],
+  deductible: Cents = 0,
+  percent: Percent = 100,  // This is how much it pays of what's left after the deductible.
   cap: Cap? = none,
 }
 
 pub type Cents = Int where 0 <= it <= 100_000_000_000
+pub type Percent = Int where 1 <= it <= 100
 
 // The most that a term pays in its life, and what it had paid before this breakdown.
 pub data Cap { total: Cents, used: Cents }

@@ -1,6 +1,7 @@
 // Decides a whole case. It uses no ports, so the same case always gets the same decision.
 part coverage_proof
 
+import ./billing { share_out }
 import ./case { Case, Charge, Failure, Kind, Term }
 import ./decision { Decision, Finding, Outcome, settle }
 import ./eligibility {
@@ -62,7 +63,7 @@ pub fn decide(case: Case) -> Decision fails Problem uses nothing {
   claim if succeeds and case.machine.services_complete { are_readings(result.missing_records) }
 
   reviews = review_terms(case)
-  _ = claimed_prices(case.breakdown.failures)
+  priced = claimed_prices(case.breakdown.failures)
   var outcomes = List<Outcome>()
   for at in 0..case.breakdown.failures.size {
     invariant items_of(outcomes) == claimed_items(case.breakdown.failures[..at])
@@ -70,6 +71,7 @@ pub fn decide(case: Case) -> Decision fails Problem uses nothing {
     outcomes.append(settle_failure(case, at, reviews))
   }
 
+  if priced is some(prices) { share_out(edit outcomes, prices, case.terms) }
   Decision(outcomes)
 }
 

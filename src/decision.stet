@@ -1,6 +1,6 @@
 // The answer for a case, and how the terms' rulings on one item add up to its verdict.
 import json { Json }
-import ./case { Charge }
+import ./case { Cents, Charge }
 import ./ruling { Record, Ruling }
 
 pub data Decision {
@@ -13,6 +13,7 @@ pub data Outcome {
   charge: Charge,
   verdict: Verdict,
   passed_over: List<Finding>,  // Why each term that was asked before the payer didn't pay.
+  amounts: Amounts? = none,    // This is none if the case has no prices.
 }
 
 pub type Verdict =
@@ -23,6 +24,25 @@ pub type Verdict =
 
 pub data Cover { term: Text, payer: Text }
 pub data Finding { term: Text, payer: Text, ruling: Ruling }
+
+// An item's price, and the three shares that it's made of.
+pub data Amounts { price: Cents, payer: Cents = 0, customer: Cents = 0, undecided: Cents = 0 }
+
+// Cents that were added up, and so may be more than any one price.
+pub type Sum = Int where it >= 0
+
+// The price of a term's items, and the four parts that it's made of. The customer pays all but
+// `pays`.
+pub data TermBill {
+  term: Text,
+  payer: Text,
+  price: Sum,
+  deductible: Cents,  // This is as much as was taken.
+  copay: Sum,         // This is what the term's percent leaves.
+  over_cap: Sum,
+  pays: Sum,
+  cap_left: Cents?,  // This is what's left after this repair, if the term has a cap.
+}
 
 // Gives an item to the first term that covers it. The findings are in order of precedence.
 pub fn settle(part: Str, charge: Charge, findings: [Finding]) -> Outcome {

@@ -98,7 +98,14 @@ pub fn engine_repair() -> Case {
     excludes: ["belt"],
   }
 
-  plan = Term { ..extra_plan(), id: "plan", payer: "Shield", cap: Cap { total: 500_000, used: 0 } }
+  plan = Term {
+    ..extra_plan(),
+    id: "plan",
+    payer: "Shield",
+    deductible: 10_000,
+    percent: 80,
+    cap: Cap { total: 500_000, used: 0 },
+  }
 
   var parts: List<Part> = [Part { id: "engine" }]
   for id in ["pump", "gasket", "belt"] { parts.push(Part { id, parent: "engine" }) }

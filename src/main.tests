@@ -114,6 +114,20 @@ test "a price that's missing, unclaimed or not whole cents in range is refused w
   })
 }
 
+test "a percent that's out of range, or half of a cap, is refused with 1" with scenarios {
+  with_tool(() => {
+    for percent in ["0", "101"] {
+      expect run_edited(`"Acme"`, `"Acme", "percent": ` + percent)
+        == refused(`"terms[0].percent": must be 1 to 100`)
+    }
+
+    expect run_edited(`"Acme"`, `"Acme", "cap": {"total": 5}`)
+      == refused(`"terms[0].cap.used": is needed`)
+    expect run_edited(`"Acme"`, `"Acme", "cap": {"used": 5}`)
+      == refused(`"terms[0].cap.total": is needed`)
+  })
+}
+
 test "a file that can't be read is reported with 2" with scenarios {
   with_tool(() => {
     expect run_command("x")
