@@ -54,7 +54,12 @@ pub type Outcome = decision.Outcome
 pub type Verdict = decision.Verdict
 pub type Cover = decision.Cover
 pub type Finding = decision.Finding
+
 pub type Amounts = decision.Amounts
+pub type Bill = decision.Bill
+pub type TermBill = decision.TermBill
+pub type PayerBill = decision.PayerBill
+pub type Sum = decision.Sum
 
 pub type Ruling = ruling.Ruling
 pub type Exclusion = ruling.Exclusion

@@ -22,6 +22,7 @@ test "with no prices, a deductible, a percent and a cap with anything left chang
   var plain = engine_repair()
   plain.terms[1] = Term { ..plain.terms[1], deductible: 0, percent: 100, cap: none }
   expect decide(with_used(each(0, 499_999))) == decide(plain)
+  expect decide(plain).bill is none
   expect decide(plain).outcomes.all(outcome => outcome.amounts is none)
 }
 

@@ -1,7 +1,7 @@
 // Decides a whole case. It uses no ports, so the same case always gets the same decision.
 part coverage_proof
 
-import ./billing { share_out }
+import ./billing { add_bill }
 import ./case { Case, Charge, Failure, Kind, Term }
 import ./decision { Decision, Finding, Outcome, settle }
 import ./eligibility {
@@ -71,8 +71,12 @@ pub fn decide(case: Case) -> Decision fails Problem uses nothing {
     outcomes.append(settle_failure(case, at, reviews))
   }
 
-  if priced is some(prices) { share_out(edit outcomes, prices, case.terms) }
-  Decision(outcomes)
+  var decision = Decision(outcomes)
+  if priced is some(prices) {
+    add_bill(edit decision, prices, reviews.map(review => review.term))
+  }
+
+  decision
 }
 
 // Returns an outcome for each charge that's claimed for the failure at this position.

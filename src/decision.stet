@@ -6,6 +6,7 @@ import ./ruling { Record, Ruling }
 pub data Decision {
   outcomes: List<Outcome>,        // There's one for each item, in the order that they were claimed.
   missing_records: List<Record>,  // These are all that the outcomes name, once each.
+  bill: Bill? = none,             // This is none if the case has no prices.
 }
 
 pub data Outcome {
@@ -31,6 +32,17 @@ pub data Amounts { price: Cents, payer: Cents = 0, customer: Cents = 0, undecide
 // Cents that were added up, and so may be more than any one price.
 pub type Sum = Int where it >= 0
 
+pub data Bill {
+  terms: List<TermBill>,  // Each term that's the payer of an item, in the order that they're asked.
+  payers: List<PayerBill>,  // Each of their payers once, in that order.
+  customer: Sum,
+  undecided: Sum,
+  total: Sum,
+  provisional: Bool,  // Whether a record is missing, which could change the bill.
+}
+
+pub data PayerBill { payer: Text, pays: Sum }
+
 // The price of a term's items, and the four parts that it's made of. The customer pays all but
 // `pays`.
 pub data TermBill {
@@ -43,6 +55,9 @@ pub data TermBill {
   pays: Sum,
   cap_left: Cents?,  // This is what's left after this repair, if the term has a cap.
 }
+
+// The part of the customer's total that's for items which are excluded or have no term.
+pub fn Bill.not_covered(self) -> Sum { @customer - @terms.sum(line => line.price - line.pays) }
 
 // Gives an item to the first term that covers it. The findings are in order of precedence.
 pub fn settle(part: Str, charge: Charge, findings: [Finding]) -> Outcome {
