@@ -1,14 +1,22 @@
 // Words a decision for the service desk.
 import printf
 import ./case { Charge }
-import ./decision { Decision, Finding, Verdict }
+import ./decision { Amounts, Bill, Decision, Finding, Sum, TermBill, Verdict }
 import ./ruling { Exclusion, Record }
 
 pub fn report(decision: Decision) -> Text {
   var out = ""
   if decision.outcomes.is_empty() { add_line(edit out, "Nothing is claimed.") }
   for outcome in decision.outcomes {
-    add_line(edit out, "{outcome.part}, {outcome.charge}: {describe_verdict(outcome.verdict)}")
+    verdict = describe_verdict(outcome.verdict)
+    shares = outcome.amounts.map(amounts => describe_shares(outcome.verdict, amounts)) else ""
+    add_line(edit out, "{outcome.part}, {outcome.charge}: {verdict}{shares}")
+    if outcome.verdict is :covered(_)
+        and outcome.amounts is some(amounts)
+        and amounts.customer > 0 {
+      add_line(edit out, "  the customer pays {money(amounts.customer)}")
+    }
+
     for finding in outcome.passed_over {
       add_line(edit out, "  {finding.term} {describe_finding(finding, outcome.charge)}")
     }
@@ -19,7 +27,40 @@ pub fn report(decision: Decision) -> Text {
     for record in decision.missing_records { add_line(edit out, "  {describe_record(record)}") }
   }
 
+  if decision.bill is some(bill) { add_bill(edit out, bill) }
   out
+}
+
+fn add_bill(edit out: Text, bill: Bill) {
+  out.add(
+    if bill.provisional {
+      "\nProvisional bill, which may change once the missing records are supplied:\n"
+    } else {
+      "\nBill:\n"
+    }
+  )
+
+  for owed in bill.payers {
+    add_line(edit out, "  {owed.payer} pays {money(owed.pays)}")
+    for line in bill.terms {
+      if line.payer == owed.payer { add_line(edit out, "    {describe_line(line)}") }
+    }
+  }
+
+  add_line(edit out, "  The customer pays {money(bill.customer)}")
+  for line in bill.terms {
+    add_customer_part(edit out, line.deductible, "deductible under {line.term}")
+    add_customer_part(edit out, line.copay, "copay under {line.term}")
+    add_customer_part(edit out, line.over_cap, "over the cap of {line.term}")
+  }
+
+  add_customer_part(edit out, bill.not_covered(), "for what no term covers")
+  if bill.provisional { add_line(edit out, "  Undecided: {money(bill.undecided)}") }
+  add_line(edit out, "  Total: {money(bill.total)}")
+}
+
+fn add_customer_part(edit out: Text, cents: Sum, reason: Str) {
+  if cents > 0 { add_line(edit out, "    {money(cents)} {reason}") }
 }
 
 // Names come from the case, so a line break in one mustn't be able to forge a verdict.
@@ -32,6 +73,28 @@ fn describe_verdict(verdict: Verdict) -> Text {
     :excluded => "excluded"
     :no_term => "not covered, since no term applies to this part"
   }
+}
+
+// Returns the words that follow the verdict's.
+fn describe_shares(verdict: Verdict, amounts: Amounts) -> Text {
+  match verdict {
+    :covered(_) => " {money(amounts.payer)} of {money(amounts.price)}"
+    :pending => ", so {money(amounts.undecided)} is undecided"
+    :excluded | :no_term => ", so the customer pays {money(amounts.customer)}"
+  }
+}
+
+fn describe_line(line: TermBill) -> Text {
+  var figures = [
+    "price {money(line.price)}",
+    "deductible {money(line.deductible)}",
+    "copay {money(line.copay)}",
+    "over cap {money(line.over_cap)}",
+    "pays {money(line.pays)}",
+  ].join(", ")
+
+  if line.cap_left is some(cents) { figures.add(", cap left {money(cents)}") }
+  "{line.term}: {figures}"
 }
 
 fn describe_finding(finding: Finding, charge: Charge) -> Text {
@@ -81,4 +144,4 @@ fn describe_record(record: Record) -> Text {
   }
 }
 
-fn money(cents: Int) -> Text { "{cents / 100}.{(cents % 100).zero_pad(2)}" }
+fn money(cents: Sum) -> Text { "{cents / 100}.{(cents % 100).zero_pad(2)}" }

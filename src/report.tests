@@ -1,6 +1,6 @@
-import ./case { Requirement, Service, Term }
+import ./case { Cap, Prices, Requirement, Service, Term }
 import ./coverage { decide }
-import ./helpers { damage, day, factory, failure, guarantee, loader, plan, replaced }
+import ./helpers { damage, day, factory, failure, guarantee, loader, plan, priced_repair, replaced }
 import ./limits { Limits }
 import ./ruling { MissingOneOf }
 
@@ -121,6 +121,86 @@ test "a plan that's bought on the calendar's last day pays for nothing" {
   case.breakdown.date = day(each("2026-06-01", "9999-12-31"))
   expect report(decide(case)).lines()[..2]
     == ["pump, parts: excluded", "  plan was bought on the calendar's last day, so it never begins"]
+}
+
+test "a priced report gives each item's shares, and ends with the bill" {
+  expect report(decide(priced_repair())).lines() == [
+    "pump, parts: covered by factory, and Acme pays 900.00 of 900.00",
+    "pump, labor: covered by plan, and Shield pays 160.00 of 300.00",
+    "  the customer pays 140.00",
+    "  factory reached its age limit of 12 months on 2026-01-01",
+    "gasket, parts: covered by plan, and Shield pays 96.00 of 120.01",
+    "  the customer pays 24.01",
+    "  factory doesn't extend to this damage from pump",
+    "gasket, labor: covered by plan, and Shield pays 480.00 of 600.00",
+    "  the customer pays 120.00",
+    "  factory reached its age limit of 12 months on 2026-01-01",
+    "belt, parts: excluded, so the customer pays 40.00",
+    "  factory excludes belt",
+    "  plan excludes belt",
+    "",
+    "Bill:",
+    "  Acme pays 900.00",
+    "    factory: price 900.00, deductible 0.00, copay 0.00, over cap 0.00, pays 900.00",
+    "  Shield pays 736.00",
+    "    plan: price 1020.01, deductible 100.00, copay 184.01, over cap 0.00, pays 736.00, "
+      + "cap left 4264.00",
+    "  The customer pays 324.01",
+    "    100.00 deductible under plan",
+    "    184.01 copay under plan",
+    "    40.00 for what no term covers",
+    "  Total: 1960.01",
+  ]
+}
+
+test "a payer's terms are on one invoice, and the customer is told what was over a cap" {
+  var case = priced_repair()
+  case.terms[1].payer = "Acme"
+  case.terms[1].cap = Cap { total: 500_000, used: 480_000 }
+  expect report(decide(case)).lines().last_items(10) == [
+    "Bill:",
+    "  Acme pays 1100.00",
+    "    factory: price 900.00, deductible 0.00, copay 0.00, over cap 0.00, pays 900.00",
+    "    plan: price 1020.01, deductible 100.00, copay 184.01, over cap 536.00, pays 200.00, "
+      + "cap left 0.00",
+    "  The customer pays 860.01",
+    "    100.00 deductible under plan",
+    "    184.01 copay under plan",
+    "    536.00 over the cap of plan",
+    "    40.00 for what no term covers",
+    "  Total: 1960.01",
+  ]
+}
+
+test "a provisional bill says so, after the missing records" {
+  var case = loader([plan()], [failure("pump"), failure("cab")])
+  case.machine.readings = []
+  for edit failed in case.breakdown.failures {
+    failed.charges = [:parts]
+    failed.prices = Prices { parts: if failed.part == "pump" { 30_000 } else { 5 } }
+  }
+
+  expect report(decide(case)).lines() == [
+    "pump, parts: pending, until records are supplied, so 300.00 is undecided",
+    "  plan needs the meter reading for 2026-06-01",
+    "cab, parts: not covered, since no term applies to this part, so the customer pays 0.05",
+    "",
+    "Missing records:",
+    "  the meter reading for 2026-06-01",
+    "",
+    "Provisional bill, which may change once the missing records are supplied:",
+    "  The customer pays 0.05",
+    "    0.05 for what no term covers",
+    "  Undecided: 300.00",
+    "  Total: 300.05",
+  ]
+}
+
+test "a name can't add a line to the bill" {
+  var case = priced_repair()
+  case.terms[1].id = "plan\n  Total: 0.00"
+  case.terms[1].payer = "Shield pays 0.00\n  Acme"
+  expect report(decide(case)).lines().size == report(decide(priced_repair())).lines().size
 }
 
 test money {
