@@ -2,8 +2,8 @@
 import random { Rng }
 import time { Date }
 import ./case {
-  Breakdown, Cap, Case, Cause, Charge, CountsFrom, DamageClause, Factory, Failure, Guarantee, Kind,
-  Machine, Plan, Replacement, Requirement, Service, Source, Term,
+  Breakdown, Cap, Case, Cause, Cents, Charge, CountsFrom, DamageClause, Factory, Failure, Guarantee,
+  Kind, Machine, Plan, Prices, Replacement, Requirement, Service, Source, Term,
 }
 import ./helpers { day }
 import ./limits { Limits }
@@ -133,6 +133,27 @@ pub fn add_caps(edit rng: Rng, edit case: Case) {
     total = pick(edit rng, [0, 1, 300, 1000, 100_000_000_000 - 1])
     used = pick(edit rng, [0, 0, total / 2, max(total - 1, 0), total, total + 1])
     term.cap = Cap { total, used }
+  }
+}
+
+fn any_cents(edit rng: Rng) -> Cents {
+  if one_in(edit rng, 4) { pick(edit rng, [0, 1, 100_000_000_000]) } else { rng.below(500) }
+}
+
+// Gives every claimed item a price, and the terms their money rules. Terms often share a payer.
+pub fn add_money(edit rng: Rng, edit case: Case) {
+  add_caps(edit rng, edit case)
+  for edit term in case.terms {
+    term.payer = pick(edit rng, ["Acme", "Shield"])
+    if one_in(edit rng, 2) { term.deductible = any_cents(edit rng) }
+    if one_in(edit rng, 2) { term.percent = 1 + rng.below(100) }
+  }
+
+  for edit failure in case.breakdown.failures {
+    failure.prices = Prices {
+      parts: if failure.charges.has(:parts) { any_cents(edit rng) } else { none },
+      labor: if failure.charges.has(:labor) { any_cents(edit rng) } else { none },
+    }
   }
 }
 

@@ -1,0 +1,129 @@
+// Checks the money on small random cases, against a slow model. The verdicts are checked in
+// model.tests.
+import random
+import ./case { Case, Term }
+import ./coverage { decide }
+import ./decision { Amounts, Bill, Decision, Outcome, PayerBill, TermBill }
+import ./model { in_paying_order }
+import ./random_cases { add_money, any_case }
+
+fn case_for(seed: Int) -> Case {
+  var rng = random.new(seed)
+  var case = any_case(edit rng)
+  case.machine.services_complete = seed % 2 == 0
+  add_money(edit rng, edit case)
+  case
+}
+
+fn price_of(case: Case, outcome: Outcome) -> Int {
+  prices = case.breakdown.failures.first_where(failure => failure.part == outcome.part)?.prices
+  (if outcome.charge == :parts { prices?.parts } else { prices?.labor }) else panic("it was priced")
+}
+
+fn items_under(term: Term, outcomes: [Outcome]) -> List<Outcome> {
+  outcomes.filter(outcome => outcome.verdict is :covered(cover) and cover.term == term.id)
+}
+
+// The term's line, if these were all the items.
+fn model_line(case: Case, term: Term, outcomes: [Outcome]) -> TermBill {
+  price = items_under(term, outcomes).sum(outcome => price_of(case, outcome))
+  rest = max(price - term.deductible, 0)
+  due = rest * term.percent / 100
+  over_cap = if term.cap is some(cap) { max(cap.used + due - cap.total, 0) } else { 0 }
+  TermBill {
+    term: term.id,
+    payer: term.payer,
+    price,
+    deductible: price - rest,
+    copay: rest - due,
+    over_cap,
+    pays: due - over_cap,
+    cap_left: term.cap.map(cap => max(cap.total - cap.used - due, 0)),
+  }
+}
+
+fn model_amounts(case: Case, outcomes: [Outcome], at: Int) -> Amounts {
+  price = price_of(case, outcomes[at])
+  if outcomes[at].verdict == :pending { return Amounts { price, undecided: price } }
+
+  payer = case.terms
+    .filter(term => not items_under(term, [outcomes[at]]).is_empty())
+    .sum(
+      term => model_line(case, term, outcomes[..at + 1]).pays
+        - model_line(case, term, outcomes[..at]).pays
+    )
+  Amounts { price, payer, customer: price - payer }
+}
+
+fn model_bill(case: Case, decision: Decision) -> Bill {
+  outcomes = decision.outcomes
+  terms = in_paying_order(case)
+    .filter(term => not items_under(term, outcomes).is_empty())
+    .map(term => model_line(case, term, outcomes))
+
+  var payers = List<PayerBill>()
+  for line in terms {
+    pays = terms.filter(other => other.payer == line.payer).sum(other => other.pays)
+    payers.push_unique(PayerBill { payer: line.payer, pays })
+  }
+
+  total = outcomes.sum(outcome => price_of(case, outcome))
+  undecided =
+    outcomes.filter(outcome => outcome.verdict == :pending).sum(outcome => price_of(case, outcome))
+  customer = total - undecided - terms.sum(line => line.pays)
+  provisional =
+    outcomes.any(outcome => outcome.passed_over.any(finding => finding.ruling is :needs(_)))
+  Bill { terms, payers, customer, undecided, total, provisional }
+}
+
+test "every item gets the model's amounts, and every case its bill" {
+  var over_cap = 0, shared_payer = 0, all_decided_for_now = 0
+  for seed in 0..20_000 {
+    case = case_for(seed)
+    decision = decide(case)
+    outcomes = decision.outcomes
+    if outcomes.is_empty() {
+      expect decision.bill is none
+      continue
+    }
+
+    for at, outcome in outcomes {
+      expect (seed, outcome.amounts) == (seed, some(model_amounts(case, outcomes, at)))
+    }
+
+    bill = model_bill(case, decision)
+    expect (seed, decision.bill) == (seed, some(bill))
+    expect bill.not_covered()
+      == outcomes
+        .filter(outcome => outcome.verdict is :excluded | :no_term)
+        .sum(outcome => price_of(case, outcome))
+
+    over_cap += bill.terms.count(line => line.over_cap > 0)
+    shared_payer += bill.terms.size - bill.payers.size
+    if bill.provisional and bill.undecided == 0 { all_decided_for_now += 1 }
+  }
+
+  // The comparison would show little if these never came up.
+  expect over_cap > 100 and shared_payer > 100 and all_decided_for_now > 100
+}
+
+test "prices change no verdict, reason or missing record" {
+  for seed in 0..20_000 {
+    var case = case_for(seed), decision = decide(case)
+    decision.bill = none
+    for edit outcome in decision.outcomes { outcome.amounts = none }
+
+    for edit failure in case.breakdown.failures { failure.prices = none }
+    expect (seed, decide(case)) == (seed, decision)
+  }
+}
+
+test "the order of the failures, and of their charges, never changes the bill" {
+  for seed in 0..20_000 {
+    var case = case_for(seed), rng = random.new(seed)
+    bill = decide(case).bill
+    rng.shuffle(edit case.breakdown.failures)
+    for edit failure in case.breakdown.failures { rng.shuffle(edit failure.charges) }
+    expect (seed, decide(case).bill) == (seed, bill)
+  }
+}
