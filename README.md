@@ -2,14 +2,15 @@
 
 Decides which warranty covers each failed part of a machine, for parts and labor separately. It weighs
 a factory warranty, extended plans and guarantees on replacement parts against the machine's age, usage,
-owners, replacements and maintenance, and against which failure caused which. It's a library in Stet,
-with a small command.
+owners, replacements and maintenance, and against which failure caused which. Given prices, it also
+splits the bill between the payers and the customer. It's a library in Stet, with a small command.
 
 ## The command
 
     stet build
     tmp/main examples/loader.json
     tmp/main --json < examples/loader.json
+    tmp/main examples/priced.json
 
 [The example case](examples/loader.json) gets [this report](examples/loader.txt), which ends:
 
@@ -46,6 +47,45 @@ Before you set it:
 - If the machine had been used before delivery, give that day's reading. Otherwise the first interval may
   count from zero, and a service that was in time can look late.
 
+## Prices and the bill
+
+Amounts are entered as whole cents, from 0 to 100,000,000,000. Give every claimed item a price, or none of
+them. [The priced example](examples/priced.json) gets [this report](examples/priced.txt), which ends:
+
+    Bill:
+      Acme pays 900.00
+        factory: price 900.00, deductible 0.00, copay 0.00, over cap 0.00, pays 900.00
+      Shield pays 736.00
+        plan: price 1020.01, deductible 100.00, copay 184.01, over cap 0.00, pays 736.00, cap left 4264.00
+      The customer pays 324.01
+        100.00 deductible under plan
+        184.01 copay under plan
+        40.00 for what no term covers
+      Total: 1960.01
+
+A term adds up the prices of the items that it's the payer of, takes off its deductible, and pays its
+percent of the rest, rounded down to a cent, or what's left of its cap if that's less. An item's share is
+what it adds to that figure, in the order claimed. The customer pays the rest of the item, which never passes
+to a later term, and the whole of an item that's excluded or has no term.
+
+A pending item's price is undecided, and uses no deductible or cap. While any record is missing, the bill is
+provisional, even if nothing is undecided, since the record could move an item to an earlier term.
+
+A term whose cap was used up before this breakdown has ended, with or without prices, and later terms are
+asked. In JSON that's `cap_reached`, with `total`. Nothing is remembered between cases, so add what a term
+pays to its `used` for the next one.
+
+In JSON, all in cents, each outcome has `amounts`: its `price`, and the shares `payer`, `customer` and
+`undecided`. The decision has a `bill`. A case with no prices has neither.
+
+| Bill | |
+|-|-|
+| `terms` | Each term that's the payer of an item, in the order that they're asked. It has `term`, `payer`, `price`, `deductible` (as much as was taken), `copay` (what the percent leaves), `over_cap`, `pays` and, if it has a cap, `cap_left` after this repair |
+| `payers` | Each `payer` once, in that order, with what it `pays` under all its terms |
+| `customer` | Each term's `deductible`, `copay` and `over_cap`. The rest of it is for what no term covers |
+| `undecided`, `total` | The price of the pending items, and of all the items |
+| `provisional` | Whether a record is missing |
+
 ## Exit codes
 
 The command exits with 0 for any decision, 1 for a case that's malformed or contradicts itself, 2 for a
@@ -76,11 +116,14 @@ number in any one unit. A field in brackets may be left out, and an unknown one 
 | [`resulting_damage`] | What it pays for when a failure that it covers does damage: `not_covered` (the default), `own_parts`, or `any_part` that it doesn't exclude |
 | [`transferable`] | Whether it survives a resale. The default is false |
 | [`maintenance`] | Each has a `task`, the `part` that it protects, and an `interval` of [`months`] and [`usage`] |
+| [`deductible`] | What it takes off, once for the whole repair. The default is 0 |
+| [`percent`] | How much of the rest it pays, as a whole number from 1 to 100. The default is 100 |
+| [`cap`] | The `total` that it pays in its life, and what was `used` before this breakdown |
 
 | Breakdown | |
 |-|-|
 | `date` | The day that the parts failed |
-| `failures` | Each has a `part`, a `cause` and [`charges`], which are `parts` and `labor` by default. A cause is one of the four above, or `{"damage_from": "PART"}` |
+| `failures` | Each has a `part`, a `cause`, [`charges`], which are `parts` and `labor` by default, and [`prices`] for just those, as in `{"parts": 90000, "labor": 30000}`. A cause is one of the four above, or `{"damage_from": "PART"}` |
 | [`fitted_earlier_that_day`] | The ids of that day's replacements that came before the failure. The others are its repairs |
 
 NOTES.md has the finer rules, and the choices that were made where the spec is silent.
@@ -104,6 +147,9 @@ pub fn print_bills(source: Str) {
   }
 }
 ```
+
+If the case has prices, `decision.bill` and each `outcome.amounts` hold the same figures as the JSON, and
+`bill.not_covered()` is the part of the customer's total that no term covers.
 
 ## What's proved, and what's only tested
 

@@ -70,6 +70,16 @@ test "the example gets the report that's kept beside it" with scenarios {
   })
 }
 
+const priced_case: [u8] = embed "../examples/priced.json"
+const priced_report: [u8] = embed "../examples/priced.txt"
+
+test "the priced example gets the report that's kept beside it" with scenarios {
+  with_tool(() => {
+    expect run_command("", input: priced_case)
+      == CommandResult { stdout: priced_report.utf8_lossy() }
+  })
+}
+
 test "a bad case is refused with 1, and the reason" with scenarios {
   with_tool(() => {
     expect run_edited(`"months"`, `"month"`)

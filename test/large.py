@@ -96,8 +96,24 @@ def check_gaps(parts):
     assert decision["missing_records"] == []
 
 
+def check_bill(parts):
+    """Every item has the highest price. The factory pays 99% of the parts, after its deductible."""
+    count, price = 50_000, 100_000_000_000
+    case = case_with(parts, range(count), [])
+    case["terms"][0].update(deductible=1, percent=99)
+    for failure in case["breakdown"]["failures"]:
+        failure["prices"] = {"parts": price, "labor": price}
+    decision = decide("a long bill", case)
+
+    pays = (count * price - 1) * 99 // 100
+    assert sum(outcome["amounts"]["payer"] for outcome in decision["outcomes"]) == pays
+    assert decision["bill"]["payers"] == [{"payer": "Acme", "pays": pays}], decision["bill"]
+    assert decision["bill"]["customer"] == 2 * count * price - pays, decision["bill"]
+
+
 wide = tree(100_000, lambda p: (p - 1) // 10)
 check("many terms", case_with(wide, range(98_000, 100_000), range(99_500, 100_000)))
 check("a long chain of damage", case_with(wide, range(50_000), []))
 check("a deep tree", case_with(tree(100_000, lambda p: p - 1), range(99_990, 100_000), []))
 check_gaps(wide)
+check_bill(wide)

@@ -10,7 +10,7 @@ stet add "$library" desk/warranty
 
 cat > src/main.stet <<'END'
 import json
-import desk/warranty { Case, Failure, Limits }
+import desk/warranty { Cap, Case, Failure, Limits, Prices }
 
 const source = `
   {
@@ -29,6 +29,14 @@ fn main() {
     }
   }
 
+  case.terms[0].percent = 80
+  case.terms[0].cap = Cap { total: 5000, used: 1000 }
+  case.breakdown.failures[0].prices = Prices { parts: 1000, labor: 300 }
+  if warranty.decide(case).bill is some(bill) {
+    for owed in bill.payers { Console.print("{owed.payer} owes {owed.pays}") }
+    Console.print("the customer owes {bill.customer}, and no term covers {bill.not_covered()} of it")
+  }
+
   case.breakdown.failures.push(Failure { part: "wing", cause: :wear })
   _ = warranty.decide(case) catch problem { Console.print("{problem}") }
 }
@@ -37,5 +45,7 @@ END
 stet run src/main.stet > out
 diff - out <<'END'
 bill Acme for pump (parts)
+Acme owes 800
+the customer owes 500, and no term covers 300 of it
 'wing' isn't in the parts tree
 END
