@@ -154,14 +154,14 @@ If the case has prices, `decision.bill` and each `outcome.amounts` hold the same
 ## What's proved, and what's only tested
 
 These are proved of every decision that `decide` returns. They're stated from the case as it was given, in
-src/promises.stet:
+src/promises.stet and src/bill_promises.stet:
 - Each entry in the claim gets exactly one verdict, in order, and nothing else gets one. A verdict has room
   for only one payer, and a case that repeats an item gets no decision. An assembly and a part inside it
   count as different items.
 - A case gets no decision if a term's id or payer is blank.
 - A payer is named only under one of its own terms that pays that charge, has begun, and wasn't ended by a
-  resale. The dates and readings in the case show that it had reached neither its age limit nor its usage
-  limit.
+  resale or a cap that's used up. The dates and readings in the case show that it had reached neither its age
+  limit nor its usage limit.
 - No plan pays for a breakdown on or before the day that it was bought.
 - The payer's term doesn't exclude the part. If the part failed by itself, the term lists that cause, and
   the part is its own: it covers the part or an assembly around it, and allows an aftermarket part if this
@@ -176,12 +176,24 @@ src/promises.stet:
   has an exclusion, and has one from each term that covers or excludes its part. An item is `no_term` only if
   no term covers or excludes its part.
 - A lapse is named only if the history is said to be complete. If it is, no service record is asked for.
+- Each item has the price that the case gave it. Either every item has amounts and there's a bill, or no item
+  has a price and there's neither.
+- Each price is exactly the payer's share, plus the customer's, plus what's undecided, and none is negative.
+  Only a covered item has a payer's share. All of a pending item is undecided, and none of any other.
+- A payer's share is what the item adds to its term's figure, by the rule above, so the deductible is taken
+  once. A term's shares never add up to more than is left of its cap.
+- The bill has one line for each term that's the payer of an item, and one for each of their payers. What
+  each pays is the sum of its items' shares, and a term's other figures follow from its items' prices. The
+  customer's total, what's undecided and the whole are the sums of the items' too. The bill is provisional
+  just if `missing_records` isn't empty.
 
 It's also proved, of a step inside `decide`, that the first of an item's rulings that covers it pays.
 
 The proofs stop there, and say nothing of a case that's refused. These are only tested:
 - That a sound case gets a decision, and that one which contradicts itself is refused, with the reason.
-- The order of the terms.
+- The order of the terms, and of the bill's lines.
+- That prices never change a verdict, and that the order of the failures never changes the bill.
+- That a price for a charge that isn't claimed is refused, and the customer's figure for what no term covers.
 - Maintenance: that a gap holds an item, or excludes it if the history is complete, and that a full record
   doesn't. That a lapse is named only if a service was overdue however the meter ran, and that saying that
   the history is complete never changes who pays.
@@ -194,8 +206,9 @@ Besides the examples, thousands of random cases, with dates around the ends of m
 model that tries every way that the meter could have run. It checks who pays, each exclusion, and each record
 that's asked for. It also checks that supplying the records closes the gaps that were named, and that a term
 asks for readings alone only if some values for them would get the item covered. Other cases follow an owner
-who does every service in time, and who must be paid. That each cause is ruled on before its damage is
-checked at run time.
+who does every service in time, and who must be paid. Priced cases are compared with a slow model of the
+bill, and decided again without their prices and in another order. That each cause is ruled on before its
+damage is checked at run time.
 
 A case with 100,000 parts, 2,000 failures and 500 terms takes under a second. Time and memory grow with the
 number of failures times the number of terms, and with how deep in the tree the failed parts are. Time also

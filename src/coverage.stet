@@ -1,8 +1,9 @@
 // Decides a whole case. It uses no ports, so the same case always gets the same decision.
 part coverage_proof
 
-import ./billing { add_bill }
-import ./case { Case, Charge, Failure, Kind, Term }
+import ./bill_promises { given_prices, is_bill_for, prices_of, stay_within_caps }
+import ./billing { add_bill, are_paid_from, are_priced }
+import ./case { Case, Cents, Charge, Failure, Kind, Term }
 import ./decision { Decision, Finding, Outcome, settle }
 import ./eligibility {
   is_due, is_in_force, may_be_in_force, may_have_lapsed, owns, rule_on_failures, takes_in,
@@ -62,8 +63,46 @@ pub fn decide(case: Case) -> Decision fails Problem uses nothing {
 
   claim if succeeds and case.machine.services_complete { are_readings(result.missing_records) }
 
+  // Each item has the price that the case gave it, and there's a bill just if some item has one.
+  claim if succeeds {
+    prices_of(result.outcomes) == given_prices(case.breakdown.failures)
+      and (result.bill is none) == every outcome in result.outcomes { outcome.amounts is none }
+  }
+
+  // Each price is split as the terms say, and the bill's figures are the sums of the items'.
+  claim if succeeds and result.bill is some(bill) {
+    is_bill_for(bill, case.terms, result.outcomes)
+      and bill.provisional == not result.missing_records.is_empty()
+  }
+
+  // No term is billed for more than is left of its cap.
+  claim if succeeds { stay_within_caps(result.outcomes, case.terms) }
+
   reviews = review_terms(case)
   priced = claimed_prices(case.breakdown.failures)
+  var decision = settle_case(case, reviews)
+  proof a_price_for_each_item(case.breakdown.failures)
+  if priced is some(prices) {
+    spec unpriced = decision.outcomes
+    terms = reviews.map(review => review.term)
+    proof payers_have_terms(case, unpriced, terms)
+    add_bill(edit decision, prices, terms)
+    proof prices_keep_promises(case, decision.outcomes, unpriced, prices)
+    proof bill_is_for_the_case(case, decision, terms)
+  } else {
+    proof nothing_is_paid(case, decision.outcomes)
+  }
+
+  decision
+}
+
+// Gives every item its verdict, with no regard to prices.
+fn settle_case(case: Case, reviews: [Review]) -> Decision {
+  proved require are_true_to(reviews, case)
+  claim keep_promises(result.outcomes, case)
+  claim if case.machine.services_complete { are_readings(result.missing_records) }
+  claim result.bill is none and every outcome in result.outcomes { outcome.amounts is none }
+
   var outcomes = List<Outcome>()
   for at in 0..case.breakdown.failures.size {
     invariant items_of(outcomes) == claimed_items(case.breakdown.failures[..at])
@@ -71,12 +110,7 @@ pub fn decide(case: Case) -> Decision fails Problem uses nothing {
     outcomes.append(settle_failure(case, at, reviews))
   }
 
-  var decision = Decision(outcomes)
-  if priced is some(prices) {
-    add_bill(edit decision, prices, reviews.map(review => review.term))
-  }
-
-  decision
+  Decision(outcomes)
 }
 
 // Returns an outcome for each charge that's claimed for the failure at this position.
@@ -89,7 +123,7 @@ fn settle_failure(case: Case, at: Size, reviews: [Review]) -> List<Outcome> {
   }
 
   claim every outcome in result {
-    was_bought_in_time(case, outcome) and heeds_history(case, outcome)
+    was_bought_in_time(case, outcome) and heeds_history(case, outcome) and outcome.amounts is none
   }
 
   case.breakdown.failures[at].charges.map(charge => settle_item(case, at, charge, reviews))
@@ -99,7 +133,7 @@ fn settle_item(case: Case, at: Size, charge: Charge, reviews: [Review]) -> Outco
   proved require at < case.breakdown.failures.size, are_true_to(reviews, case)
   claim result.part == case.breakdown.failures[at].part and result.charge == charge
   claim is_justified(case, result) and is_fair(case, result) and is_explained(case, result)
-  claim was_bought_in_time(case, result) and heeds_history(case, result)
+  claim was_bought_in_time(case, result) and heeds_history(case, result) and result.amounts is none
 
   failure = case.breakdown.failures[at]
   findings = reviews.map(review => review.finding(at, charge))
@@ -114,6 +148,9 @@ fn settle_item(case: Case, at: Size, charge: Charge, reviews: [Review]) -> Outco
 // Returns a review for each term, in the order that they pay.
 fn review_terms(case: Case) -> List<Review> {
   claim if succeeds { are_true_to(result, case) and are_named(case.terms) }
+  claim if succeeds {
+    is_permutation(result.map(review => review.term), case.terms)
+  }
 
   facts = Facts(case)
   in_order = facts.warranties.sorted_by(warranty => precedence(warranty.term.kind))
@@ -130,6 +167,8 @@ fn review_terms(case: Case) -> List<Review> {
     reviews.push(review)
   }
 
+  prove reviews.map(review => review.term) == in_order.map(warranty => warranty.term)
+  proof permutation_map(in_order, facts.warranties, warranty => warranty.term)
   reviews
 }
 

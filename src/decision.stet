@@ -61,7 +61,7 @@ pub fn Bill.not_covered(self) -> Sum { @customer - @terms.sum(line => line.price
 
 // Gives an item to the first term that covers it. The findings are in order of precedence.
 pub fn settle(part: Str, charge: Charge, findings: [Finding]) -> Outcome {
-  claim result.part == part and result.charge == charge
+  claim result.part == part and result.charge == charge and result.amounts is none
   claim match result.verdict {
     :covered(cover) => findings.find_where(finding => finding.ruling is :covers) is some(first)
       and findings[first].term == cover.term
