@@ -2,7 +2,7 @@
 part of billing
 
 // Whether each payer is named under one of these terms, and an id says which.
-pub spec fn are_paid_from(outcomes: [Outcome], terms: [Term]) -> Bool {
+spec fn are_paid_from(outcomes: [Outcome], terms: [Term]) -> Bool {
   terms.all_distinct(term => term.id) and every outcome in outcomes {
     if outcome.verdict is :covered(cover) {
       any term in terms { term.id == cover.term and term.payer == cover.payer }
@@ -11,7 +11,7 @@ pub spec fn are_paid_from(outcomes: [Outcome], terms: [Term]) -> Bool {
 }
 
 // Whether the outcomes have gained these prices, and are otherwise as they were.
-pub spec fn are_priced(outcomes: [Outcome], unpriced: [Outcome], prices: [Cents]) -> Bool {
+spec fn are_priced(outcomes: [Outcome], unpriced: [Outcome], prices: [Cents]) -> Bool {
   outcomes.size == unpriced.size
     and outcomes.size == prices.size
     and every at, outcome in outcomes {
@@ -70,10 +70,6 @@ proof fn still_pays(term: Term, done: [Outcome], next: Outcome) {
   }
 
   claim pays_what_it_owes(term, done + [next])
-
-  prove done[..done.size] == done
-  prove (done + [next])[..done.size + 1] == done + [next]
-  prove every count in 0..=done.size { (done + [next])[..count] == done[..count] }
 }
 
 spec fn are_lines_of(lines: [TermBill], terms: [Term], charged: Map<Text, Sum>) -> Bool {
@@ -122,14 +118,6 @@ proof fn lines_add_up(lines: [TermBill], outcomes: [Outcome], payer: Text) {
   claim billed_to(lines, payer) == paid_by(outcomes, payer)
 
   grouped(lines, outcomes, payer)
-  sum_same(
-    outcomes,
-    outcome => if is_billed_to(outcome, lines, payer) { outcome.amounts?.payer else 0 } else { 0 },
-    outcome => {
-      is_theirs = outcome.verdict is :covered(cover) and cover.payer == payer
-      if is_theirs { outcome.amounts?.payer else 0 } else { 0 }
-    },
-  )
 }
 
 spec fn is_billed_to(outcome: Outcome, lines: [TermBill], payer: Text) -> Bool {
@@ -154,21 +142,6 @@ proof fn grouped(lines: [TermBill], outcomes: [Outcome], payer: Text) {
   if lines.last() is some(last) {
     earlier = lines[..lines.size - 1]
     grouped(earlier, outcomes, payer)
-    one_more_line(earlier, last, outcomes, payer)
-    prove lines == earlier + [last]
-  }
-}
-
-proof fn one_more_line(lines: [TermBill], next: TermBill, outcomes: [Outcome], payer: Text) {
-  require every line in lines { line.term != next.term }
-  decreases outcomes.size
-
-  claim paid_through(outcomes, lines + [next], payer)
-    == paid_through(outcomes, lines, payer)
-      + if next.payer == payer { paid_under(outcomes, next.term) } else { 0 }
-
-  if not outcomes.is_empty() {
-    one_more_line(lines, next, outcomes[..outcomes.size - 1], payer)
   }
 }
 

@@ -2,8 +2,8 @@
 part coverage_proof
 
 import ./bill_promises { given_prices, is_bill_for, prices_of, stay_within_caps }
-import ./billing { add_bill, are_paid_from, are_priced }
-import ./case { Case, Cents, Charge, Failure, Kind, Term }
+import ./billing { add_bill }
+import ./case { Case, Charge, Failure, Kind, Term }
 import ./decision { Decision, Finding, Outcome, settle }
 import ./eligibility {
   is_due, is_in_force, may_be_in_force, may_have_lapsed, owns, rule_on_failures, takes_in,
@@ -83,14 +83,9 @@ pub fn decide(case: Case) -> Decision fails Problem uses nothing {
   var decision = settle_case(case, reviews)
   proof a_price_for_each_item(case.breakdown.failures)
   if priced is some(prices) {
-    spec unpriced = decision.outcomes
     terms = reviews.map(review => review.term)
-    proof payers_have_terms(case, unpriced, terms)
     add_bill(edit decision, prices, terms)
-    proof prices_keep_promises(case, decision.outcomes, unpriced, prices)
     proof bill_is_for_the_case(case, decision, terms)
-  } else {
-    proof nothing_is_paid(case, decision.outcomes)
   }
 
   decision

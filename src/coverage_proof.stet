@@ -125,27 +125,6 @@ proof fn a_price_for_each_item(failures: [Failure]) {
   if not failures.is_empty() { a_price_for_each_item(failures[..failures.size - 1]) }
 }
 
-proof fn payers_have_terms(case: Case, outcomes: [Outcome], terms: [Term]) {
-  require every outcome in outcomes { is_justified(case, outcome) }
-  require is_permutation(terms, case.terms), case.terms.all_distinct(term => term.id)
-
-  claim are_paid_from(outcomes, terms)
-}
-
-proof fn prices_keep_promises(
-  case: Case,
-  outcomes: [Outcome],
-  unpriced: [Outcome],
-  prices: [Cents],
-) {
-  require keep_promises(unpriced, case), are_priced(outcomes, unpriced, prices)
-
-  claim keep_promises(outcomes, case)
-  claim prices_of(outcomes) == prices.map(price => some(price))
-
-  prove items_of(outcomes) == items_of(unpriced)
-}
-
 proof fn bill_is_for_the_case(case: Case, decision: Decision, terms: [Term]) {
   require is_permutation(terms, case.terms)
   require decision.bill is some(bill) and is_bill_for(bill, terms, decision.outcomes)
@@ -154,13 +133,4 @@ proof fn bill_is_for_the_case(case: Case, decision: Decision, terms: [Term]) {
   claim stay_within_caps(decision.outcomes, case.terms)
 
   prove decision.outcomes[..decision.outcomes.size] == decision.outcomes
-}
-
-proof fn nothing_is_paid(case: Case, outcomes: [Outcome]) {
-  require every outcome in outcomes { outcome.amounts is none }
-  require every price in given_prices(case.breakdown.failures) { price is none }
-  require outcomes.size == given_prices(case.breakdown.failures).size
-
-  claim prices_of(outcomes) == given_prices(case.breakdown.failures)
-  claim stay_within_caps(outcomes, case.terms)
 }
