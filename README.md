@@ -180,8 +180,8 @@ src/promises.stet and src/bill_promises.stet:
   has a price and there's neither.
 - Each price is exactly the payer's share, plus the customer's, plus what's undecided, and none is negative.
   Only a covered item has a payer's share. All of a pending item is undecided, and none of any other.
-- A payer's share is what the item adds to its term's figure, by the rule above, so the deductible is taken
-  once. A term's shares never add up to more than is left of its cap.
+- A payer's share is what the item adds to its term's figure, as "Prices and the bill" says, so the
+  deductible is taken once. A term's shares never add up to more than is left of its cap.
 - The bill has one line for each term that's the payer of an item, and one for each of their payers. What
   each pays is the sum of its items' shares, and a term's other figures follow from its items' prices. The
   customer's total, what's undecided and the whole are the sums of the items' too. The bill is provisional
