@@ -1,7 +1,10 @@
 # Notes
 
 ## Open questions about the spec
-None.
+- Should a `customer_max` ever make a term pay beyond its cap? Past that sum the term is to pay "all the
+  rest", but rule 11 forbids more than is left of its cap. Rule 11 is kept. The deductible and the copay are
+  still cut, and what the cap can't pay is billed to the customer as `over_cap`. So a covered repair can cost
+  more than the `customer_max`, though only if it uses up the cap.
 
 ## Rules that must always hold
 1. Every item that I claim gets exactly one verdict, and at most one payer.
@@ -23,6 +26,8 @@ None.
     is negative, and the bill's figures are the sums of the items'.
 11. No term pays more than is left of its cap, or takes its deductible more than once.
 12. Prices never change a verdict, and the order of the failures never changes the bill.
+13. The deductible and the copay that I pay under a term never add up to more than its `customer_max`.
+14. A `customer_max` never changes a verdict, and never makes me pay more.
 
 ## Other rules that a user would notice
 - When several terms cover an item, a replacement part's guarantee pays, then the factory warranty, then
@@ -80,6 +85,10 @@ None.
 - Damage from a failure whose maintenance lapsed is like damage from any that the term doesn't cover.
 - A cap is used up only by what was `used` before this breakdown, so a cap of 0 always is. One that runs
   out during the repair ends no cover: the term keeps its items, and the customer pays the rest.
+- `saved` is how much less the customer really pays, after the cap. It's 0 if the term would have used up
+  its cap anyway, however much the deductible and the copay were cut.
+- Rule 14 is about what I pay for the repair, and under each term. A `customer_max` can spend a cap on earlier
+  items, so my share of a later one can rise, though never by more than the earlier ones fell.
 - Under rule 8, who pays is an item's payer. A complete history can turn a pending item into an excluded
   one, and its price is then the customer's.
 - A price for a charge that isn't claimed is refused even if no claimed item has one, and is named before
