@@ -44,9 +44,11 @@ pub spec fn paid_by(outcomes: [Outcome], payer: Text) -> Int {
   })
 }
 
-// What the term would pay of items that cost this much, if it had no cap.
+// What the term would pay of items that cost this much, if it had no cap. That's its percent, or
+// all but the `customer_max` if that's more.
 pub spec fn due(term: Term, price: Int) -> Int {
-  max(price - term.deductible, 0) * term.percent / 100
+  by_percent = max(price - term.deductible, 0) * term.percent / 100
+  if term.customer_max is some(most) { max(by_percent, price - most) } else { by_percent }
 }
 
 pub spec fn owed(term: Term, price: Int) -> Int {
@@ -69,7 +71,7 @@ pub spec fn is_line_for(line: TermBill, term: Term, price: Int) -> Bool {
   line.term == term.id
     and line.payer == term.payer
     and line.price == price
-    and line.deductible == min(term.deductible, price)
+    and line.deductible == min(min(term.deductible, price), term.customer_max else price)
     and line.over_cap == due(term, price) - line.pays
     and line.pays == owed(term, price)
     and line.price == line.deductible + line.copay + line.over_cap + line.pays

@@ -92,8 +92,12 @@ fn bill_term(term: Term, price: Sum) -> TermBill {
   require if term.cap is some(cap) { cap.used < cap.total }
   claim is_line_for(result, term, price)
 
-  deductible = min(term.deductible, price)
-  due = (price - deductible).mul_div(term.percent, 100, :floor) else never
+  usual_due = max(price - term.deductible, 0).mul_div(term.percent, 100, :floor) else never
+
+  // The customer's part is the deductible and the copay. If it's cut, the copay goes first.
+  customer_part = min(price - usual_due, term.customer_max else price)
+  deductible = min(term.deductible, customer_part)
+  due = price - customer_part
   available = term.cap.map(cap => cap.total - cap.used)
   pays = min(due, available else due)
   TermBill {
@@ -101,7 +105,7 @@ fn bill_term(term: Term, price: Sum) -> TermBill {
     payer: term.payer,
     price,
     deductible,
-    copay: price - deductible - due,
+    copay: customer_part - deductible,
     over_cap: due - pays,
     pays,
     cap_left: available.map(cents => cents - pays),

@@ -2,7 +2,7 @@ import json
 import ./case { Cap, Case, Failure, Prices, Requirement }
 import ./coverage { decide }
 import ./decision { Cover }
-import ./helpers { extra_plan, failure, priced_repair }
+import ./helpers { extra_plan, failure, limited_repair, priced_repair }
 import ./limits { Limits }
 
 fn amounts(case: Case) -> List<Amounts> {
@@ -167,4 +167,71 @@ test "once the history is complete, the customer pays for what lapsed" {
   var case = without_oil()
   case.machine.services_complete = true
   expect standing(case) == (106_001, 0, false)
+}
+
+// A term's deductible, its copay, what's over its cap and what it pays.
+fn figures(case: Case, at: Size = 1) -> (Sum, Sum, Sum, Sum) {
+  line = bill(case).terms[at]
+  (line.deductible, line.copay, line.over_cap, line.pays)
+}
+
+test "once the customer has paid the customer_max, the term pays all the rest" {
+  expect shares(limited_repair()) == [90_000, 16_000, 9600, 56_401, 0]
+  expect figures(limited_repair()) == (10_000, 10_000, 0, 82_001)
+  expect bill(limited_repair()).customer == 24_000 and bill(limited_repair()).total == 196_001
+}
+
+test "a customer_max is reached in the order claimed, which doesn't change the bill" {
+  var case = limited_repair()
+  case.breakdown.failures.reverse()
+  expect shares(case) == [0, 1600, 50_401, 90_000, 30_000]
+  expect bill(case) == bill(limited_repair())
+}
+
+test "a customer_max cuts the copay first, and then the deductible" {
+  expect figures(limited_repair(28_401)) == (10_000, 18_401, 0, 73_600)
+  expect figures(limited_repair(28_400)) == (10_000, 18_400, 0, 73_601)
+  expect figures(limited_repair(6000)) == (6000, 0, 0, 96_001)
+  expect figures(limited_repair(0)) == (0, 0, 0, 102_001)
+  expect bill(limited_repair(6000)).customer == 10_000 and bill(limited_repair(0)).customer == 4000
+}
+
+fn both_limited() -> Case {
+  var case = limited_repair()
+  case.terms[0] = Term { ..case.terms[0], deductible: 5000, percent: 90, customer_max: 10_000 }
+  case
+}
+
+test "each term's customer_max counts separately, even under one payer" {
+  var case = both_limited()
+  case.terms[0].payer = each("Acme", "Shield")
+  expect figures(case, 0) == (5000, 5000, 0, 80_000)
+  expect bill(case).terms[1] == bill(limited_repair()).terms[1]
+  expect bill(case).customer == 34_000
+}
+
+test "a pending item doesn't count toward a customer_max" {
+  var case = without_oil()
+  case.terms[1].customer_max = 20_000
+  expect bill(case).terms.map(line => line.term) == ["factory"]
+  expect standing(case) == (4000, 102_001, true)
+}
+
+fn limited_with_cap(left: Cents) -> Case {
+  var case = limited_repair()
+  case.terms[1].cap = Cap { total: 500_000, used: 500_000 - left }
+  case
+}
+
+test "a customer_max never makes a term pay more than is left of its cap" {
+  expect figures(limited_with_cap(82_001)) == (10_000, 10_000, 0, 82_001)
+  expect figures(limited_with_cap(82_000)) == (10_000, 10_000, 1, 82_000)
+  expect figures(limited_with_cap(20_000)) == (10_000, 10_000, 62_001, 20_000)
+  expect bill(limited_with_cap(20_000)).customer == bill(with_extra(480_000)).customer
+}
+
+test "a customer_max can spend a cap on earlier items, and leave less for a later one" {
+  var case = with_extra(480_000)
+  case.terms[1].customer_max = 0
+  expect shares(case) == [90_000, 20_000, 0, 0, 0]
 }

@@ -52,7 +52,8 @@ pub data Term {
   transferable: Bool = false,
   maintenance: List<Requirement> = [],
   deductible: Cents = 0,
-  percent: Percent = 100,  // This is how much it pays of what's left after the deductible.
+  percent: Percent = 100,       // This is how much it pays of what's left after the deductible.
+  customer_max: Cents? = none,  // The most that the deductible and the copay come to, in a repair.
   cap: Cap? = none,
 }
 

@@ -50,7 +50,7 @@ pub data TermBill {
   payer: Text,
   price: Sum,
   deductible: Cents,  // This is as much as was taken.
-  copay: Sum,         // This is what the term's percent leaves.
+  copay: Sum,         // This is what the term's percent leaves, or as much of it as was taken.
   over_cap: Sum,
   pays: Sum,
   cap_left: Cents?,  // This is what's left after this repair, if the term has a cap.

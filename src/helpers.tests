@@ -1,8 +1,8 @@
 // Helpers that several test files share.
 import time { Date }
 import ./case {
-  Breakdown, Cap, Case, Cause, CountsFrom, Factory, Failure, Guarantee, Machine, Plan, Prices,
-  Replacement, Source, Term,
+  Breakdown, Cap, Case, Cause, Cents, CountsFrom, Factory, Failure, Guarantee, Machine, Plan,
+  Prices, Replacement, Source, Term,
 }
 import ./limits { Limits }
 import ./parts { Part }
@@ -128,6 +128,13 @@ pub fn priced_repair() -> Case {
   case.breakdown.failures[0].prices = Prices { parts: 90_000, labor: 30_000 }
   case.breakdown.failures[1].prices = Prices { parts: 12_001, labor: 60_000 }
   case.breakdown.failures[2].prices = Prices { parts: 4000 }
+  case
+}
+
+// That repair, if the plan limits what it costs the customer.
+pub fn limited_repair(customer_max: Cents = 20_000) -> Case {
+  var case = priced_repair()
+  case.terms[1].customer_max = customer_max
   case
 }
 

@@ -138,6 +138,31 @@ test "a percent that's out of range, or half of a cap, is refused with 1" with s
   })
 }
 
+fn run_limited(customer_max: Str, options: Str = "") -> CommandResult {
+  input = priced_case.replace(`"percent": 80`, `"percent": 80, "customer_max": ` + customer_max)
+  run_command(options, input: input)
+}
+
+test "a customer_max that isn't whole cents in range is refused with 1" with scenarios {
+  with_tool(() => {
+    for most in ["0", "100000000000"] { expect run_limited(most).exit_code == 0 }
+    expect run_limited("12.5") == refused(`"terms[1].customer_max": must be a whole number`)
+    for most in ["-1", "100000000001"] {
+      expect run_limited(most) == refused(`"terms[1].customer_max": must be 0 to 100000000000`)
+    }
+  })
+}
+
+test "a customer_max that's null, or has no prices to limit, changes nothing" with scenarios {
+  with_tool(() => {
+    for options in ["", "--json"] {
+      expect run_limited("null", options) == run_command(options, input: priced_case)
+      expect run_command(options, input: small_case.replace(`"Acme"`, `"Acme", "customer_max": 0`))
+        == run_command(options, input: small_case)
+    }
+  })
+}
+
 test "a file that can't be read is reported with 2" with scenarios {
   with_tool(() => {
     expect run_command("x")
