@@ -107,6 +107,7 @@ fn bill_term(term: Term, price: Sum) -> TermBill {
     deductible,
     copay: customer_part - deductible,
     over_cap: due - pays,
+    saved: term.customer_max.map(_ => pays - min(usual_due, available else usual_due)),
     pays,
     cap_left: available.map(cents => cents - pays),
   }

@@ -235,3 +235,30 @@ test "a customer_max can spend a cap on earlier items, and leave less for a late
   case.terms[1].customer_max = 0
   expect shares(case) == [90_000, 20_000, 0, 0, 0]
 }
+
+fn savings(case: Case) -> List<Sum?> { bill(case).terms.map(line => line.saved) }
+
+test "a line says what was saved, even if that's nothing, just if its term has a customer_max" {
+  expect savings(priced_repair()) == [none, none]
+  expect savings(both_limited()) == [3500, 8401]
+  for (most, saved) in [(20_000, 8401), (28_401, 0), (28_400, 1), (6000, 22_401), (0, 28_401)] {
+    expect savings(limited_repair(most)) == [none, saved]
+  }
+}
+
+test "only what the cap lets the term pay is saved" {
+  for (left, saved) in [(82_001, 8401), (82_000, 8400), (73_601, 1), (73_600, 0), (20_000, 0)] {
+    expect savings(limited_with_cap(left)) == [none, saved]
+  }
+}
+
+test "in JSON, what was saved comes before what the term pays" {
+  expected = [
+    `"terms":[{"term":"factory","payer":"Acme","price":90000,"deductible":0,"copay":0,`,
+    `"over_cap":0,"pays":90000},{"term":"plan","payer":"Shield","price":102001,"deductible":10000,`,
+    `"copay":10000,"over_cap":0,"saved":8401,"pays":82001,"cap_left":417999}]`,
+  ].join("")
+
+  expect json.encode(decide(limited_repair())).contains(expected)
+  expect json.encode(decide(limited_repair(28_401))).contains(`"saved":0,"pays":73600`)
+}

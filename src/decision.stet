@@ -44,7 +44,7 @@ pub data Bill {
 pub data PayerBill { payer: Text, pays: Sum }
 
 // The price of a term's items, and the four parts that it's made of. The customer pays all but
-// `pays`.
+// `pays`, which includes what was `saved`.
 pub data TermBill {
   term: Text,
   payer: Text,
@@ -52,6 +52,7 @@ pub data TermBill {
   deductible: Cents,  // This is as much as was taken.
   copay: Sum,         // This is what the term's percent leaves, or as much of it as was taken.
   over_cap: Sum,
+  saved: Sum? = none,  // This is how much less the customer pays, if the term has a `customer_max`.
   pays: Sum,
   cap_left: Cents?,  // This is what's left after this repair, if the term has a cap.
 }

@@ -90,9 +90,10 @@ fn describe_line(line: TermBill) -> Text {
     "deductible {money(line.deductible)}",
     "copay {money(line.copay)}",
     "over cap {money(line.over_cap)}",
-    "pays {money(line.pays)}",
   ].join(", ")
 
+  if line.saved is some(cents) { figures.add(", saved {money(cents)}") }
+  figures.add(", pays {money(line.pays)}")
   if line.cap_left is some(cents) { figures.add(", cap left {money(cents)}") }
   "{line.term}: {figures}"
 }

@@ -1,6 +1,8 @@
 import ./case { Cap, Prices, Requirement, Service, Term }
 import ./coverage { decide }
-import ./helpers { damage, day, factory, failure, guarantee, loader, plan, priced_repair, replaced }
+import ./helpers {
+  damage, day, factory, failure, guarantee, limited_repair, loader, plan, priced_repair, replaced,
+}
 import ./limits { Limits }
 import ./ruling { MissingOneOf }
 
@@ -170,6 +172,24 @@ test "a payer's terms are on one invoice, and the customer is told what was over
     "    40.00 for what no term covers",
     "  Total: 1960.01",
   ]
+}
+
+test "a term with a customer_max says what was saved, just before what it pays" {
+  expect report(decide(limited_repair())).lines().last_items(10) == [
+    "Bill:",
+    "  Acme pays 900.00",
+    "    factory: price 900.00, deductible 0.00, copay 0.00, over cap 0.00, pays 900.00",
+    "  Shield pays 820.01",
+    "    plan: price 1020.01, deductible 100.00, copay 100.00, over cap 0.00, saved 84.01, "
+      + "pays 820.01, cap left 4179.99",
+    "  The customer pays 240.00",
+    "    100.00 deductible under plan",
+    "    100.00 copay under plan",
+    "    40.00 for what no term covers",
+    "  Total: 1960.01",
+  ]
+
+  expect report(decide(limited_repair(28_401))).contains("saved 0.00, pays 736.00")
 }
 
 test "a provisional bill says so, after the missing records" {

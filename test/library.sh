@@ -37,6 +37,11 @@ fn main() {
     Console.print("the customer owes {bill.customer}, and no term covers {bill.not_covered()} of it")
   }
 
+  case.terms[0].customer_max = 50
+  if warranty.decide(case).bill is some(bill) and bill.terms[0].saved is some(saved) {
+    Console.print("with a limit, the customer owes {bill.customer}, and saved {saved}")
+  }
+
   case.breakdown.failures.push(Failure { part: "wing", cause: :wear })
   _ = warranty.decide(case) catch problem { Console.print("{problem}") }
 }
@@ -47,5 +52,6 @@ diff - out <<'END'
 bill Acme for pump (parts)
 Acme owes 800
 the customer owes 500, and no term covers 300 of it
+with a limit, the customer owes 350, and saved 150
 'wing' isn't in the parts tree
 END
