@@ -28,15 +28,27 @@ fn items_under(term: Term, outcomes: [Outcome]) -> List<Outcome> {
 fn model_line(case: Case, term: Term, outcomes: [Outcome]) -> TermBill {
   price = items_under(term, outcomes).sum(outcome => price_of(case, outcome))
   rest = max(price - term.deductible, 0)
-  due = rest * term.percent / 100
+  var deductible = price - rest, copay = rest - rest * term.percent / 100
+  if term.customer_max is some(most) and deductible + copay > most {
+    excess = deductible + copay - most
+    off_copay = min(excess, copay)
+    copay -= off_copay
+    deductible -= excess - off_copay
+  }
+
+  due = price - deductible - copay
   over_cap = if term.cap is some(cap) { max(cap.used + due - cap.total, 0) } else { 0 }
   TermBill {
     term: term.id,
     payer: term.payer,
     price,
-    deductible: price - rest,
-    copay: rest - due,
+    deductible,
+    copay,
     over_cap,
+    saved: term.customer_max.map(_ => {
+      without = model_line(case, Term { ..term, customer_max: none }, outcomes)
+      without.deductible + without.copay + without.over_cap - (deductible + copay + over_cap)
+    }),
     pays: due - over_cap,
     cap_left: term.cap.map(cap => max(cap.total - cap.used - due, 0)),
   }
@@ -107,15 +119,56 @@ test "every item gets the model's amounts, and every case its bill" {
   expect over_cap > 100 and shared_payer > 100 and all_decided_for_now > 100
 }
 
+fn without_money(take decision: Decision) -> Decision {
+  decision.bill = none
+  for edit outcome in decision.outcomes { outcome.amounts = none }
+  decision
+}
+
 test "prices change no verdict, reason or missing record" {
   for seed in 0..20_000 {
-    var case = case_for(seed), decision = decide(case)
-    decision.bill = none
-    for edit outcome in decision.outcomes { outcome.amounts = none }
-
+    var case = case_for(seed)
+    decision = without_money(decide(case))
     for edit failure in case.breakdown.failures { failure.prices = none }
     expect (seed, decide(case)) == (seed, decision)
   }
+}
+
+test "a customer_max is kept to, changes no verdict, and saves the customer what its line says" {
+  var deductible_cut = 0, only_copay_cut = 0, cut_but_capped = 0
+  for seed in 0..20_000 {
+    case = case_for(seed)
+    limited = decide(case)
+    for at, term in case.terms {
+      most = term.customer_max else continue
+      var other_case = copy case
+      other_case.terms[at].customer_max = none
+      usual = decide(other_case)
+      expect (seed, without_money(limited)) == (seed, without_money(usual))
+
+      bill = limited.bill else continue
+      usual_bill = usual.bill else panic("it has the same prices")
+      position = bill.terms.find_where(line => line.term == term.id) else {
+        expect (seed, limited) == (seed, usual)
+        continue
+      }
+
+      (line, usual_line) = (bill.terms[position], usual_bill.terms[position])
+      expect line.deductible + line.copay <= most and bill.customer <= usual_bill.customer
+      expect (seed, line.saved) == (seed, some(usual_bill.customer - bill.customer))
+
+      if line.deductible < usual_line.deductible {
+        deductible_cut += 1
+      } else if line.copay < usual_line.copay {
+        only_copay_cut += 1
+      }
+
+      if line.over_cap > usual_line.over_cap { cut_but_capped += 1 }
+    }
+  }
+
+  // The comparison would show little if these never came up.
+  expect deductible_cut > 100 and only_copay_cut > 100 and cut_but_capped > 100
 }
 
 test "the order of the failures, and of their charges, never changes the bill" {

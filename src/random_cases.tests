@@ -155,6 +155,10 @@ pub fn add_money(edit rng: Rng, edit case: Case) {
       labor: if failure.charges.has(:labor) { any_cents(edit rng) } else { none },
     }
   }
+
+  for edit term in case.terms {
+    if one_in(edit rng, 2) { term.customer_max = any_cents(edit rng) }
+  }
 }
 
 // A case that turns on maintenance alone. Its machine works hard, and has many services and few

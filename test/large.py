@@ -110,6 +110,15 @@ def check_bill(parts):
     assert decision["bill"]["payers"] == [{"payer": "Acme", "pays": pays}], decision["bill"]
     assert decision["bill"]["customer"] == 2 * count * price - pays, decision["bill"]
 
+    case["terms"][0]["customer_max"] = price
+    decision = decide("the same, with the highest customer_max", case)
+    limited = (count - 1) * price
+    assert sum(outcome["amounts"]["payer"] for outcome in decision["outcomes"]) == limited
+    assert decision["bill"]["terms"] == [{
+        "term": "factory", "payer": "Acme", "price": count * price, "deductible": 1,
+        "copay": price - 1, "over_cap": 0, "saved": limited - pays, "pays": limited,
+    }], decision["bill"]
+
 
 wide = tree(100_000, lambda p: (p - 1) // 10)
 check("many terms", case_with(wide, range(98_000, 100_000), range(99_500, 100_000)))
