@@ -59,6 +59,8 @@ pub spec fn owed(term: Term, price: Int) -> Int {
   }
 }
 
+pub spec fn without_max(term: Term) -> Term { Term { ..term, customer_max: none } }
+
 // However many of the items are counted, the term's shares add up to what it owes for them. So each
 // share is what its item adds to that figure.
 pub spec fn pays_what_it_owes(term: Term, outcomes: [Outcome]) -> Bool {
@@ -74,6 +76,8 @@ pub spec fn is_line_for(line: TermBill, term: Term, price: Int) -> Bool {
     and line.deductible == min(min(term.deductible, price), term.customer_max else price)
     and line.over_cap == due(term, price) - line.pays
     and line.pays == owed(term, price)
+    and (line.saved is none) == (term.customer_max is none)
+    and (line.saved else 0) == line.pays - owed(without_max(term), price)
     and line.price == line.deductible + line.copay + line.over_cap + line.pays
     and match term.cap {
       some(cap) => line.cap_left is some(left) and left == cap.total - cap.used - line.pays
@@ -127,5 +131,32 @@ pub spec fn stay_within_caps(outcomes: [Outcome], terms: [Term]) -> Bool {
     if term.cap is some(cap) {
       paid_under(outcomes, term.id) <= max(cap.total - cap.used, 0)
     }
+  }
+}
+
+pub spec fn stay_within_customer_max(lines: [TermBill], terms: [Term]) -> Bool {
+  every line in lines {
+    every term in terms {
+      if term.id == line.term and term.customer_max is some(most) {
+        line.deductible + line.copay <= most
+      }
+    }
+  }
+}
+
+// A term's items cost the customer no more than its `customer_max`, unless they use up its cap.
+pub spec fn cost_no_more_than_promised(outcomes: [Outcome], terms: [Term]) -> Bool {
+  every term in terms {
+    paid = paid_under(outcomes, term.id)
+    if term.customer_max is some(most) and price_under(outcomes, term.id) - paid > most {
+      term.cap is some(cap) and cap.used + paid >= cap.total
+    }
+  }
+}
+
+// Each term pays at least what it would owe for the same items if it had no `customer_max`.
+pub spec fn pay_no_less_than_usual(outcomes: [Outcome], terms: [Term]) -> Bool {
+  every term in terms {
+    paid_under(outcomes, term.id) >= owed(without_max(term), price_under(outcomes, term.id))
   }
 }

@@ -1,7 +1,10 @@
 // Decides a whole case. It uses no ports, so the same case always gets the same decision.
 part coverage_proof
 
-import ./bill_promises { given_prices, is_bill_for, prices_of, stay_within_caps }
+import ./bill_promises {
+  cost_no_more_than_promised, given_prices, is_bill_for, pay_no_less_than_usual, prices_of,
+  stay_within_caps, stay_within_customer_max,
+}
 import ./billing { add_bill }
 import ./case { Case, Charge, Failure, Kind, Term }
 import ./decision { Decision, Finding, Outcome, settle }
@@ -77,6 +80,18 @@ pub fn decide(case: Case) -> Decision fails Problem uses nothing {
 
   // No term is billed for more than is left of its cap.
   claim if succeeds { stay_within_caps(result.outcomes, case.terms) }
+
+  // The deductible and the copay never come to more than a `customer_max`. Only a cap that runs out
+  // can leave the customer with more to pay for that term's items.
+  claim if succeeds and result.bill is some(bill) {
+    stay_within_customer_max(bill.terms, case.terms)
+      and cost_no_more_than_promised(result.outcomes, case.terms)
+  }
+
+  // A `customer_max` never leaves the customer with more to pay.
+  claim if succeeds and result.bill is not none {
+    pay_no_less_than_usual(result.outcomes, case.terms)
+  }
 
   reviews = review_terms(case)
   priced = claimed_prices(case.breakdown.failures)
