@@ -68,8 +68,18 @@ percent of the rest, rounded down to a cent, or what's left of its cap if that's
 what it adds to that figure, in the order claimed. The customer pays the rest of the item, which never passes
 to a later term, and the whole of an item that's excluded or has no term.
 
-A pending item's price is undecided, and uses no deductible or cap. While any record is missing, the bill is
-provisional, even if nothing is undecided, since the record could move an item to an earlier term.
+If a term has a `customer_max`, its deductible and its copay together come to no more than that, once for the
+whole repair. The copay is cut first, and the term pays the difference. Its line says how much less the
+customer pays than without it. Here the example's plan has a `customer_max` of 20000:
+
+    plan: price 1020.01, deductible 100.00, copay 100.00, over cap 0.00, saved 84.01, pays 820.01, cap left 4179.99
+
+A term still pays no more than is left of its cap. What's over the cap is the customer's, on top of the
+`customer_max`, and doesn't count as saved.
+
+A pending item's price is undecided, and uses no deductible, `customer_max` or cap. While any record is
+missing, the bill is provisional, even if nothing is undecided, since the record could move an item to an
+earlier term.
 
 A term whose cap was used up before this breakdown has ended, with or without prices, and later terms are
 asked. In JSON that's `cap_reached`, with `total`. Nothing is remembered between cases, so add what a term
@@ -80,7 +90,7 @@ In JSON, all in cents, each outcome has `amounts`: its `price`, and the shares `
 
 | Bill | |
 |-|-|
-| `terms` | Each term that's the payer of an item, in the order that they're asked. It has `term`, `payer`, `price`, `deductible` (as much as was taken), `copay` (what the percent leaves), `over_cap`, `pays` and, if it has a cap, `cap_left` after this repair |
+| `terms` | Each term that's the payer of an item, in the order that they're asked. It has `term`, `payer`, `price`, `deductible` and `copay` (what the percent leaves) as they were really taken, `over_cap`, `saved` if it has a `customer_max`, `pays` and, if it has a cap, `cap_left` after this repair |
 | `payers` | Each `payer` once, in that order, with what it `pays` under all its terms |
 | `customer` | Each term's `deductible`, `copay` and `over_cap`. The rest of it is for what no term covers |
 | `undecided`, `total` | The price of the pending items, and of all the items |
@@ -118,6 +128,7 @@ number in any one unit. A field in brackets may be left out, and an unknown one 
 | [`maintenance`] | Each has a `task`, the `part` that it protects, and an `interval` of [`months`] and [`usage`] |
 | [`deductible`] | What it takes off, once for the whole repair. The default is 0 |
 | [`percent`] | How much of the rest it pays, as a whole number from 1 to 100. The default is 100 |
+| [`customer_max`] | The most that its deductible and its copay come to, for the whole repair. If it's left out or `null`, there's none |
 | [`cap`] | The `total` that it pays in its life, and what was `used` before this breakdown |
 
 | Breakdown | |
@@ -182,6 +193,10 @@ src/promises.stet and src/bill_promises.stet:
   Only a covered item has a payer's share. All of a pending item is undecided, and none of any other.
 - A payer's share is what the item adds to its term's figure, as "Prices and the bill" says, so the
   deductible is taken once. A term's shares never add up to more than is left of its cap.
+- The deductible and the copay on a term's line never add up to more than its `customer_max`. Its items
+  cost the customer no more than that, unless they use up its cap.
+- A term pays at least what it would owe for the same items without its `customer_max`. The difference is its
+  line's `saved`, which is there just if it has one.
 - The bill has one line for each term that's the payer of an item, and one for each of their payers. What
   each pays is the sum of its items' shares, and a term's other figures follow from its items' prices. The
   customer's total, what's undecided and the whole are the sums of the items' too. The bill is provisional
@@ -192,7 +207,8 @@ It's also proved, of a step inside `decide`, that the first of an item's rulings
 The proofs stop there, and say nothing of a case that's refused. These are only tested:
 - That a sound case gets a decision, and that one which contradicts itself is refused, with the reason.
 - The order of the terms, and of the bill's lines.
-- That prices never change a verdict, and that the order of the failures never changes the bill.
+- That prices and a `customer_max` never change a verdict, and that the order of the failures never changes
+  the bill.
 - That a price for a charge that isn't claimed is refused, and the customer's figure for what no term covers.
 - Maintenance: that a gap holds an item, or excludes it if the history is complete, and that a full record
   doesn't. That a lapse is named only if a service was overdue however the meter ran, and that saying that
@@ -207,8 +223,8 @@ model that tries every way that the meter could have run. It checks who pays, ea
 that's asked for. It also checks that supplying the records closes the gaps that were named, and that a term
 asks for readings alone only if some values for them would get the item covered. Other cases follow an owner
 who does every service in time, and who must be paid. Priced cases are compared with a slow model of the
-bill, and decided again without their prices and in another order. That each cause is ruled on before its
-damage is checked at run time.
+bill, and decided again without their prices, without each `customer_max` and in another order. That each
+cause is ruled on before its damage is checked at run time.
 
 A case with 100,000 parts, 2,000 failures and 500 terms takes under a second. Time and memory grow with the
 number of failures times the number of terms, and with how deep in the tree the failed parts are. Time also
