@@ -165,57 +165,68 @@ If the case has prices, `decision.bill` and each `outcome.amounts` hold the same
 ## What's proved, and what's only tested
 
 These are proved of every decision that `decide` returns. They're stated from the case as it was given, in
-src/promises.stet and src/bill_promises.stet:
-- Each entry in the claim gets exactly one verdict, in order, and nothing else gets one. A verdict has room
-  for only one payer, and a case that repeats an item gets no decision. An assembly and a part inside it
-  count as different items.
-- A case gets no decision if a term's id or payer is blank.
-- A payer is named only under one of its own terms that pays that charge, has begun, and wasn't ended by a
-  resale or a cap that's used up. The dates and readings in the case show that it had reached neither its age
-  limit nor its usage limit.
-- No plan pays for a breakdown on or before the day that it was bought.
-- The payer's term doesn't exclude the part. If the part failed by itself, the term lists that cause, and
-  the part is its own: it covers the part or an assembly around it, and allows an aftermarket part if this
-  is one. A guarantee's own part is the one that it was given with, and no earlier or later one.
-- Damage is paid only under a clause for resulting damage, and unless that's `any_part`, only to the term's
-  own part. All of this holds too for the failure that did the damage, and so on back to the first.
-- If a term meets those conditions, or would but for a missing reading, the item is covered or pending, and
-  is never turned away. The one exception is a complete history, under a term that requires maintenance:
-  that term may name a lapse, or for damage, the failure that did it. If the term meets those conditions
-  and requires no maintenance, the item is covered.
-- An item is pending only if there's such a term, and that term names at least one record. An excluded item
-  has an exclusion, and has one from each term that covers or excludes its part. An item is `no_term` only if
-  no term covers or excludes its part.
+src/promises.stet and src/bill_promises.stet. None of them says that maintenance is judged rightly, or which
+term pays when several could. Both of those are only tested.
+
+Who pays:
+- Each claimed item gets exactly one verdict, in order, with at most one payer, and nothing else gets one. An
+  assembly and a part inside it count as different items.
+- A case gets no decision if it repeats an item, or if a term's id or payer is blank.
+- A payer is named only under one of its own terms, and only if that term qualifies for the item.
+
+A term qualifies if all of these hold:
+- It pays that charge, has begun, and wasn't ended by a resale or by a cap that was already used up. A plan
+  was bought before the day of the breakdown.
+- The dates and readings show that it had reached neither its age limit nor its usage limit.
+- It doesn't exclude the part.
+- If the part failed by itself, the term lists that cause, and the part is its own. A part is a term's own if
+  the term covers it or an assembly around it, and allows an aftermarket part if this is one. A guarantee's own
+  part is the one that it was given with, and no earlier or later one.
+- If another part damaged it, the term's clause is `any_part`, or it's `own_parts` and the part is its own. The
+  term also qualifies for the failure that did the damage, and so on back to the first.
+
+Who is turned away:
+- If a term qualifies and requires no maintenance, the item is covered.
+- If a term qualifies, or might once a missing reading is supplied, the item is covered or pending. The one
+  exception is a history that's said to be complete: a term that requires maintenance may then exclude the
+  item for a lapse, or exclude damage because of the failure that did it.
+- An item is pending only if a term qualifies or might, and that term names at least one record.
+- An excluded item is given a reason, and gets one from each term that covers or excludes its part. An item is
+  `no_term` only if there's no such term.
 - A lapse is named only if the history is said to be complete. If it is, no service record is asked for.
+
+The money:
 - Each item has the price that the case gave it. Either every item has amounts and there's a bill, or no item
   has a price and there's neither.
 - Each price is exactly the payer's share, plus the customer's, plus what's undecided, and none is negative.
   Only a covered item has a payer's share. All of a pending item is undecided, and none of any other.
-- A payer's share is what the item adds to its term's figure, as "Prices and the bill" says, so the
-  deductible is taken once. A term's shares never add up to more than is left of its cap.
-- The deductible and the copay on a term's line never add up to more than its `customer_max`. Its items
+- A payer's share is worked out as "Prices and the bill" says, so the deductible is taken once. A term never
+  pays more than is left of its cap.
+- A term's deductible and copay never add up to more than its `customer_max`. The items that it pays for
   cost the customer no more than that, unless they use up its cap.
-- A term pays at least what it would owe for the same items without its `customer_max`. The difference is its
-  line's `saved`, which is there just if it has one.
+- A `customer_max` never makes a term pay less for the same items. How much more it pays is `saved`, which only
+  a term with a `customer_max` has.
 - The bill has one line for each term that's the payer of an item, and one for each of their payers. What
   each pays is the sum of its items' shares, and a term's other figures follow from its items' prices. The
-  customer's total, what's undecided and the whole are the sums of the items' too. The bill is provisional
-  just if `missing_records` isn't empty.
-
-It's also proved, of a step inside `decide`, that the first of an item's rulings that covers it pays.
+  customer's total, what's undecided and the whole are the sums of the items' too.
+- The bill is provisional if `missing_records` has a record in it, and not otherwise. What goes into that list
+  is only tested.
 
 The proofs stop there, and say nothing of a case that's refused. These are only tested:
-- That a sound case gets a decision, and that one which contradicts itself is refused, with the reason.
-- The order of the terms, and of the bill's lines.
-- That prices and a `customer_max` never change a verdict, and that the order of the failures never changes
-  the bill.
-- That a price for a charge that isn't claimed is refused, and the customer's figure for what no term covers.
+- That a sound case gets a decision. That one which contradicts itself, or prices a charge that isn't claimed,
+  is refused with the reason.
+- Which term pays when several could. One step of that is proved: the first term that's found to cover an item
+  pays. The order in which they're asked isn't, and nor is the order of the bill's lines.
 - Maintenance: that a gap holds an item, or excludes it if the history is complete, and that a full record
   doesn't. That a lapse is named only if a service was overdue however the meter ran, and that saying that
   the history is complete never changes who pays.
-- That the exclusion that's named is true, that the records that are named are needed, and that they're all
-  listed in `missing_records`.
+- That each record that's asked for is needed, and that each one that's needed is in `missing_records`. So it's
+  only tested that a bill is provisional while an item is pending, or could still move to an earlier term.
+- That the reason given for an exclusion is true.
 - Whether damage to a part that no term mentions is `excluded` or `no_term`.
+- That prices and a `customer_max` never change a verdict, and that the order of the failures never changes
+  the bill.
+- The customer's figure for what no term covers.
 - Reading and printing.
 
 Besides the examples, thousands of random cases, with dates around the ends of months, are compared with a
@@ -223,8 +234,8 @@ model that tries every way that the meter could have run. It checks who pays, ea
 that's asked for. It also checks that supplying the records closes the gaps that were named, and that a term
 asks for readings alone only if some values for them would get the item covered. Other cases follow an owner
 who does every service in time, and who must be paid. Priced cases are compared with a slow model of the
-bill, and decided again without their prices, without each `customer_max` and in another order. That each
-cause is ruled on before its damage is checked at run time.
+bill, and decided again without their prices, without each `customer_max` and in another order. Every call
+also checks that a failure is judged before the damage that it did.
 
 A case with 100,000 parts, 2,000 failures and 500 terms takes under a second. Time and memory grow with the
 number of failures times the number of terms, and with how deep in the tree the failed parts are. Time also
