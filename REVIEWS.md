@@ -46,3 +46,72 @@ The rest start from examples/priced.json.
 6. **An assembly and a part inside it are both paid, with no warning.** Claim parts for the engine at 5000.00
    and for its pump at 900.00, and Acme pays 5900.00, even if the new engine comes with a pump. The owner has
    accepted that they're separate items. Should the report point out the overlap?
+
+## 2027-01-07, of aa4df65: one bug
+
+### What was tried
+This looked where the review above didn't.
+- 60,000 random cases through the built command, against a new model of README.md and NOTES.md. The two agreed
+  on which exclusion is named, with its days and figures, and on each missing record, with its days and
+  `on_record`. Half of the cases had tight schedules, which gave about 4,800 gaps that several tasks share.
+- For the other half, the report's verdicts and totals matched the JSON, and shuffling or repeating readings,
+  services and resales changed nothing. One round of the readings that were asked for left none to ask for. Where
+  the machine was delivered unused, the payers were then those that a reading for every day gives, and so was
+  any bill that wasn't provisional.
+- Other ways to write a date, an amount, a cause or a kind, broken UTF-8, UTF-16, CRLF, a link, a slow pipe, and
+  closed input and output. Each was read rightly, or refused with the right exit code.
+- Many tasks that share a gap, with one reading and 30 failures. 20 tasks with 40 services each take 0.07 s, 50
+  with 200 each take 3 s, and 200 with 200 each take 111 s. No real machine has the last, so it isn't listed as a
+  bug, but README.md's "about ten seconds" isn't the worst that maintenance can take.
+
+### The bug: the desk is asked for a service record that can't settle anything
+A loader needs grease every 10 hours. One day it works 12, and is greased twice.
+
+```json
+{
+  "machine": {
+    "in_service": "2025-01-01",
+    "parts": [{"id": "loader"}, {"id": "engine", "parent": "loader"}, {"id": "pump", "parent": "engine"}],
+    "readings": [
+      {"date": "2025-01-02", "usage": 8}, {"date": "2025-01-03", "usage": 20}, {"date": "2025-01-04", "usage": 28}
+    ],
+    "services": [
+      {"task": "grease", "date": "2025-01-02"},
+      {"task": "grease", "date": "2025-01-03"},
+      {"task": "grease", "date": "2025-01-03"}
+    ]
+  },
+  "terms": [{
+    "id": "factory", "payer": "Acme", "kind": {"factory": {"covers": ["loader"]}}, "parts": {"months": 60},
+    "maintenance": [{"task": "grease", "part": "engine", "interval": {"usage": 10}}]
+  }],
+  "breakdown": {"date": "2025-01-04", "failures": [{"part": "pump", "cause": "defect", "charges": ["parts"]}]}
+}
+```
+
+**What it did:** the pump is pending, and "factory needs a record of grease between 2025-01-02 and 2025-01-03".
+Both of those days have one already, and there's no day between them. It stays pending with every mix of 0, 1
+or 2 services on each day from 1 to 5 January.
+
+**The right answer** doesn't ask for that record. Rule 6 says "I'm not asked for one that couldn't" change the
+answer, and NOTES.md says that an item is pending "until it's supplied". Whether the pump is then covered or
+excluded depends on question 7. It takes an interval that's shorter than one day's use, but one such day holds
+every later claim on that schedule. Question 2 above is related, but there a service on an earlier day would
+close the gap. The test that supplying the records closes each gap leaves this case out, and README.md
+doesn't say so.
+
+### For the owner to decide
+These are numbered on from the review above, and start from the case in the bug.
+
+7. **Two services on one day count as one, so an owner who was never late can be turned away.** Add
+   `services_complete`, and the pump is excluded, since grease "wasn't done in time". It may have been done at 8,
+   14 and 20 hours. That follows from the meter's one value a day, but neither README.md nor NOTES.md says that
+   the second service is dropped. Should a service have its own reading, as question 2 asks, or should README.md
+   warn against intervals that short?
+8. **Claiming the assembly around a part skips that part's maintenance.** Make the interval 12 months, with no
+   services, `services_complete` and a breakdown on 2028-01-01. A defect of `engine` is excluded for the lapse, but
+   one of `loader` is paid, with no warning. NOTES.md says that an assembly is paid "whatever is excluded or was
+   replaced inside it", and doesn't mention maintenance. Should a lapse inside it count, or be pointed out?
+9. **A long gap asks for "a record" when it needs several.** Make the interval 12 months, with no services and a
+   breakdown on 2028-06-01. One record is asked for, though it takes at least three, so the desk may go back to
+   the customer three times. Should the report say how many are needed at least?
