@@ -2,9 +2,9 @@
 import time { Date }
 import ./case {
   Breakdown, Cap, Case, Cause, Cents, CountsFrom, Factory, Failure, Guarantee, Machine, Plan,
-  Prices, Replacement, Source, Term,
+  Prices, Replacement, Requirement, Service, Source, Term,
 }
-import ./limits { Limits }
+import ./limits { Limits, Positive }
 import ./parts { Part }
 import ./meter { Reading, Usage }
 import ./ruling { AgeLimit, MissingReading, Record, Ruling, UsageLimit }
@@ -12,6 +12,8 @@ import ./ruling { AgeLimit, MissingReading, Record, Ruling, UsageLimit }
 pub fn day(text: Str) -> Date { Date.parse(text) else panic("a test's dates are valid") }
 
 pub fn reading(date: Str, usage: Usage) -> Reading { Reading { date: day(date), usage } }
+
+pub fn service(task: Str, date: Str) -> Service { Service { task, date: day(date) } }
 
 pub fn reading_for(date: Str) -> Record { :meter_reading(MissingReading { date: day(date) }) }
 
@@ -84,6 +86,19 @@ pub fn guarantee(replacement: Str) -> Term {
     parts: Limits { months: 12, usage: 1000 },
     labor: Limits { months: 3 },
   }
+}
+
+// The loader's pump failed on this day, and only parts are claimed. Nothing is on record yet, and
+// only one task, which is due at this usage, could keep the factory from paying.
+pub fn requiring(task: Str, usage: Positive, failed: Str) -> Case {
+  maintenance: List<Requirement> = [
+    Requirement { task, part: "engine", interval: Limits { usage } },
+  ]
+  term = Term { ..factory(), parts: Limits { months: 60 }, maintenance }
+  var case = loader([term], [Failure { ..failure("pump"), charges: [:parts] }])
+  case.machine.readings = []
+  case.breakdown.date = day(failed)
+  case
 }
 
 // An engine's pump failed after 14 months and damaged the gasket, and its belt is worn. The factory
