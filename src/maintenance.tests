@@ -143,6 +143,20 @@ test "a task isn't offered as the missing one if its record would settle nothing
   expect missing(case).filter(record => record is not :meter_reading(_)) == [:one_of_services(gap)]
 }
 
+test "a task that a term spells in two ways is one task, in a gap that it shares" {
+  var case = with_oil_and_air()
+  case.machine.readings[0].usage = 1001
+  case.terms[0].maintenance.push(Requirement {
+    task: "Oil",
+    part: "pump",
+    interval: Limits { usage: 500 },
+  })
+
+  case.terms[0].maintenance[0].interval = Limits { usage: 1000 }
+  gap = MissingOneOf { tasks: ["oil", "air"], after: day("2025-01-01"), before: day("2026-06-01") }
+  expect missing(case).filter(record => record is not :meter_reading(_)) == [:one_of_services(gap)]
+}
+
 test "the readings at the ends of a gap are asked for with it" {
   var case = serviced(Limits { months: 12, usage: 500 }, [])
   case.terms[0].parts = Limits { months: 24 }

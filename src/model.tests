@@ -2,11 +2,11 @@
 // every way that the meter could really have run, and a term covers an item if it does in them all.
 import random
 import time { Date }
-import ./case { Case, Charge, Failure, Replacement, Service, Term }
+import ./case { Case, Charge, Failure, Replacement, Term }
 import ./coverage { decide }
 import ./decision { Outcome }
 import ./meter { Reading }
-import ./random_cases { add_caps, any_case, part_ids, pick }
+import ./random_cases { add_caps, any_case, part_ids, pick, respell_tasks }
 
 pub fn is_within(part: Str, assembly: Str) -> Bool { part.starts_with(assembly) }
 
@@ -19,6 +19,9 @@ pub fn anniversary(date: Date, months: Int) -> Date {
     else Date.of(count / 12, count % 12 + 2, 1)
     else panic("December isn't short")
 }
+
+// The random cases spell their tasks in ASCII.
+pub fn is_same_task(a: Str, b: Str) -> Bool { a.trim().equals_no_case_ascii(b.trim()) }
 
 // The days on which the meter could matter, in order.
 fn days_in(case: Case) -> List<Date> {
@@ -190,8 +193,10 @@ pub fn was_maintained(case: Case, contract: Contract, root: Failure, world: Worl
         return false
       }
 
-      if now.date > first_day
-          and case.machine.services.has(Service { task: requirement.task, date: now.date }) {
+      was_done = case.machine.services.any(
+        service => service.date == now.date and is_same_task(service.task, requirement.task)
+      )
+      if now.date > first_day and was_done {
         last_day = now.date
         last_usage = now.usage
       }
@@ -257,6 +262,7 @@ test "every item gets the model's answer" {
     var case = any_case(edit rng)
     case.machine.services_complete = is_complete
     if has_caps { add_caps(edit rng, edit case) }
+    respell_tasks(edit rng, edit case)
     worlds = possible_worlds(case)
     var expected = List<(Text, Charge, Answer)>()
     for failure in case.breakdown.failures {

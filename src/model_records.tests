@@ -6,16 +6,18 @@ import ./coverage { decide }
 import ./decision { Cover }
 import ./model {
   Contract, World, anniversary, contract, covered_root, has_lapsed, installed, is_in_force,
-  is_within, possible_worlds, starts_from_zero, usage_on, was_maintained,
+  is_same_task, is_within, possible_worlds, starts_from_zero, usage_on, was_maintained,
 }
 import ./meter { Reading }
-import ./random_cases { any_case, any_serviced_case, pick }
+import ./random_cases { any_case, any_serviced_case, pick, respell_tasks }
 import ./ruling { MissingReading, MissingService, Record }
 
 // One case in three turns on maintenance.
 fn case_for(seed: Int) -> Case {
   var rng = random.new(seed)
-  if seed % 3 == 0 { any_serviced_case(edit rng) } else { any_case(edit rng) }
+  var case = if seed % 3 == 0 { any_serviced_case(edit rng) } else { any_case(edit rng) }
+  respell_tasks(edit rng, edit case)
+  case
 }
 
 // A term that waits for records, with the failure that began the item's chain of damage.
@@ -52,7 +54,7 @@ fn schedules(case: Case, wait: Wait) -> List<Schedule> {
     .filter(requirement => is_within(wait.root.part, requirement.part))
     .map(requirement => {
       services = case.machine.services.filter(
-        service => service.task == requirement.task and first_day < service.date < today
+        service => is_same_task(service.task, requirement.task) and first_day < service.date < today
       )
       days = [first_day] + services.map(service => service.date).sorted() + [today]
       Schedule { requirement, days, is_from_zero }
@@ -198,7 +200,7 @@ test "supplying what's asked for closes each named gap, and leaves no reading to
       :service(gap) = record else panic("seed {seed} asks for a reading in a second round")
       is_in_filled_gap = asked.any(
         filled => filled is :service(wider)
-          and wider.task == gap.task
+          and is_same_task(wider.task, gap.task)
           and wider.after <= gap.after
           and gap.before <= wider.before
       )
@@ -212,6 +214,10 @@ test "supplying what's asked for closes each named gap, and leaves no reading to
   }
 
   expect settled > 300
+}
+
+fn Requirement.is_among(self, tasks: [Text]) -> Bool {
+  tasks.any(task => is_same_task(task, @task))
 }
 
 // Whether there's any way that the meter ran in which none of these lacks a service.
@@ -236,7 +242,8 @@ test "a term asks for readings alone just when some values for them would get th
 
       for record in wait.records {
         :one_of_services(gap) = record else continue
-        named = schedules(case, wait).filter(schedule => gap.tasks.has(schedule.requirement.task))
+        named = schedules(case, wait).filter(schedule => schedule.requirement.is_among(gap.tasks))
+        expect gap.tasks.all(task => named.any(schedule => schedule.requirement.task == task))
         expect named.all(schedule => schedule.gaps(worlds).is_empty())
         expect named.all(
           schedule => schedule.days[0] == gap.after and schedule.days.last() == gap.before
@@ -245,7 +252,7 @@ test "a term asks for readings alone just when some values for them would get th
 
         // The desk may fetch any of them, so each has to be one whose records would close the gap.
         for task in gap.tasks {
-          others = named.filter(schedule => schedule.requirement.task != task)
+          others = named.filter(schedule => not schedule.requirement.is_among([task]))
           expect (seed, task, could_all_do(others, worlds)) == (seed, task, true)
         }
 
@@ -287,7 +294,7 @@ test "of the tasks that a lapse names, one was overdue however the meter ran" {
         :excludes(:maintenance_lapsed(lapse)) = finding.ruling else continue
         var term =
           copy case.terms.first_where(term => term.id == finding.term) else panic("it's the case's")
-        term.maintenance.retain(requirement => lapse.tasks.has(requirement.task))
+        term.maintenance.retain(requirement => requirement.is_among(lapse.tasks))
         failure = case.breakdown.failures.first_where(failure => failure.part == outcome.part)
           else panic("it was claimed")
         expect (seed, has_lapsed(case, contract(case, term), failure, possible_worlds(case)))

@@ -126,6 +126,26 @@ pub fn any_case(edit rng: Rng) -> Case {
   Case { machine, terms, breakdown: any_breakdown(edit rng, machine, days) }
 }
 
+// The same task, with any of its letters as capitals, and maybe white space at either end.
+pub fn any_spelling(edit rng: Rng, task: Str) -> Text {
+  spaces: List<Text> = ["", "", " ", "\t ", "\r\n"]
+  var spelling = pick(edit rng, spaces)
+  for at in 0..task.size {
+    letter = task[at..at + 1]
+    spelling.add(if one_in(edit rng, 2) { letter.upper_ascii() } else { letter })
+  }
+
+  spelling + pick(edit rng, spaces)
+}
+
+// Spells each service's task, and each requirement's, in a way of its own.
+pub fn respell_tasks(edit rng: Rng, edit case: Case) {
+  for edit service in case.machine.services { service.task = any_spelling(edit rng, service.task) }
+  for edit term in case.terms {
+    for edit required in term.maintenance { required.task = any_spelling(edit rng, required.task) }
+  }
+}
+
 // Gives half of the terms a cap, which is often just short of used up, just used up or overdrawn.
 pub fn add_caps(edit rng: Rng, edit case: Case) {
   for edit term in case.terms {

@@ -1,7 +1,9 @@
 // Which spellings of a task are the same task.
-import ./case { Case }
+import random
+import ./case { Case, Service }
 import ./coverage { decide }
 import ./helpers { reading, requiring, service }
+import ./random_cases { any_case, any_serviced_case, any_spelling }
 import ./report { report }
 
 // The task is due every 5,000. One service is on record, at 4,000, and the pump failed at 6,000.
@@ -57,4 +59,20 @@ test "a part's name still has to match exactly" {
   var case = entered_as("oil")
   case.terms[0].maintenance[0].part = "Engine"
   expect decide(case) fails :unknown_part("Engine")
+}
+
+// This is the harm, whatever the rules are: the answer turns on how the desk typed a service.
+test "how a service's task is typed never changes the answer, even if it's entered twice" {
+  is_complete = each(false, true)
+  for seed in 0..6000 {
+    var rng = random.new(seed)
+    var case = if seed % 2 == 0 { any_serviced_case(edit rng) } else { any_case(edit rng) }
+    case.machine.services_complete = is_complete
+    expected = decide(case)
+
+    entered = case.machine.services + case.machine.services.filter(_ => rng.below(4) == 0)
+    case.machine.services =
+      entered.map(done => Service { ..done, task: any_spelling(edit rng, done.task) })
+    expect (seed, decide(case)) == (seed, expected)
+  }
 }
