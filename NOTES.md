@@ -28,6 +28,7 @@
 12. Prices never change a verdict, and the order of the failures never changes the bill.
 13. The deductible and the copay that I pay under a term never add up to more than its `customer_max`.
 14. A `customer_max` never changes a verdict, and never makes me pay more.
+15. The capitals in a service's task, and the white space around it, never change the answer.
 
 ## Other rules that a user would notice
 - When several terms cover an item, a replacement part's guarantee pays, then the factory warranty, then
@@ -65,6 +66,10 @@
 - Under rule 6, a record is asked for if it could change the answer of one term that's asked before the
   payer, on one of its limits or intervals. So when two terms wait, both name their records, even if the
   first would pay whenever the second could.
+- Tasks are compared by Unicode's rules for capitals, so `ß` matches `SS`, but the Turkish `İ` and `ı` don't
+  match `i` and `I`. An accented letter is the same letter whether it was typed as one character or two.
+- An answer spells a task as the term does, so two terms that spell it differently each name their own record.
+- The names of parts, terms and payers have to match exactly.
 - A service on the day or at the usage when it's due is in time.
 - Usage before delivery doesn't count toward the first service, though it counts toward the usage limit
   of a term that counts from new. Such a term takes the meter at delivery to be zero, without asking,
@@ -93,4 +98,3 @@
   one, and its price is then the customer's.
 - A price for a charge that isn't claimed is refused even if no claimed item has one, and is named before
   a price that's missing. A `prices` that's empty or `null` gives no price.
-- Two terms have the same payer only if its name is spelled exactly alike.

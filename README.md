@@ -42,6 +42,9 @@ In JSON that's `maintenance_lapsed`, with `tasks`, `after` and `before`. If ther
 them was late. If a service may have been in time, the term still asks for the readings that would show it.
 
 Before you set it:
+- Check that each service's `task` is worded as the term's is. Capitals and white space at either end don't
+  matter, but any other difference makes it another task. `Oil` counts as `oil` and `oil change` doesn't, so
+  a service that was in time can look skipped.
 - If the payer allows some grace, enter that as a longer interval. Oil that's due every 500 hours, with 50
   hours' grace, has an interval of 550.
 - If the machine had been used before delivery, give that day's reading. Otherwise the first interval may

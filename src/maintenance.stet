@@ -1,17 +1,23 @@
 // Finds the gaps in the record of the maintenance that a term requires.
 import time { Date }
+import unicode
 import ./case { Requirement, Service }
 import ./limits { Limits, Positive, missing_readings, months_after }
 import ./meter { Mark, Meter }
 import ./ruling { Lapse, MissingOneOf, MissingService, Record }
 
+// A task, whatever its capitals and the white space around it. It's for comparing, and never shown.
+type Task = distinct Text
+
+fn Task.named(name: Str) -> Task { Task(unicode.name_key(name)) }
+
 // Each task's services are in order of date, with one for each day.
-pub type ServiceLog { by_task: Map<Text, List<Mark>> }
+pub type ServiceLog { by_task: Map<Task, List<Mark>> }
 
 pub fn ServiceLog.new(services: [Service], meter: Meter) -> ServiceLog {
-  var by_task = Map<Text, List<Mark>>()
+  var by_task = Map<Task, List<Mark>>()
   for service in services.sorted_by(service => service.date) {
-    edit marks = by_task.get_or_insert(service.task, [])
+    edit marks = by_task.get_or_insert(Task.named(service.task), [])
     if marks.last()?.date != service.date { marks.push(meter.on(service.date)) }
   }
 
@@ -29,7 +35,7 @@ pub fn ServiceLog.missing_records(
 
   var missing = List<Record>(), doubts = List<Doubt>()
   for requirement in requirements {
-    task = requirement.task
+    task = Task.named(requirement.task)
     marks = @schedule(task, start, end)
     var finder = GapFinder { interval: requirement.interval }
     for at in 1..marks.size {
@@ -45,13 +51,18 @@ pub fn ServiceLog.missing_records(
       if finder.step(at, from, to) is some(first) {
         after = marks[first].date
         on_record = Positive.of(at - first - 1)
-        missing.push(:service(MissingService { task, after, before: to.date, on_record }))
+        missing.push(:service(MissingService {
+          task: requirement.task,
+          after,
+          before: to.date,
+          on_record,
+        }))
       }
     }
   }
 
   if missing.all(record => record is :meter_reading(_)) and not could_all_be_in_time(doubts) {
-    tasks = tasks_in_conflict(doubts)
+    tasks = tasks_in_conflict(doubts).map(task => spelling_of(task, requirements))
     missing.push(:one_of_services(MissingOneOf { tasks, after: start.date, before: end.date }))
   }
 
@@ -78,7 +89,7 @@ pub fn first_lapse(missing: [Record]) -> Lapse? {
 }
 
 // Returns the two ends, with the task's services between them.
-fn ServiceLog.schedule(self, task: Str, start: Mark, end: Mark) -> List<Mark> {
+fn ServiceLog.schedule(self, task: Task, start: Mark, end: Mark) -> List<Mark> {
   services = @by_task.get(task) else return [start, end]
   [start] + services.filter(service => start.date < service.date < end.date) + [end]
 }
@@ -131,7 +142,7 @@ fn GapFinder.step(edit self, at: Int, from: Mark, to: Mark) -> Int? {
 }
 
 // An interval between services that the meter may have overrun.
-data Doubt { task: Text, from: Mark, to: Mark, limit: Int }
+data Doubt { task: Task, from: Mark, to: Mark, limit: Int }
 
 // The most that the meter can have read by this day, if an interval that ends then was in time.
 data Ceiling { until: Date, usage: i128 }
@@ -159,7 +170,7 @@ fn could_all_be_in_time(doubts: [Doubt]) -> Bool {
 
 // Of these doubts, which can't all have been in time, returns tasks that can't either, with none to
 // spare. So the records of any one of them would settle that conflict.
-fn tasks_in_conflict(take doubts: List<Doubt>) -> List<Text> {
+fn tasks_in_conflict(take doubts: List<Doubt>) -> List<Task> {
   for task in tasks_of(doubts).reversed() {
     others = doubts.filter(doubt => doubt.task != task)
     if not could_all_be_in_time(others) { doubts = others }
@@ -168,4 +179,9 @@ fn tasks_in_conflict(take doubts: List<Doubt>) -> List<Text> {
   tasks_of(doubts)
 }
 
-fn tasks_of(doubts: [Doubt]) -> List<Text> { Set.of(doubts.map(doubt => doubt.task)).keys() }
+fn tasks_of(doubts: [Doubt]) -> List<Task> { Set.of(doubts.map(doubt => doubt.task)).keys() }
+
+fn spelling_of(task: Task, requirements: [Requirement]) -> Text {
+  first = requirements.first_where(requirement => Task.named(requirement.task) == task)
+  first?.task else panic("a task is in doubt only if it's required")
+}
