@@ -17,9 +17,9 @@ import ./prices { claimed_prices }
 import ./problem { Problem }
 import ./promises {
   are_named, are_readings, claimed_items, could_be_for_lapse, fits_history, has_no_repeats,
-  heeds_history, is_excluded, is_explained, is_fair, is_justified, is_listed, is_live, is_own_part,
-  items_of, may_be_billed, may_cover, may_lapse, mentions, provides_for, reaches, reaches_within,
-  was_bought_in_time,
+  heeds_history, hides_no_later_term, is_excluded, is_explained, is_fair, is_justified, is_listed,
+  is_live, is_own_part, items_of, may_be_billed, may_cover, may_lapse, mentions, provides_for,
+  raises_no_false_hope, reaches, reaches_within, was_bought_in_time,
 }
 import ./ruling { Ruling }
 
@@ -91,6 +91,14 @@ pub fn decide(case: Case) -> Decision fails Problem uses nothing {
   // A `customer_max` never leaves the customer with more to pay.
   claim if succeeds and result.bill is not none {
     pay_no_less_than_usual(result.outcomes, case.terms)
+  }
+
+  // A customer who pays for part of a covered item is told of the later terms that may cover it,
+  // and of no others.
+  claim if succeeds {
+    every outcome in result.outcomes {
+      hides_no_later_term(case, outcome) and raises_no_false_hope(case, outcome)
+    }
   }
 
   reviews = review_terms(case)

@@ -15,6 +15,10 @@ pub data Outcome {
   verdict: Verdict,
   passed_over: List<Finding>,  // Why each term that was asked before the payer didn't pay.
   amounts: Amounts? = none,    // This is none if the case has no prices.
+
+  // If the item is covered and still costs the customer something, these are the ids of the terms
+  // after its payer that cover it or wait for a record on it, in the order that they're asked.
+  may_also_cover: List<Text> = [],
 }
 
 pub type Verdict =
@@ -107,4 +111,5 @@ pub fn Decision.new(take outcomes: List<Outcome>) -> Decision {
   Decision { outcomes, missing_records: missing.keys() }
 }
 
+Outcome is Json { omits_defaults = true }
 pub Decision is Json

@@ -239,6 +239,18 @@ fn model_answer(case: Case, failure: Failure, charge: Charge, worlds: [World]) -
   Answer { waiting }
 }
 
+// The terms after this one that cover the item, or that depend on missing records.
+pub fn open_after(paying: Str, case: Case, failure: Failure, charge: Charge) -> List<Text> {
+  worlds = possible_worlds(case)
+  in_order = in_paying_order(case)
+  position = in_order.find_where(term => term.id == paying) else panic("it's the case's")
+  in_order[position + 1..]
+    .filter(
+      term => model_answer(Case { ..case, terms: [term] }, failure, charge, worlds) != Answer {}
+    )
+    .map(term => term.id)
+}
+
 // ---- The tests ----
 
 fn answer_in(outcome: Outcome) -> Answer {

@@ -4,7 +4,7 @@ import random
 import ./case { Case, Term }
 import ./coverage { decide }
 import ./decision { Amounts, Bill, Decision, Outcome, PayerBill, TermBill }
-import ./model { in_paying_order }
+import ./model { in_paying_order, open_after }
 import ./random_cases { add_money, any_case }
 
 fn case_for(seed: Int) -> Case {
@@ -119,9 +119,44 @@ test "every item gets the model's amounts, and every case its bill" {
   expect over_cap > 100 and shared_payer > 100 and all_decided_for_now > 100
 }
 
+test "a covered item that costs the customer anything names just the later terms that are open" {
+  var of_one = 0, of_several = 0, paid_in_full = 0
+  for seed in 0..30_000 {
+    case = case_for(seed)
+    for outcome in decide(case).outcomes {
+      :covered(cover) = outcome.verdict else {
+        expect (seed, outcome.may_also_cover) == (seed, [])
+        continue
+      }
+
+      failure = case.breakdown.failures.first_where(failure => failure.part == outcome.part)
+        else panic("it was claimed")
+      open = open_after(cover.term, case, failure, outcome.charge)
+      is_paid_in_full = outcome.amounts?.customer == 0
+      expect (seed, outcome.may_also_cover) == (seed, if is_paid_in_full { [] } else { open })
+
+      if open.is_empty() { continue }
+      if is_paid_in_full {
+        paid_in_full += 1
+      } else if open.size == 1 {
+        of_one += 1
+      } else {
+        of_several += 1
+      }
+    }
+  }
+
+  // The comparison would show little if these never came up.
+  expect of_one > 100 and of_several > 20 and paid_in_full > 100
+}
+
 fn without_money(take decision: Decision) -> Decision {
   decision.bill = none
-  for edit outcome in decision.outcomes { outcome.amounts = none }
+  for edit outcome in decision.outcomes {
+    outcome.amounts = none
+    outcome.may_also_cover = []
+  }
+
   decision
 }
 

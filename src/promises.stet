@@ -116,6 +116,47 @@ pub spec fn is_explained(case: Case, outcome: Outcome) -> Bool {
   }
 }
 
+// If a covered item costs the customer anything, each later term that covers it or may do is named,
+// unless its maintenance could have lapsed.
+pub spec fn hides_no_later_term(case: Case, outcome: Outcome) -> Bool {
+  every term in case.terms, failure in case.breakdown.failures {
+    if failure.part == outcome.part
+        and could_pay_the_rest(case, term, failure, outcome)
+        and not may_lapse(case, term) {
+      outcome.may_also_cover.has(term.id)
+    }
+  }
+}
+
+// No other term is named, so the desk isn't sent to one that's sure to refuse.
+pub spec fn raises_no_false_hope(case: Case, outcome: Outcome) -> Bool {
+  every id in outcome.may_also_cover {
+    any term in case.terms, failure in case.breakdown.failures {
+      term.id == id
+        and failure.part == outcome.part
+        and could_pay_the_rest(case, term, failure, outcome)
+    }
+  }
+}
+
+spec fn could_pay_the_rest(case: Case, term: Term, failure: Failure, outcome: Outcome) -> Bool {
+  :covered(cover) = outcome.verdict else return false
+  (outcome.amounts?.customer else 0) > 0
+    and may_cover(case, term, failure, outcome.charge)
+    and any paying in case.terms { paying.id == cover.term and comes_before(case, paying, term) }
+}
+
+// Guarantees come first and plans last. Terms of one kind come as they're listed.
+pub spec fn comes_before(case: Case, first: Term, second: Term) -> Bool {
+  match (first.kind, second.kind) {
+    (:guarantee(_), :factory(_) | :extended(_)) | (:factory(_), :extended(_)) => true
+    (:factory(_) | :extended(_), :guarantee(_)) | (:extended(_), :factory(_)) => false
+    else => any j in 0..case.terms.size, i in 0..j {
+      case.terms[i].id == first.id and case.terms[j].id == second.id
+    }
+  }
+}
+
 pub spec fn mentions(case: Case, term: Term, part: Text) -> Bool {
   lineage = lineage_of(case.machine.parts, part)
   is_listed(case, term, lineage) or is_excluded(case, term, lineage)
