@@ -29,6 +29,8 @@
 13. The deductible and the copay that I pay under a term never add up to more than its `customer_max`.
 14. A `customer_max` never changes a verdict, and never makes me pay more.
 15. The capitals in a service's task, and the white space around it, never change the answer.
+16. If a covered item costs me anything, I'm told of every later term that covers it, and of none that
+    excludes it.
 
 ## Other rules that a user would notice
 - When several terms cover an item, a replacement part's guarantee pays, then the factory warranty, then
@@ -94,6 +96,8 @@
   its cap anyway, however much the deductible and the copay were cut.
 - Rule 14 is about what I pay for the repair, and under each term. A `customer_max` can spend a cap on earlier
   items, so my share of a later one can rise, though never by more than the earlier ones fell.
+- `may_also_cover` goes by the customer's share of that item, so the order of the failures, which decides where
+  a deductible or a cap falls, can change which items have it. A later term is named whatever it would pay.
 - Under rule 8, who pays is an item's payer. A complete history can turn a pending item into an excluded
   one, and its price is then the customer's.
 - A price for a charge that isn't claimed is refused even if no claimed item has one, and is named before

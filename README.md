@@ -71,6 +71,17 @@ percent of the rest, rounded down to a cent, or what's left of its cap if that's
 what it adds to that figure, in the order claimed. The customer pays the rest of the item, which never passes
 to a later term, and the whole of an item that's excluded or has no term.
 
+If a covered item leaves the customer anything to pay, each later term that covers it, or waits for a record
+on it, is named at the end of the item, in the order that terms are asked. There may be a claim to make there.
+Here the example's factory warranty has one cent of its cap left:
+
+    pump, parts: covered by factory, and Acme pays 0.01 of 900.00
+      the customer pays 899.99
+      plan may also cover it
+
+That only informs. Those terms' records aren't asked for, the item keeps its one payer, and no amount changes.
+In JSON it's the outcome's `may_also_cover`, a list of term ids, which is left out when there are none.
+
 If a term has a `customer_max`, its deductible and its copay together come to no more than that, once for the
 whole repair. The copay is cut first, and the term pays the difference. Its line says how much less the
 customer pays than without it. Here the example's plan has a `customer_max` of 20000:
@@ -163,7 +174,8 @@ pub fn print_bills(source: Str) {
 ```
 
 If the case has prices, `decision.bill` and each `outcome.amounts` hold the same figures as the JSON, and
-`bill.not_covered()` is the part of the customer's total that no term covers.
+`bill.not_covered()` is the part of the customer's total that no term covers. `outcome.may_also_cover` holds
+the same ids as the JSON, and is empty when there are none.
 
 ## What's proved, and what's only tested
 

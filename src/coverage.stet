@@ -108,6 +108,7 @@ pub fn decide(case: Case) -> Decision fails Problem uses nothing {
   if priced is some(prices) {
     terms = reviews.map(review => review.term)
     add_bill(edit decision, prices, terms)
+    name_later_terms(edit decision.outcomes, case, reviews)
     proof bill_is_for_the_case(case, decision, terms)
   }
 
@@ -163,6 +164,33 @@ fn settle_item(case: Case, at: Size, charge: Charge, reviews: [Review]) -> Outco
   settle(failure.part, charge, findings)
 }
 
+// Where a covered item costs the customer something, names the terms that the desk could try next.
+fn name_later_terms(edit outcomes: List<Outcome>, case: Case, reviews: [Review]) {
+  failures = case.breakdown.failures
+  var positions = Map<Text, Size>()
+  for at, failure in failures { positions[failure.part] = at }
+
+  for edit outcome in outcomes {
+    if outcome.verdict is :covered(cover)
+        and outcome.amounts is some(amounts)
+        and amounts.customer > 0 {
+      at = positions.get(outcome.part) else panic("each outcome is for one of the failures")
+      outcome.may_also_cover = open_after(cover.term, at, outcome.charge, reviews)
+    }
+  }
+}
+
+// Returns the terms after this one that cover the item, or wait for a record on it.
+fn open_after(paying: Str, at: Size, charge: Charge, reviews: [Review]) -> List<Text> {
+  position = reviews.find_where(review => review.term.id == paying)
+    else panic("a payer's term is one of the case's")
+  reviews[position + 1..].filter_map(review => if review.ruling(at, charge) is :covers | :needs(_) {
+    review.term.id
+  } else {
+    none
+  })
+}
+
 // Returns a review for each term, in the order that they pay.
 fn review_terms(case: Case) -> List<Review> {
   claim if succeeds { are_true_to(result, case) and are_named(case.terms) }
@@ -208,11 +236,13 @@ fn Review.new(warranty: Warranty, facts: Facts) -> Review {
   }
 }
 
-fn Review.finding(self, failure_index: Int, charge: Charge) -> Finding {
-  ruling = match charge {
+fn Review.ruling(self, failure_index: Int, charge: Charge) -> read Ruling {
+  match charge {
     :parts => @parts[failure_index]
     :labor => @labor[failure_index]
   }
+}
 
-  Finding { term: @term.id, payer: @term.payer, ruling }
+fn Review.finding(self, failure_index: Int, charge: Charge) -> Finding {
+  Finding { term: @term.id, payer: @term.payer, ruling: @ruling(failure_index, charge) }
 }

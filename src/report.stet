@@ -20,6 +20,8 @@ pub fn report(decision: Decision) -> Text {
     for finding in outcome.passed_over {
       add_line(edit out, "  {finding.term} {describe_finding(finding, outcome.charge)}")
     }
+
+    for term in outcome.may_also_cover { add_line(edit out, "  {term} may also cover it") }
   }
 
   if not decision.missing_records.is_empty() {

@@ -10,7 +10,7 @@ stet add "$library" desk/warranty
 
 cat > src/main.stet <<'END'
 import json
-import desk/warranty { Cap, Case, Failure, Limits, Prices }
+import desk/warranty { Cap, Case, Failure, Limits, Prices, Term }
 
 const source = `
   {
@@ -42,6 +42,11 @@ fn main() {
     Console.print("with a limit, the customer owes {bill.customer}, and saved {saved}")
   }
 
+  case.terms.push(Term { ..case.terms[0], id: "dealer" })
+  for outcome in warranty.decide(case).outcomes {
+    for term in outcome.may_also_cover { Console.print("ask {term} about {outcome.charge} too") }
+  }
+
   case.breakdown.failures.push(Failure { part: "wing", cause: :wear })
   _ = warranty.decide(case) catch problem { Console.print("{problem}") }
 }
@@ -53,5 +58,6 @@ bill Acme for pump (parts)
 Acme owes 800
 the customer owes 500, and no term covers 300 of it
 with a limit, the customer owes 350, and saved 150
+ask dealer about parts too
 'wing' isn't in the parts tree
 END
