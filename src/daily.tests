@@ -1,0 +1,95 @@
+// Maintenance that falls due within a day or two. The meter has one value a day, so it can't show
+// when in a day a service was done.
+import ./case { Case }
+import ./coverage { decide }
+import ./helpers { reading, reading_for, requiring, service }
+import ./limits { Limits }
+import ./report { report }
+
+// Grease is due every 10 hours. The loader worked 12 on 3 January, and its pump failed on the 4th.
+fn greased_on(dates: [Str], is_complete: Bool) -> Case {
+  var case = requiring("grease", 10, "2025-01-04")
+  case.machine.readings = [
+    reading("2025-01-02", 8),
+    reading("2025-01-03", 20),
+    reading("2025-01-04", 28),
+  ]
+  case.machine.services = dates.map(date => service("grease", date))
+  case.machine.services_complete = is_complete
+  case
+}
+
+// The whole report, so a test that compares it also sees any record that's asked for.
+fn told(case: Case) -> List<Text> { report(decide(case)).lines().map(line => copy line) }
+
+const acme_pays = "pump, parts: covered by factory, and Acme pays"
+
+fn lapsed(task: Str, after: Str, before: Str) -> List<Text> {
+  [
+    "pump, parts: excluded",
+    "  factory requires {task}, which wasn't done in time between {after} and {before}",
+  ]
+}
+
+test "an interval from one day to the next is in time, whatever the meter reads" {
+  var case = greased_on(["2025-01-02", "2025-01-03"], each(false, true))
+  expect told(case) == [acme_pays]
+
+  case.machine.services.push(service("grease", "2025-01-03"))
+  expect told(case) == [acme_pays]
+}
+
+test "so are a schedule's first and last intervals, and none needs a reading" {
+  var case = greased_on(["2025-01-02", "2025-01-03"], each(false, true))
+  case.machine.readings = [reading("2025-01-02", 24), reading("2025-01-04", 72)]
+  expect told(case) == [acme_pays]
+
+  case.machine.readings = []
+  expect told(case) == [acme_pays]
+}
+
+test "a day with no service can still be a gap" {
+  expect told(greased_on(["2025-01-02"], false)) == [
+    "pump, parts: pending, until records are supplied",
+    "  factory needs a record of grease between 2025-01-02 and 2025-01-04",
+    "",
+    "Missing records:",
+    "  a record of grease between 2025-01-02 and 2025-01-04",
+  ]
+  expect told(greased_on(["2025-01-02"], true)) == lapsed("grease", "2025-01-02", "2025-01-04")
+}
+
+test "a longer interval is judged by its own readings, and not by the day that follows it" {
+  var case = greased_on(["2025-01-03"], true)
+  case.machine.readings = [reading("2025-01-04", 28)]
+  expect decide(case).outcomes[0].verdict == :pending
+  expect decide(case).missing_records == [reading_for("2025-01-03")]
+
+  case.machine.readings.push(reading("2025-01-03", 10))
+  expect told(case) == [acme_pays]
+
+  case.machine.readings[1].usage = 11
+  expect told(case) == lapsed("grease", "2025-01-01", "2025-01-03")
+}
+
+test "a term's own usage limit still needs its reading, and still ends the cover" {
+  var case = greased_on(["2025-01-02", "2025-01-03"], each(false, true))
+  case.terms[0].parts = Limits { usage: 28 }
+  expect told(case)
+    == ["pump, parts: excluded", "  factory reached its usage limit of 28 (at least 28 used)"]
+
+  case.machine.readings = []
+  expect decide(case).missing_records == [reading_for("2025-01-04")]
+}
+
+test "a service on the day of the breakdown is part of the repair, so one before it goes a day early" {
+  var case = requiring("oil", 5000, "2025-09-01")
+  case.machine.services_complete = true
+  case.machine.readings = [reading("2025-08-31", 4900), reading("2025-09-01", 5200)]
+  case.machine.services = [service("oil", "2025-09-01")]
+  expect told(case) == lapsed("oil", "2025-01-01", "2025-09-01")
+
+  case.machine.readings[0].usage = 4950
+  case.machine.services = [service("oil", "2025-08-31")]
+  expect told(case) == [acme_pays]
+}
