@@ -1,9 +1,11 @@
 // Maintenance that falls due within a day or two. The meter has one value a day, so it can't show
 // when in a day a service was done.
-import ./case { Case }
+import random
+import ./case { Case, Service }
 import ./coverage { decide }
 import ./helpers { reading, reading_for, requiring, service }
 import ./limits { Limits }
+import ./random_cases { any_case, any_serviced_case }
 import ./report { report }
 
 // Grease is due every 10 hours. The loader worked 12 on 3 January, and its pump failed on the 4th.
@@ -92,4 +94,52 @@ test "a service on the day of the breakdown is part of the repair, so one before
   case.machine.readings[0].usage = 4950
   case.machine.services = [service("oil", "2025-08-31")]
   expect told(case) == [acme_pays]
+}
+
+fn case_for(seed: Int) -> Case {
+  var rng = random.new(seed)
+  if seed % 2 == 0 { any_serviced_case(edit rng) } else { any_case(edit rng) }
+}
+
+// These two are the harm, whatever the rules are.
+test "a task that's on record for every day is as good as not required" {
+  is_complete = each(false, true)
+  var relieved = 0
+  for seed in 0..6000 {
+    var case = case_for(seed)
+    case.machine.services_complete = is_complete
+    var excused = copy case
+    for edit term in excused.terms { term.maintenance.retain(required => required.task != "oil") }
+    expected = decide(excused)
+    if decide(case) != expected { relieved += 1 }
+
+    days = case.machine.in_service.through(case.breakdown.date)
+    case.machine.services += days.map(date => Service { task: "oil", date })
+    expect (seed, decide(case)) == (seed, expected)
+  }
+
+  expect relieved > 1000
+}
+
+test "a service is asked for only if there's a day in its gap that doesn't have one" {
+  var asked = 0
+  for seed in 0..12_000 {
+    case = case_for(seed)
+    for record in decide(case).missing_records {
+      (tasks, after, before) = match record {
+        :meter_reading(_) => continue
+        :service(gap) => (List.filled(1, gap.task), gap.after, gap.before)
+        :one_of_services(gap) => (gap.tasks, gap.after, gap.before)
+      }
+
+      days = after.through(before).filter(date => after < date < before)
+      for task in tasks {
+        has_room = days.any(date => not case.machine.services.has(Service { task, date }))
+        expect (seed, has_room) == (seed, true)
+        asked += 1
+      }
+    }
+  }
+
+  expect asked > 1000
 }

@@ -41,7 +41,7 @@ fn kept_up_case(edit rng: Rng, is_complete: Bool) -> Case {
 
   var maintenance = List<Requirement>()
   for task in ["oil", "air"] {
-    hours = pick(edit rng, [longest_workday, 100, 500])
+    hours = pick(edit rng, [longest_workday / 2, longest_workday, 100, 500])
     maintenance.push(Requirement {
       task,
       part: "engine",
@@ -57,7 +57,7 @@ fn kept_up_case(edit rng: Rng, is_complete: Bool) -> Case {
 }
 
 // From delivery on, the owner has the task done every four weeks, or sooner if the next day's work
-// would take it past its hours.
+// would take it past its hours. If one day's work does, it's on record for that day and the last.
 fn service_days(log: [Reading], hours: Int) -> List<Date> {
   var days = List<Date>(), last = 0
   for at in 1..log.size - 1 {

@@ -20,6 +20,8 @@ pub fn anniversary(date: Date, months: Int) -> Date {
     else panic("December isn't short")
 }
 
+pub fn days_between(from: Date, to: Date) -> Int { to.day_number() - from.day_number() }
+
 // The random cases spell their tasks in ASCII.
 pub fn is_same_task(a: Str, b: Str) -> Bool { a.trim().equals_no_case_ascii(b.trim()) }
 
@@ -189,7 +191,10 @@ pub fn was_maintained(case: Case, contract: Contract, root: Failure, world: Worl
         return false
       }
 
-      if requirement.interval.usage is some(usage) and now.usage - last_usage > usage {
+      // Until the next day is over, it's in time whatever the meter reads.
+      if requirement.interval.usage is some(usage)
+          and now.usage - last_usage > usage
+          and days_between(last_day, now.date) > 1 {
         return false
       }
 

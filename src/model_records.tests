@@ -5,8 +5,8 @@ import ./case { Case, Charge, Failure, Machine, Requirement, Service }
 import ./coverage { decide }
 import ./decision { Cover }
 import ./model {
-  Contract, World, anniversary, contract, covered_root, has_lapsed, installed, is_in_force,
-  is_same_task, is_within, possible_worlds, starts_from_zero, usage_on, was_maintained,
+  Contract, World, anniversary, contract, covered_root, days_between, has_lapsed, installed,
+  is_in_force, is_same_task, is_within, possible_worlds, starts_from_zero, usage_on, was_maintained,
 }
 import ./meter { Reading }
 import ./random_cases { any_case, any_serviced_case, pick, respell_tasks }
@@ -65,10 +65,11 @@ fn Schedule.usage(self, at: Int, world: World) -> Int {
   if at == 0 and @is_from_zero { 0 } else { usage_on(world, @days[at]) }
 }
 
-// Whether the interval that begins at this position stayed within its usage.
+// Whether the interval that begins at this position stayed within its usage. One that ends on the
+// very next day always counts as having done so.
 fn Schedule.is_within_usage(self, at: Int, world: World) -> Bool {
   limit = @requirement.interval.usage else return true
-  @usage(at + 1, world) - @usage(at, world) <= limit
+  days_between(@days[at], @days[at + 1]) == 1 or @usage(at + 1, world) - @usage(at, world) <= limit
 }
 
 // Whether there's any way that the services between these two positions were all that was due.
@@ -160,8 +161,6 @@ test "a reading is asked for just when it's unknown, and a limit or an interval 
   }
 }
 
-fn days_between(from: Date, to: Date) -> Int { to.day_number() - from.day_number() }
-
 // The meter on any day, if it gained one a day until it stood where the world next has it.
 fn usage_in_between(world: World, date: Date) -> Int {
   last = world.last_where(reading => reading.date <= date) else panic("the world began earlier")
@@ -194,7 +193,7 @@ test "supplying what's asked for closes each named gap, and leaves no reading to
     asked = decide(case).missing_records
     supply(edit case, asked, pick(edit rng, possible_worlds(case)))
 
-    // The new readings may show another gap, or that the meter outran an interval within a day.
+    // The new readings may show another gap.
     left = decide(case).missing_records
     for record in left {
       :service(gap) = record else panic("seed {seed} asks for a reading in a second round")
@@ -204,7 +203,7 @@ test "supplying what's asked for closes each named gap, and leaves no reading to
           and wider.after <= gap.after
           and gap.before <= wider.before
       )
-      expect not is_in_filled_gap or days_between(gap.after, gap.before) <= 1
+      expect (seed, is_in_filled_gap) == (seed, false)
     }
 
     if left.is_empty() and asked.any(record => record is :service(_)) {
