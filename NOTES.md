@@ -31,6 +31,7 @@
 15. The capitals in a service's task, and the white space around it, never change the answer.
 16. If a covered item costs me anything, I'm told of every later term that covers it, and of none that
     excludes it.
+17. A task that's on record for every day never holds up my item, or turns it away.
 
 ## Other rules that a user would notice
 - When several terms cover an item, a replacement part's guarantee pays, then the factory warranty, then
@@ -78,7 +79,8 @@
   unless a reading from that day or earlier shows usage. That holds under rule 7 too.
 - A missing service is placed in the shortest run of recorded services that's sure to lack one. The
   readings on that run's days are asked for with it, and may show another gap once they're known. Where
-  an interval has a usage, a service that's supplied needs its day's reading too.
+  an interval has a usage, a service that's supplied needs its day's reading too, unless the intervals on
+  both sides of it are of one day. No run includes an interval of one day.
 - If no one task is sure to lack a service, but their records can't all be complete, a further record
   of one of them is asked for. Only tasks whose records could close that gap are named. If there are
   several such gaps, one is named, and the readings that are asked for show the rest.

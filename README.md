@@ -29,6 +29,17 @@ A missing record is a `meter_reading` for a `date`, or a `service` of a `task` b
 If some services between those days are recorded, but too few, `on_record` counts them. It's
 `one_of_services`, with `tasks`, when the readings show that a service is missing but not of which task.
 
+The meter has one value a day, so it can't show when in a day a service was done. A maintenance interval that
+runs from one day to the very next is therefore always in time, whatever the meter reads, and needs no reading.
+That goes for a schedule's first and last intervals too, but not for a term's own usage limit.
+
+Service records have two limits:
+- Services of one task on one day count as one, and one on the day of the breakdown counts as part of the
+  repair. If it came before the failure, enter it under the day before, with the meter at that service as that
+  day's reading.
+- A long gap asks for "a record" though it may take several, so ask the customer for all that they have
+  between those days.
+
 ## When a service was late
 
 A service that was late or skipped looks like one whose record is missing, so the item is pending. Set

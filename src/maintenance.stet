@@ -42,6 +42,11 @@ pub fn ServiceLog.missing_records(
       from = marks[at - 1]
       to = marks[at]
 
+      if is_next_day(from, to) {
+        finder.start_over()
+        continue
+      }
+
       // A gap needs these too, or the services that fill it couldn't be shown to be in time.
       if requirement.interval.usage is some(limit) and may_overrun(limit, from, to) {
         missing.append(missing_readings(from, to))
@@ -94,6 +99,9 @@ fn ServiceLog.schedule(self, task: Task, start: Mark, end: Mark) -> List<Mark> {
   [start] + services.filter(service => start.date < service.date < end.date) + [end]
 }
 
+// The meter can't show when in a day a service was done, so such an interval is always in time.
+fn is_next_day(from: Mark, to: Mark) -> Bool { to.date.day_number() - from.date.day_number() == 1 }
+
 // Unlike a limit of coverage, an interval includes its end: a service at exactly 500 hours is in
 // time.
 fn may_overrun(limit: Int, from: Mark, to: Mark) -> Bool {
@@ -117,10 +125,13 @@ type GapFinder {
 
 type Start { at: Int, most_lead: i128 }
 
+// No run reaches back past this point.
+fn GapFinder.start_over(edit self) { @starts.clear() }
+
 // Steps to the mark at this position. If a gap ends there, it returns the position where it begins.
 fn GapFinder.step(edit self, at: Int, from: Mark, to: Mark) -> Int? {
   if is_past_due(@interval, from, to) {
-    @starts.clear()
+    @start_over()
     return at - 1
   }
 
