@@ -1,10 +1,11 @@
 # Notes
 
 ## Open questions about the spec
-- Should a `customer_max` ever make a term pay beyond its cap? Past that sum the term is to pay "all the
-  rest", but rule 11 forbids more than is left of its cap. Rule 11 is kept. The deductible and the copay are
-  still cut, and what the cap can't pay is billed to the customer as `over_cap`. So a covered repair can cost
-  more than the `customer_max`, though only if it uses up the cap.
+- Should the readings at the ends of a gap still be asked for with it, if only a service on every day could fill
+  it? With grease due every 10 hours, a service at 8 on the 2nd, 20 on the meter on the 3rd and a failure on the
+  4th, the desk is asked for the missing grease and for the 4th's reading. Grease on the 3rd settles it alone, so
+  read strictly, rule 6 forbids asking for that reading. For now a gap's readings are always asked for with it,
+  and one that isn't needed never holds an item once the services are supplied.
 
 ## Rules that must always hold
 1. Every item that I claim gets exactly one verdict, and at most one payer.
@@ -24,7 +25,8 @@
 9. No plan pays for a breakdown on or before the day that it was bought.
 10. Each item's price is exactly its one payer's share, plus the customer's, plus what's undecided. None
     is negative, and the bill's figures are the sums of the items'.
-11. No term pays more than is left of its cap, or takes its deductible more than once.
+11. No term pays more than is left of its cap, even under a `customer_max`, or takes its deductible more
+    than once.
 12. Prices never change a verdict, and the order of the failures never changes the bill.
 13. The deductible and the copay that I pay under a term never add up to more than its `customer_max`.
 14. A `customer_max` never changes a verdict, and never makes me pay more.
@@ -37,7 +39,9 @@
 - When several terms cover an item, a replacement part's guarantee pays, then the factory warranty, then
   an extended plan. Among terms of one kind, it's the one that's listed first.
 - An assembly and a part inside it are separate items, like two lines on a work order. Each is judged
-  alone, and an assembly is paid whole, whatever is excluded or was replaced inside it.
+  alone, and an assembly is paid whole, whatever is excluded or was replaced inside it. If both are claimed,
+  both can be paid, with no warning.
+- An assembly isn't held to the maintenance of a part inside it.
 - A failure has one cause, which the technician names.
 - Damage has to be covered by the same term as its cause, for the same charge, and at every link of a
   chain. That term needn't be the one that pays for the cause.
@@ -76,7 +80,8 @@
 - A service on the day or at the usage when it's due is in time.
 - Usage before delivery doesn't count toward the first service, though it counts toward the usage limit
   of a term that counts from new. Such a term takes the meter at delivery to be zero, without asking,
-  unless a reading from that day or earlier shows usage. That holds under rule 7 too.
+  unless a reading from that day or earlier shows usage. That holds under rule 7 too, so a lapse that
+  depends on that zero doesn't ask for the reading either.
 - A missing service is placed in the shortest run of recorded services that's sure to lack one. The
   readings on that run's days are asked for with it, and may show another gap once they're known. Where
   an interval has a usage, a service that's supplied needs its day's reading too, unless the intervals on
@@ -91,9 +96,12 @@
   the item as `maintenance_lapsed`, and asks for nothing on it, not even readings. The tasks and days are
   those of the first service record that it would have named, going by the order of its `maintenance`,
   and then by date. A term that would have asked only for readings still asks for them.
+- A service whose task no term requires is ignored, and a lapse doesn't mention it.
 - Damage from a failure whose maintenance lapsed is like damage from any that the term doesn't cover.
 - A cap is used up only by what was `used` before this breakdown, so a cap of 0 always is. One that runs
   out during the repair ends no cover: the term keeps its items, and the customer pays the rest.
+- Where a cap cuts what a term pays, its `customer_max` still cuts the deductible and the copay, and the rest is
+  billed to the customer as `over_cap`.
 - `saved` is how much less the customer really pays, after the cap. It's 0 if the term would have used up
   its cap anyway, however much the deductible and the copay were cut.
 - Rule 14 is about what I pay for the repair, and under each term. A `customer_max` can spend a cap on earlier

@@ -182,6 +182,17 @@ test "a gap matters only to a part that the task protects, and that failed from 
   expect missing(serviced(twice_a_year, [], [failure("cab"), damage("pump", "cab")])) == []
 }
 
+test "an assembly isn't held to the maintenance of a part inside it" {
+  var case = serviced(twice_a_year, [], [failure("loader"), failure("engine")])
+  case.machine.services_complete = true
+  for edit failed in case.breakdown.failures { failed.charges = [:parts] }
+  expect report(decide(case)).lines() == [
+    "loader, parts: covered by factory, and Acme pays",
+    "engine, parts: excluded",
+    "  factory requires oil, which wasn't done in time between 2025-01-01 and 2026-06-01",
+  ]
+}
+
 test "a gap doesn't matter to an item that's excluded anyway" {
   expect missing(serviced(twice_a_year, [], [failure("belt"), failure("pump", :wear)])) == []
 }
