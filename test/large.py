@@ -69,7 +69,10 @@ def check(name, case):
 
 
 def check_gaps(parts):
-    """The 51 intervals around each pair of readings allow 765 hours, and the meter gained 800."""
+    """The 51 intervals around each pair of readings allow 765 hours, and the meter gained 800.
+
+    The first and the last interval are of one day and allow any usage, so those pairs have no gap.
+    """
     case = case_with(parts, range(1, 21), [])
     case["breakdown"]["failures"] = [{"part": f"p{p}", "cause": "defect"} for p in range(1, 21)]
     case["machine"]["readings"] = [{"date": day(n), "usage": 8 * n} for n in range(0, 5001, 100)]
@@ -79,21 +82,47 @@ def check_gaps(parts):
 
     gaps = [record["service"] for record in decision["missing_records"] if "service" in record]
     assert gaps == [
-        {"task": "oil", "after": day(max(n - 1, 0)), "before": day(min(n + 101, 5000)),
-         "on_record": 50}
-        for n in range(0, 5000, 100)
+        {"task": "oil", "after": day(n - 1), "before": day(n + 101), "on_record": 50}
+        for n in range(100, 4900, 100)
     ], gaps
     assert len(decision["missing_records"]) == len(gaps) + 2500
 
     case["machine"]["services_complete"] = True
     decision = decide("the same, as a complete history", case)
-    lapse = {"maintenance_lapsed": {"tasks": ["oil"], "after": day(0), "before": day(101)}}
+    lapse = {"maintenance_lapsed": {"tasks": ["oil"], "after": day(99), "before": day(201)}}
     rulings = [
         outcome["passed_over"][0]["ruling"]
         for outcome in decision["outcomes"] if outcome["charge"] == "parts"
     ]
     assert rulings == [{"excludes": lapse}] * 20, rulings
     assert decision["missing_records"] == []
+
+
+def check_daily(parts):
+    """The meter gains twice the interval each day, and each day's service is typed differently."""
+    case = case_with(parts, range(1, 21), [])
+    case["machine"]["services"] = [
+        {"task": ["Oil", " OIL ", "oil"][n % 3], "date": day(n)} for n in range(1, 5000)]
+    case["terms"][0]["maintenance"][0]["interval"] = {"usage": 4}
+    check("a service on every day", case)
+
+
+def check_later_terms(parts):
+    """The factory leaves half of each part to the customer, and 499 plans cover them all."""
+    case = case_with(parts, range(2000), [])
+    case["terms"][0]["percent"] = 50
+    plans = [f"plan{n}" for n in range(499)]
+    kind = {"extended": {"covers": ["p0"], "bought": day(0), "counts_from": "new"}}
+    case["terms"] += [
+        {"id": plan, "payer": "Shield", "kind": kind, "parts": {}, "resulting_damage": "own_parts"}
+        for plan in plans
+    ]
+    for failure in case["breakdown"]["failures"]:
+        failure.update(charges=["parts"], prices={"parts": 100})
+    decision = decide("many later terms", case)
+
+    assert [outcome["may_also_cover"] for outcome in decision["outcomes"]] == [plans] * 2000
+    assert decision["bill"]["payers"] == [{"payer": "Acme", "pays": 100_000}], decision["bill"]
 
 
 def check_bill(parts):
@@ -125,4 +154,6 @@ check("many terms", case_with(wide, range(98_000, 100_000), range(99_500, 100_00
 check("a long chain of damage", case_with(wide, range(50_000), []))
 check("a deep tree", case_with(tree(100_000, lambda p: p - 1), range(99_990, 100_000), []))
 check_gaps(wide)
+check_daily(wide)
+check_later_terms(wide)
 check_bill(wide)
