@@ -42,13 +42,13 @@ pub fn ServiceLog.missing_records(
       from = marks[at - 1]
       to = marks[at]
 
-      if is_next_day(from, to) {
-        finder.start_over()
-        continue
-      }
-
-      // A gap needs these too, or the services that fill it couldn't be shown to be in time.
       if requirement.interval.usage is some(limit) and may_overrun(limit, from, to) {
+        if is_next_day(from, to) {
+          finder.start_over()
+          continue
+        }
+
+        // A gap needs these too, or the services that fill it couldn't be shown to be in time.
         missing.append(missing_readings(from, to))
         doubts.push(Doubt { task, from, to, limit })
       }
