@@ -2,8 +2,8 @@
 part coverage_proof
 
 import ./bill_promises {
-  cost_no_more_than_promised, given_prices, is_bill_for, pay_no_less_than_usual, prices_of,
-  stay_within_caps, stay_within_customer_max,
+  cost_no_more_than_promised, given_prices, is_bill_for, paid_by, paid_under, price_under,
+  pay_no_less_than_usual, prices_of, stay_within_caps, stay_within_customer_max,
 }
 import ./billing { add_bill }
 import ./case { Case, Charge, Failure, Kind, Term }
@@ -16,10 +16,10 @@ import ./facts { Facts, FailedPart, Warranty }
 import ./prices { claimed_prices }
 import ./problem { Problem }
 import ./promises {
-  are_named, are_readings, claimed_items, could_be_for_lapse, fits_history, has_no_repeats,
-  heeds_history, hides_no_later_term, is_excluded, is_explained, is_fair, is_justified, is_listed,
-  is_live, is_own_part, items_of, may_be_billed, may_cover, may_lapse, mentions, provides_for,
-  raises_no_false_hope, reaches, reaches_within, was_bought_in_time,
+  are_named, are_readings, claimed_items, comes_before, could_be_for_lapse, fits_history,
+  has_no_repeats, heeds_history, hides_no_later_term, is_excluded, is_explained, is_fair,
+  is_justified, is_listed, is_live, is_own_part, items_of, may_be_billed, may_cover, may_lapse,
+  mentions, provides_for, raises_no_false_hope, reaches, reaches_within, was_bought_in_time,
 }
 import ./ruling { Ruling }
 
@@ -108,7 +108,9 @@ pub fn decide(case: Case) -> Decision fails Problem uses nothing {
   if priced is some(prices) {
     terms = reviews.map(review => review.term)
     add_bill(edit decision, prices, terms)
+    spec billed = decision
     name_later_terms(edit decision.outcomes, case, reviews)
+    proof bill_still_holds(billed, decision, terms)
     proof bill_is_for_the_case(case, decision, terms)
   }
 
@@ -120,7 +122,7 @@ fn settle_case(case: Case, reviews: [Review]) -> Decision {
   proved require are_true_to(reviews, case)
   claim keep_promises(result.outcomes, case)
   claim if case.machine.services_complete { are_readings(result.missing_records) }
-  claim result.bill is none and every outcome in result.outcomes { outcome.amounts is none }
+  claim result.bill is none and every outcome in result.outcomes { is_bare(outcome) }
 
   var outcomes = List<Outcome>()
   for at in 0..case.breakdown.failures.size {
@@ -142,7 +144,7 @@ fn settle_failure(case: Case, at: Size, reviews: [Review]) -> List<Outcome> {
   }
 
   claim every outcome in result {
-    was_bought_in_time(case, outcome) and heeds_history(case, outcome) and outcome.amounts is none
+    was_bought_in_time(case, outcome) and heeds_history(case, outcome) and is_bare(outcome)
   }
 
   case.breakdown.failures[at].charges.map(charge => settle_item(case, at, charge, reviews))
@@ -152,7 +154,7 @@ fn settle_item(case: Case, at: Size, charge: Charge, reviews: [Review]) -> Outco
   proved require at < case.breakdown.failures.size, are_true_to(reviews, case)
   claim result.part == case.breakdown.failures[at].part and result.charge == charge
   claim is_justified(case, result) and is_fair(case, result) and is_explained(case, result)
-  claim was_bought_in_time(case, result) and heeds_history(case, result) and result.amounts is none
+  claim was_bought_in_time(case, result) and heeds_history(case, result) and is_bare(result)
 
   failure = case.breakdown.failures[at]
   findings = reviews.map(review => review.finding(at, charge))
@@ -164,36 +166,66 @@ fn settle_item(case: Case, at: Size, charge: Charge, reviews: [Review]) -> Outco
   settle(failure.part, charge, findings)
 }
 
-// Where a covered item costs the customer something, names the terms that the desk could try next.
+// Names the terms that the desk could try next, once it's known what each item costs the customer.
 fn name_later_terms(edit outcomes: List<Outcome>, case: Case, reviews: [Review]) {
+  proved require are_true_to(reviews, case), are_in_order(reviews, case)
+  proved require every outcome in outcomes { outcome.may_also_cover.is_empty() }
+  claim differ_only_in_later_terms(old outcomes, outcomes)
+  claim every outcome in outcomes {
+    hides_no_later_term(case, outcome) and raises_no_false_hope(case, outcome)
+  }
+
   failures = case.breakdown.failures
   var positions = Map<Text, Size>()
-  for at, failure in failures { positions[failure.part] = at }
+  for at, failure in failures {
+    invariant every part, position in positions {
+      position < failures.size and failures[position].part == part
+    }
+
+    positions[failure.part] = at
+  }
 
   for edit outcome in outcomes {
-    if outcome.verdict is :covered(cover)
-        and outcome.amounts is some(amounts)
-        and amounts.customer > 0 {
-      at = positions.get(outcome.part) else panic("each outcome is for one of the failures")
-      outcome.may_also_cover = open_after(cover.term, at, outcome.charge, reviews)
-    }
+    at = positions.get(outcome.part) else panic("each outcome is for one of the failures")
+    add_later_terms(edit outcome, case, at, reviews)
   }
 }
 
-// Returns the terms after this one that cover the item, or wait for a record on it.
-fn open_after(paying: Str, at: Size, charge: Charge, reviews: [Review]) -> List<Text> {
-  position = reviews.find_where(review => review.term.id == paying)
+// If the item is covered and still costs the customer something, this names each term after its
+// payer that covers it or waits for a record on it.
+fn add_later_terms(edit outcome: Outcome, case: Case, at: Size, reviews: [Review]) {
+  proved require are_true_to(reviews, case), are_in_order(reviews, case)
+  proved require at < case.breakdown.failures.size, case.breakdown.failures[at].part == outcome.part
+  proved require outcome.may_also_cover.is_empty()
+  claim outcome == Outcome { ..old outcome, may_also_cover: outcome.may_also_cover }
+  claim hides_no_later_term(case, outcome) and raises_no_false_hope(case, outcome)
+
+  :covered(cover) = outcome.verdict else return
+  if (outcome.amounts?.customer else 0) == 0 { return }
+
+  paying = reviews.find_where(review => review.term.id == cover.term)
     else panic("a payer's term is one of the case's")
-  reviews[position + 1..].filter_map(review => if review.ruling(at, charge) is :covers | :needs(_) {
-    review.term.id
-  } else {
-    none
-  })
+  outcome.may_also_cover = open_terms(reviews[paying + 1..], at, outcome.charge)
+  proof later_terms_are_true(outcome, case, at, reviews, paying)
+}
+
+// Returns the ids of the terms that cover the item, or wait for a record on it.
+fn open_terms(reviews: [Review], at: Size, charge: Charge) -> List<Text> {
+  proved require every review in reviews { at < review.parts.size and at < review.labor.size }
+  claim are_open_terms(result, reviews, at, charge)
+
+  var ids = List<Text>()
+  for review in reviews {
+    if review.ruling(at, charge) is :covers | :needs(_) { ids.push(review.term.id) }
+  }
+
+  ids
 }
 
 // Returns a review for each term, in the order that they pay.
 fn review_terms(case: Case) -> List<Review> {
   claim if succeeds { are_true_to(result, case) and are_named(case.terms) }
+  claim if succeeds { are_in_order(result, case) }
   claim if succeeds {
     is_permutation(result.map(review => review.term), case.terms)
   }

@@ -67,6 +67,7 @@ pub fn Bill.not_covered(self) -> Sum { @customer - @terms.sum(line => line.price
 // Gives an item to the first term that covers it. The findings are in order of precedence.
 pub fn settle(part: Str, charge: Charge, findings: [Finding]) -> Outcome {
   claim result.part == part and result.charge == charge and result.amounts is none
+  claim result.may_also_cover.is_empty()
   claim match result.verdict {
     :covered(cover) => findings.find_where(finding => finding.ruling is :covers) is some(first)
       and findings[first].term == cover.term
