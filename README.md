@@ -238,14 +238,22 @@ The money:
 - The bill is provisional if `missing_records` has a record in it, and not otherwise. What goes into that list
   is only tested.
 
+Later terms:
+- If a covered item costs the customer anything, `may_also_cover` has each term after its payer that qualifies
+  or might. The one exception is a term that requires maintenance, in a history that's said to be complete.
+- It has no other term, and is empty for any other item.
+
 The proofs stop there, and say nothing of a case that's refused. These are only tested:
 - That a sound case gets a decision. That one which contradicts itself, or prices a charge that isn't claimed,
   is refused with the reason.
-- Which term pays when several could. One step of that is proved: the first term that's found to cover an item
-  pays. The order in which they're asked isn't, and nor is the order of the bill's lines.
+- Which term pays when several could. Two steps of that are proved: the terms are put in the order that they're
+  asked, and the first that's found to cover an item pays. The order of the bill's lines isn't.
 - Maintenance: that a gap holds an item, or excludes it if the history is complete, and that a full record
   doesn't. That a lapse is named only if a service was overdue however the meter ran, and that saying that
-  the history is complete never changes who pays.
+  the history is complete never changes who pays. That a task's capitals and the white space around it never
+  change the answer, and that a task that's on record for every day never holds an item or turns it away.
+- That in a complete history, a later term is left out of `may_also_cover` just if its maintenance lapsed. That
+  the list is in order, and has each term once.
 - That each record that's asked for is needed, and that each one that's needed is in `missing_records`. So it's
   only tested that a bill is provisional while an item is pending, or could still move to an earlier term.
 - That the reason given for an exclusion is true.
@@ -259,9 +267,10 @@ Besides the examples, thousands of random cases, with dates around the ends of m
 model that tries every way that the meter could have run. It checks who pays, each exclusion, and each record
 that's asked for. It also checks that supplying the records closes the gaps that were named, and that a term
 asks for readings alone only if some values for them would get the item covered. Other cases follow an owner
-who does every service in time, and who must be paid. Priced cases are compared with a slow model of the
-bill, and decided again without their prices, without each `customer_max` and in another order. Every call
-also checks that a failure is judged before the damage that it did.
+who does every service in time, and who must be paid. Cases are decided again with their tasks typed
+differently, and with a service on every day. Priced cases are compared with a slow model of the bill and of
+the later terms, and decided again without their prices, without each `customer_max` and in another order.
+Every call also checks that a failure is judged before the damage that it did.
 
 A case with 100,000 parts, 2,000 failures and 500 terms takes under a second. Time and memory grow with the
 number of failures times the number of terms, and with how deep in the tree the failed parts are. Time also
