@@ -241,7 +241,7 @@ The money:
 Later terms:
 - If a covered item costs the customer anything, `may_also_cover` has each term after its payer that qualifies
   or might. The one exception is a term that requires maintenance, in a history that's said to be complete.
-- It has no other term, and is empty for any other item.
+- Every term in that list comes after the payer, and qualifies or might. For any other item the list is empty.
 
 The proofs stop there, and say nothing of a case that's refused. These are only tested:
 - That a sound case gets a decision. That one which contradicts itself, or prices a charge that isn't claimed,
