@@ -98,8 +98,6 @@ proof fn lines_are_true(
 
   claim are_lines_for(lines, terms, outcomes)
 
-  prove outcomes[..outcomes.size] == outcomes
-
   // The whole list is one of the counts that a term pays what it owes for.
   prove every term in terms {
     paid_under(outcomes, term.id) == owed(term, price_under(outcomes, term.id))
