@@ -1,9 +1,8 @@
 import json
-import ./case { Cap, Case, Failure, Prices, Requirement }
+import ./case { Cap, Case, Failure, Prices }
 import ./coverage { decide }
 import ./decision { Cover }
-import ./helpers { extra_plan, failure, limited_repair, priced_repair }
-import ./limits { Limits }
+import ./helpers { extra_plan, failure, limited_repair, priced_repair, yearly_oil }
 
 fn amounts(case: Case) -> List<Amounts> {
   decide(case).outcomes.map(outcome => outcome.amounts else panic("the case has prices"))
@@ -36,9 +35,7 @@ fn small_repair() -> Case {
 // The plan requires oil, and none is on record.
 fn without_oil() -> Case {
   var case = priced_repair()
-  case.terms[1].maintenance = [
-    Requirement { task: "oil", part: "engine", interval: Limits { months: 12 } },
-  ]
+  case.terms[1].maintenance = [yearly_oil]
   case
 }
 

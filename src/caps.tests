@@ -1,11 +1,10 @@
 // What the desk is told of a term whose cap is used up.
 import json
-import ./case { Cap, Case, Cents, Requirement, Term }
+import ./case { Cap, Case, Cents, Term }
 import ./coverage { decide }
 import ./decision { Cover }
-import ./helpers { aged_out, engine_repair, extra_plan, reading, used_up }
+import ./helpers { aged_out, engine_repair, extra_plan, reading, told, used_up, yearly_oil }
 import ./limits { Limits }
-import ./report { report }
 import ./ruling { CapReached, Ruling }
 
 fn with_used(used: Cents) -> Case {
@@ -30,7 +29,7 @@ test "a term whose cap is used up has ended, and asks for no reading" {
   var case = with_used(600_000)
   case.terms[1].parts = Limits { months: 60, usage: 5000 }
   case.terms[1].labor = Limits { months: 60, usage: 5000 }
-  expect report(decide(case)).lines() == [
+  expect told(case) == [
     "pump, parts: covered by factory, and Acme pays",
     "pump, labor: excluded",
     "  factory reached its age limit of 12 months on 2026-01-01",
@@ -69,9 +68,7 @@ test "an age or usage limit is named before the cap" {
 
 test "the cap is named before the cause or maintenance, and no service is asked for" {
   var case = with_used(500_000)
-  case.terms[1].maintenance = [
-    Requirement { task: "oil", part: "engine", interval: Limits { months: 12 } },
-  ]
+  case.terms[1].maintenance = [yearly_oil]
   case.machine.services_complete = each(false, true)
   case.breakdown.failures[0].cause = if each(false, true) { :misuse } else { :defect }
   expect plan_on_pump_labor(case) == paid_out

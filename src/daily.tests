@@ -3,34 +3,20 @@
 import random
 import ./case { Case, Service }
 import ./coverage { decide }
-import ./helpers { reading, reading_for, requiring, service }
+import ./helpers { acme_pays, lapsed, pump_excluded, reading, reading_for, service, serviced, told }
 import ./limits { Limits }
 import ./random_cases { any_case, any_serviced_case }
-import ./report { report }
 
 // Grease is due every 10 hours. The loader worked 12 on 3 January, and its pump failed on the 4th.
 fn greased_on(dates: [Str], is_complete: Bool) -> Case {
-  var case = requiring("grease", 10, "2025-01-04")
+  var case = serviced(Limits { usage: 10 }, dates, task: "grease", failed: "2025-01-04")
   case.machine.readings = [
     reading("2025-01-02", 8),
     reading("2025-01-03", 20),
     reading("2025-01-04", 28),
   ]
-  case.machine.services = dates.map(date => service("grease", date))
   case.machine.services_complete = is_complete
   case
-}
-
-// The whole report, so a test that compares it also sees any record that's asked for.
-fn told(case: Case) -> List<Text> { report(decide(case)).lines().map(line => copy line) }
-
-const acme_pays = "pump, parts: covered by factory, and Acme pays"
-
-fn lapsed(task: Str, after: Str, before: Str) -> List<Text> {
-  [
-    "pump, parts: excluded",
-    "  factory requires {task}, which wasn't done in time between {after} and {before}",
-  ]
 }
 
 test "an interval from one day to the next is in time, whatever the meter reads" {
@@ -58,7 +44,8 @@ test "a day with no service can still be a gap" {
     "Missing records:",
     "  a record of grease between 2025-01-02 and 2025-01-04",
   ]
-  expect told(greased_on(["2025-01-02"], true)) == lapsed("grease", "2025-01-02", "2025-01-04")
+  expect told(greased_on(["2025-01-02"], true))
+    == [pump_excluded, lapsed("grease", "2025-01-02", "2025-01-04")]
 }
 
 test "a longer interval is judged by its own readings, and not by the day that follows it" {
@@ -71,25 +58,23 @@ test "a longer interval is judged by its own readings, and not by the day that f
   expect told(case) == [acme_pays]
 
   case.machine.readings[1].usage = 11
-  expect told(case) == lapsed("grease", "2025-01-01", "2025-01-03")
+  expect told(case) == [pump_excluded, lapsed("grease", "2025-01-01", "2025-01-03")]
 }
 
 test "a term's own usage limit still needs its reading, and still ends the cover" {
   var case = greased_on(["2025-01-02", "2025-01-03"], each(false, true))
   case.terms[0].parts = Limits { usage: 28 }
-  expect told(case)
-    == ["pump, parts: excluded", "  factory reached its usage limit of 28 (at least 28 used)"]
+  expect told(case) == [pump_excluded, "  factory reached its usage limit of 28 (at least 28 used)"]
 
   case.machine.readings = []
   expect decide(case).missing_records == [reading_for("2025-01-04")]
 }
 
 test "a service on the day of the breakdown is part of the repair, so one before it goes a day early" {
-  var case = requiring("oil", 5000, "2025-09-01")
+  var case = serviced(Limits { usage: 5000 }, ["2025-09-01"], failed: "2025-09-01")
   case.machine.services_complete = true
   case.machine.readings = [reading("2025-08-31", 4900), reading("2025-09-01", 5200)]
-  case.machine.services = [service("oil", "2025-09-01")]
-  expect told(case) == lapsed("oil", "2025-01-01", "2025-09-01")
+  expect told(case) == [pump_excluded, lapsed("oil", "2025-01-01", "2025-09-01")]
 
   case.machine.readings[0].usage = 4950
   case.machine.services = [service("oil", "2025-08-31")]

@@ -4,9 +4,11 @@ import ./case {
   Breakdown, Cap, Case, Cause, Cents, CountsFrom, Factory, Failure, Guarantee, Machine, Plan,
   Prices, Replacement, Requirement, Service, Source, Term,
 }
-import ./limits { Limits, Positive }
+import ./coverage { decide }
+import ./limits { Limits }
 import ./parts { Part }
 import ./meter { Reading, Usage }
+import ./report { report }
 import ./ruling { AgeLimit, MissingReading, Record, Ruling, UsageLimit }
 
 pub fn day(text: Str) -> Date { Date.parse(text) else panic("a test's dates are valid") }
@@ -23,6 +25,20 @@ pub fn aged_out(months: Int, ended: Str) -> Ruling {
 
 pub fn used_up(limit: Int, used_at_least: Int) -> Ruling {
   :excludes(:usage_limit(UsageLimit { limit, used_at_least }))
+}
+
+// The whole report, so a test that compares it also sees any record that's asked for.
+pub fn told(case: Case) -> List<Text> {
+  text = report(decide(case))
+  lines = text.strip_suffix("\n") else panic("a report ends with a line break")
+  lines.split('\n').map(line => copy line)
+}
+
+pub const acme_pays = "pump, parts: covered by factory, and Acme pays"
+pub const pump_excluded = "pump, parts: excluded"
+
+pub fn lapsed(task: Str, after: Str, before: Str) -> Text {
+  "  factory requires {task}, which wasn't done in time between {after} and {before}"
 }
 
 // A loader that was new on 2025-01-01, and broke down on 2026-06-01 with 1,500 hours on its meter.
@@ -50,6 +66,8 @@ pub fn loader(terms: [Term], failures: [Failure]) -> Case {
 pub fn failure(part: Str, cause: Cause = :defect) -> Failure { Failure { part, cause } }
 
 pub fn damage(part: Str, from: Str) -> Failure { failure(part, :damage_from(from)) }
+
+pub fn parts_only(failed: Failure) -> Failure { Failure { ..failed, charges: [:parts] } }
 
 // Covers the whole loader but its belt. Its cover for labor has ended by the day of the breakdown.
 pub fn factory() -> Term {
@@ -88,15 +106,27 @@ pub fn guarantee(replacement: Str) -> Term {
   }
 }
 
-// The loader's pump failed on this day, and only parts are claimed. Nothing is on record yet, and
-// only one task, which is due at this usage, could keep the factory from paying.
-pub fn requiring(task: Str, usage: Positive, failed: Str) -> Case {
-  maintenance: List<Requirement> = [
-    Requirement { task, part: "engine", interval: Limits { usage } },
-  ]
-  term = Term { ..factory(), parts: Limits { months: 60 }, maintenance }
-  var case = loader([term], [Failure { ..failure("pump"), charges: [:parts] }])
-  case.machine.readings = []
+pub const yearly_oil = Requirement { task: "oil", part: "engine", interval: Limits { months: 12 } }
+
+// The loader, under a factory warranty that requires one task for the engine. It was done on these
+// days. Unless a test says otherwise, only that task could keep Acme from paying.
+pub fn serviced(
+  interval: Limits,
+  dates: [Str],
+  failures: [Failure] = [parts_only(failure("pump"))],
+  task: Str = "oil",
+  failed: Str = "2026-06-01",
+) -> Case {
+  term = Term {
+    ..factory(),
+    parts: Limits { months: 60 },
+    causes: [:defect, :accident, :misuse],
+    resulting_damage: :own_parts,
+    maintenance: [Requirement { task, part: "engine", interval }],
+  }
+
+  var case = loader([term], failures)
+  case.machine.services = dates.map(date => service(task, date))
   case.breakdown.date = day(failed)
   case
 }
@@ -128,7 +158,7 @@ pub fn engine_repair() -> Case {
   failures: List<Failure> = [
     failure("pump"),
     damage("gasket", "pump"),
-    Failure { ..failure("belt", :wear), charges: [:parts] },
+    parts_only(failure("belt", :wear)),
   ]
 
   Case {

@@ -1,44 +1,26 @@
 // What the desk is told once it has said that the service history is complete.
 import json
-import ./case { Breakdown, Case, Factory, Failure, Machine, Requirement, Service, Term }
+import ./case { Case, Term }
 import ./coverage { decide }
-import ./helpers { damage, day, failure, plan, reading, reading_for }
+import ./helpers {
+  acme_pays, damage, failure, lapsed, parts_only, plan, pump_excluded, reading, reading_for,
+  serviced, told,
+}
 import ./limits { Limits }
-import ./parts { Part }
-import ./report { report }
 
 // Oil is due every 500 hours, and was changed at 503. The pump then failed at 800.
 fn late_oil() -> Case {
-  factory = Term {
-    id: "factory",
-    payer: "Acme",
-    kind: :factory(Factory { covers: ["engine"] }),
-    parts: Limits { months: 24, usage: 2000 },
-    resulting_damage: :own_parts,
-    maintenance: [Requirement { task: "oil", part: "engine", interval: Limits { usage: 500 } }],
-  }
-
-  machine = Machine {
-    in_service: day("2025-01-01"),
-    parts: [Part { id: "engine" }, Part { id: "pump", parent: "engine" }],
-    readings: [reading("2025-06-01", 503), reading("2025-09-01", 800)],
-    services: [Service { task: "oil", date: day("2025-06-01") }],
-    services_complete: true,
-  }
-
-  failures: List<Failure> = [Failure { ..failure("pump"), charges: [:parts] }]
-  Case { machine, terms: [factory], breakdown: Breakdown { date: day("2025-09-01"), failures } }
+  var case = serviced(Limits { usage: 500 }, ["2025-06-01"], failed: "2025-09-01")
+  case.terms[0].parts = Limits { months: 24, usage: 2000 }
+  case.machine.readings = [reading("2025-06-01", 503), reading("2025-09-01", 800)]
+  case.machine.services_complete = true
+  case
 }
 
-// The whole report, so a test that compares it also sees any record that's asked for.
-fn told(case: Case) -> List<Text> { report(decide(case)).lines().map(line => copy line) }
-
-const excluded = "pump, parts: excluded"
-const acme_pays = "pump, parts: covered by factory, and Acme pays"
-const lapsed = "  factory requires oil, which wasn't done in time between 2025-01-01 and 2025-06-01"
+const oil_was_late = lapsed("oil", "2025-01-01", "2025-06-01")
 
 test "a late service excludes the item, and no record is asked for" {
-  expect told(late_oil()) == [excluded, lapsed]
+  expect told(late_oil()) == [pump_excluded, oil_was_late]
 
   lapse = `{"maintenance_lapsed":{"tasks":["oil"],"after":"2025-01-01","before":"2025-06-01"}}`
   expect json.encode(decide(late_oil())).contains(lapse)
@@ -70,24 +52,21 @@ test "a reading is still asked for if the service may have been in time" {
   expect decide(case).missing_records == [reading_for("2025-06-01")]
 
   case.machine.readings[0].usage = 1100
-  expect told(case) == [
-    excluded,
-    "  factory requires oil, which wasn't done in time between 2025-01-01 and 2025-09-01",
-  ]
+  expect told(case) == [pump_excluded, lapsed("oil", "2025-01-01", "2025-09-01")]
 }
 
 test "after a lapse, not even the reading for the usage limit is asked for" {
   var case = late_oil()
   case.machine.readings = [reading("2025-06-01", 503)]
-  expect told(case) == [excluded, lapsed]
+  expect told(case) == [pump_excluded, oil_was_late]
 }
 
 test "damage from a failure whose maintenance lapsed isn't covered" {
   var case = late_oil()
-  case.breakdown.failures.push(Failure { ..damage("engine", "pump"), charges: [:parts] })
+  case.breakdown.failures.push(parts_only(damage("engine", "pump")))
   expect told(case) == [
-    excluded,
-    lapsed,
+    pump_excluded,
+    oil_was_late,
     "engine, parts: excluded",
     "  factory doesn't cover the failure of pump, which did this damage",
   ]
@@ -96,11 +75,12 @@ test "damage from a failure whose maintenance lapsed isn't covered" {
 test "a limit or a cause is named before a lapse" {
   var case = late_oil()
   case.machine.readings[1].usage = 2000
-  expect told(case) == [excluded, "  factory reached its usage limit of 2000 (at least 2000 used)"]
+  expect told(case)
+    == [pump_excluded, "  factory reached its usage limit of 2000 (at least 2000 used)"]
 
   case = late_oil()
   case.breakdown.failures[0].cause = :wear
-  expect told(case) == [excluded, "  factory doesn't cover wear"]
+  expect told(case) == [pump_excluded, "  factory doesn't cover wear"]
 }
 
 test "a lapse doesn't matter to an accident" {
@@ -117,9 +97,10 @@ fn with_plan(bought: Str) -> Case {
 }
 
 test "after a lapse, a later term is asked as before" {
-  expect told(with_plan("2025-08-31")) == ["pump, parts: covered by plan, and Shield pays", lapsed]
+  expect told(with_plan("2025-08-31"))
+    == ["pump, parts: covered by plan, and Shield pays", oil_was_late]
   expect told(with_plan("2025-09-01"))
-    == [excluded, lapsed, "  plan doesn't begin until 2025-09-02"]
+    == [pump_excluded, oil_was_late, "  plan doesn't begin until 2025-09-02"]
   expect told(with_plan("2025-03-01"))
-    == [excluded, lapsed, "  plan reached its age limit of 6 months on 2025-09-01"]
+    == [pump_excluded, oil_was_late, "  plan reached its age limit of 6 months on 2025-09-01"]
 }

@@ -1,10 +1,8 @@
 // What the desk is told of the terms that come after an item's payer.
 import json
-import ./case { Cap, Case, Failure, Prices, Requirement, Term }
+import ./case { Cap, Case, Failure, Prices, Term }
 import ./coverage { decide }
-import ./helpers { extra_plan, failure, priced_repair }
-import ./limits { Limits }
-import ./report { report }
+import ./helpers { acme_pays, extra_plan, failure, priced_repair, told, yearly_oil }
 
 // The factory warranty has one cent of its cap left.
 fn last_cent() -> Case {
@@ -12,8 +10,6 @@ fn last_cent() -> Case {
   case.terms[0].cap = Cap { total: 100_000, used: 99_999 }
   case
 }
-
-fn told(case: Case) -> List<Text> { report(decide(case)).lines().map(line => copy line) }
 
 fn hints(case: Case) -> List<Text> { told(case).filter(line => line.contains("may also")) }
 
@@ -65,9 +61,7 @@ fn plan_waits() -> Case {
   case.breakdown.failures = [
     Failure { ..failure("pump"), charges: [:parts], prices: Prices { parts: 90_000 } },
   ]
-  case.terms[1].maintenance = [
-    Requirement { task: "oil", part: "engine", interval: Limits { months: 12 } },
-  ]
+  case.terms[1].maintenance = [yearly_oil]
   case
 }
 
@@ -84,7 +78,7 @@ test "a later term isn't named if its maintenance lapsed, or if there are no pri
 
   case = plan_waits()
   case.breakdown.failures[0].prices = none
-  expect told(case) == ["pump, parts: covered by factory, and Acme pays"]
+  expect told(case) == [acme_pays]
 }
 
 test "a later term's name can't add a line to the report" {

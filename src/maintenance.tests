@@ -1,25 +1,11 @@
 import ./case { Case, Failure, Term }
 import ./coverage { decide }
-import ./helpers { damage, day, factory, failure, loader, plan, reading, reading_for, replaced }
-import ./report { report }
+import ./helpers {
+  damage, day, failure, lapsed, plan, reading, reading_for, replaced, serviced, told,
+}
 
 const twice_a_year = Limits { months: 6 }
 const every_500_hours = Limits { usage: 500 }
-
-// A case whose term requires the engine's oil to be changed, and whose oil was changed on these
-// days.
-fn serviced(interval: Limits, dates: [Str], failures: [Failure] = [failure("pump")]) -> Case {
-  term = Term {
-    ..factory(),
-    causes: [:defect, :accident, :misuse],
-    resulting_damage: :own_parts,
-    maintenance: [Requirement { task: "oil", part: "engine", interval }],
-  }
-
-  var case = loader([term], failures)
-  case.machine.services = dates.map(date => Service { task: "oil", date: day(date) })
-  case
-}
 
 fn missing(case: Case) -> List<Record> { decide(case).missing_records }
 
@@ -115,16 +101,14 @@ test "in a complete history, a lapse of one task or another names both" {
   case.machine.readings[0].usage = 1001
   case.machine.services_complete = true
   expect missing(case) == []
-  expect report(decide(case)).lines()[1]
-    == "  factory requires oil or air, which wasn't done in time between 2025-01-01 and 2026-06-01"
+  expect told(case)[1] == lapsed("oil or air", "2025-01-01", "2026-06-01")
 }
 
 test "of several lapses, the one that's named is the earliest of the first task that has one" {
   var case = serviced(twice_a_year, ["2025-03-01", "2025-10-01"])
   case.machine.services_complete = true
   case.terms[0].maintenance.push(Requirement { task: "air", part: "pump", interval: twice_a_year })
-  expect report(decide(case)).lines()[1]
-    == "  factory requires oil, which wasn't done in time between 2025-03-01 and 2025-10-01"
+  expect told(case)[1] == lapsed("oil", "2025-03-01", "2025-10-01")
 }
 
 test "a task isn't offered as the missing one if its record would settle nothing" {
@@ -159,7 +143,6 @@ test "a task that a term spells in two ways is one task, in a gap that it shares
 
 test "the readings at the ends of a gap are asked for with it" {
   var case = serviced(Limits { months: 12, usage: 500 }, [])
-  case.terms[0].parts = Limits { months: 24 }
   case.machine.readings = []
   expect missing(case) == [reading_for("2026-06-01"), oil_between("2025-01-01", "2026-06-01")]
 
@@ -170,7 +153,6 @@ test "the readings at the ends of a gap are asked for with it" {
 
 test "an interval too large for any meter is never overrun" {
   var case = serviced(Limits { usage: Int.max_value() }, ["2025-06-01", "2025-12-01"])
-  case.terms[0].parts = Limits {}
   case.machine.readings[0].usage = Int.max_value()
   expect missing(case) == []
 }
@@ -186,10 +168,10 @@ test "an assembly isn't held to the maintenance of a part inside it" {
   var case = serviced(twice_a_year, [], [failure("loader"), failure("engine")])
   case.machine.services_complete = true
   for edit failed in case.breakdown.failures { failed.charges = [:parts] }
-  expect report(decide(case)).lines() == [
+  expect told(case) == [
     "loader, parts: covered by factory, and Acme pays",
     "engine, parts: excluded",
-    "  factory requires oil, which wasn't done in time between 2025-01-01 and 2026-06-01",
+    lapsed("oil", "2025-01-01", "2026-06-01"),
   ]
 }
 
@@ -204,7 +186,7 @@ test "damage waits for the maintenance of its cause, even if that isn't claimed"
 }
 
 test "the schedule starts again with a new part, or a new plan" {
-  var case = serviced(twice_a_year, [])
+  var case = serviced(twice_a_year, [], [failure("pump")])
   case.machine.replacements = [replaced("R1", "engine", "2025-12-01")]
   expect missing(case) == []
 
@@ -236,8 +218,7 @@ test "the reading at delivery is asked for if the machine had been used before t
 }
 
 test "no maintenance is due on the day of delivery" {
-  var case = serviced(every_500_hours, [])
-  case.breakdown.date = day("2025-01-01")
+  var case = serviced(every_500_hours, [], [failure("pump")], failed: "2025-01-01")
   expect missing(case) == []
 
   case.machine.readings.push(reading("2025-01-01", 600))

@@ -2,25 +2,23 @@
 import random
 import ./case { Case, Service }
 import ./coverage { decide }
-import ./helpers { reading, requiring, service }
+import ./helpers { acme_pays, lapsed, pump_excluded, reading, service, serviced, told }
+import ./limits { Limits }
 import ./random_cases { any_case, any_serviced_case, any_spelling }
-import ./report { report }
 
 // The task is due every 5,000. One service is on record, at 4,000, and the pump failed at 6,000.
 fn entered_as(entered: Str, required: Str = "oil") -> Case {
-  var case = requiring(required, 5000, "2025-09-01")
+  var case = serviced(Limits { usage: 5000 }, [], task: required, failed: "2025-09-01")
   case.machine.readings = [reading("2025-05-01", 4000), reading("2025-09-01", 6000)]
   case.machine.services = [service(entered, "2025-05-01")]
   case.machine.services_complete = true
   case
 }
 
-const acme_pays = "pump, parts: covered by factory, and Acme pays\n"
-
 test "a service counts whatever its capitals, and the white space around it" {
   var case = entered_as(each("Oil", " OIL ", "\toil\r\n", "\u{a0}oil\u{3000}"))
   case.machine.services_complete = each(false, true)
-  expect report(decide(case)) == acme_pays
+  expect told(case) == [acme_pays]
 }
 
 test "so it does in other alphabets, and however an accented letter was typed" {
@@ -30,29 +28,23 @@ test "so it does in other alphabets, and however an accented letter was typed" {
     ("МАСЛО", "масло"),
     ("AUSSENFILTER", "Außenfilter"),
   ] {
-    expect report(decide(entered_as(entered, required))) == acme_pays
+    expect told(entered_as(entered, required)) == [acme_pays]
   }
 }
 
 test "any other difference makes it another task" {
-  expect report(decide(entered_as(each("oil change", "o il", "oil.", "öil", "")))).lines() == [
-    "pump, parts: excluded",
-    "  factory requires oil, which wasn't done in time between 2025-01-01 and 2025-09-01",
-  ]
+  expect told(entered_as(each("oil change", "o il", "oil.", "öil", "")))
+    == [pump_excluded, lapsed("oil", "2025-01-01", "2025-09-01")]
   expect decide(entered_as("oil  change", "oil change")).outcomes[0].verdict == :excluded
 }
 
 test "an answer spells a task as the term does" {
   var case = entered_as("oil", "OIL")
   case.machine.readings[0].usage = 5001
-  expect report(decide(case)).lines() == [
-    "pump, parts: excluded",
-    "  factory requires OIL, which wasn't done in time between 2025-01-01 and 2025-05-01",
-  ]
+  expect told(case) == [pump_excluded, lapsed("OIL", "2025-01-01", "2025-05-01")]
 
   case.machine.services_complete = false
-  expect report(decide(case)).lines().last()
-    == "  a record of OIL between 2025-01-01 and 2025-05-01"
+  expect told(case).last() == "  a record of OIL between 2025-01-01 and 2025-05-01"
 }
 
 test "a part's name still has to match exactly" {
