@@ -5,7 +5,7 @@ import ./case { Case, Service }
 import ./coverage { decide }
 import ./helpers { acme_pays, lapsed, pump_excluded, reading, reading_for, service, serviced, told }
 import ./limits { Limits }
-import ./random_cases { any_case, any_serviced_case }
+import ./random_cases { any_mixed_case }
 
 // Grease is due every 10 hours. The loader worked 12 on 3 January, and its pump failed on the 4th.
 fn greased_on(dates: [Str], is_complete: Bool) -> Case {
@@ -81,17 +81,13 @@ test "a service on the day of the breakdown is part of the repair, so one before
   expect told(case) == [acme_pays]
 }
 
-fn case_for(seed: Int) -> Case {
-  var rng = random.new(seed)
-  if seed % 2 == 0 { any_serviced_case(edit rng) } else { any_case(edit rng) }
-}
-
 // These two are the harm, whatever the rules are.
 test "a task that's on record for every day is as good as not required" {
   is_complete = each(false, true)
   var relieved = 0
   for seed in 0..6000 {
-    var case = case_for(seed)
+    var rng = random.new(seed)
+    var case = any_mixed_case(edit rng, seed)
     case.machine.services_complete = is_complete
     var excused = copy case
     for edit term in excused.terms { term.maintenance.retain(required => required.task != "oil") }
@@ -109,7 +105,8 @@ test "a task that's on record for every day is as good as not required" {
 test "a service is asked for only if there's a day in its gap that doesn't have one" {
   var asked = 0
   for seed in 0..12_000 {
-    case = case_for(seed)
+    var rng = random.new(seed)
+    case = any_mixed_case(edit rng, seed)
     for record in decide(case).missing_records {
       (tasks, after, before) = match record {
         :meter_reading(_) => continue

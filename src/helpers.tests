@@ -5,6 +5,7 @@ import ./case {
   Prices, Replacement, Requirement, Service, Source, Term,
 }
 import ./coverage { decide }
+import ./decision { Finding, Outcome }
 import ./limits { Limits }
 import ./parts { Part }
 import ./meter { Reading, Usage }
@@ -39,6 +40,15 @@ pub const pump_excluded = "pump, parts: excluded"
 
 pub fn lapsed(task: Str, after: Str, before: Str) -> Text {
   "  factory requires {task}, which wasn't done in time between {after} and {before}"
+}
+
+pub fn failure_for(outcome: Outcome, case: Case) -> Failure {
+  case.breakdown.failures.first_where(failure => failure.part == outcome.part)
+    else panic("it was claimed")
+}
+
+pub fn term_for(finding: Finding, case: Case) -> Term {
+  case.terms.first_where(term => term.id == finding.term) else panic("it's the case's")
 }
 
 // A loader that was new on 2025-01-01, and broke down on 2026-06-01 with 1,500 hours on its meter.

@@ -4,19 +4,12 @@ import random
 import ./case { Case, Term }
 import ./coverage { decide }
 import ./decision { Amounts, Bill, Decision, Outcome, PayerBill, TermBill }
+import ./helpers { failure_for }
 import ./model { in_paying_order, open_after }
-import ./random_cases { add_money, any_case }
-
-fn case_for(seed: Int) -> Case {
-  var rng = random.new(seed)
-  var case = any_case(edit rng)
-  case.machine.services_complete = seed % 2 == 0
-  add_money(edit rng, edit case)
-  case
-}
+import ./random_cases { case_with_money }
 
 fn price_of(case: Case, outcome: Outcome) -> Int {
-  prices = case.breakdown.failures.first_where(failure => failure.part == outcome.part)?.prices
+  prices = failure_for(outcome, case).prices
   (if outcome.charge == :parts { prices?.parts } else { prices?.labor }) else panic("it was priced")
 }
 
@@ -91,7 +84,7 @@ fn model_bill(case: Case, decision: Decision) -> Bill {
 test "every item gets the model's amounts, and every case its bill" {
   var over_cap = 0, shared_payer = 0, all_decided_for_now = 0
   for seed in 0..20_000 {
-    case = case_for(seed)
+    case = case_with_money(seed)
     decision = decide(case)
     outcomes = decision.outcomes
     if outcomes.is_empty() {
@@ -122,15 +115,14 @@ test "every item gets the model's amounts, and every case its bill" {
 test "a covered item that costs the customer anything names just the later terms that are open" {
   var of_one = 0, of_several = 0, paid_in_full = 0
   for seed in 0..30_000 {
-    case = case_for(seed)
+    case = case_with_money(seed)
     for outcome in decide(case).outcomes {
       :covered(cover) = outcome.verdict else {
         expect (seed, outcome.may_also_cover) == (seed, [])
         continue
       }
 
-      failure = case.breakdown.failures.first_where(failure => failure.part == outcome.part)
-        else panic("it was claimed")
+      failure = failure_for(outcome, case)
       open = open_after(cover.term, case, failure, outcome.charge)
       is_paid_in_full = outcome.amounts?.customer == 0
       expect (seed, outcome.may_also_cover) == (seed, if is_paid_in_full { [] } else { open })
@@ -162,7 +154,7 @@ fn without_money(take decision: Decision) -> Decision {
 
 test "prices change no verdict, reason or missing record" {
   for seed in 0..20_000 {
-    var case = case_for(seed)
+    var case = case_with_money(seed)
     decision = without_money(decide(case))
     for edit failure in case.breakdown.failures { failure.prices = none }
     expect (seed, decide(case)) == (seed, decision)
@@ -172,7 +164,7 @@ test "prices change no verdict, reason or missing record" {
 test "a customer_max is kept to, changes no verdict, and saves the customer what its line says" {
   var deductible_cut = 0, only_copay_cut = 0, cut_but_capped = 0
   for seed in 0..20_000 {
-    case = case_for(seed)
+    case = case_with_money(seed)
     limited = decide(case)
     for at, term in case.terms {
       most = term.customer_max else continue
@@ -208,7 +200,7 @@ test "a customer_max is kept to, changes no verdict, and saves the customer what
 
 test "the order of the failures, and of their charges, never changes the bill" {
   for seed in 0..20_000 {
-    var case = case_for(seed), rng = random.new(seed)
+    var case = case_with_money(seed), rng = random.new(seed)
     bill = decide(case).bill
     rng.shuffle(edit case.breakdown.failures)
     for edit failure in case.breakdown.failures { rng.shuffle(edit failure.charges) }

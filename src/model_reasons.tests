@@ -2,6 +2,7 @@
 import random
 import ./case { Breakdown, Case, Charge, Failure, Machine }
 import ./coverage { decide }
+import ./helpers { failure_for }
 import ./model {
   Contract, World, anniversary, contract, covered_root, first_covered_day, has_lapsed,
   in_paying_order, installed, is_in_force, is_own_part, is_paid_out, is_within, nearest,
@@ -181,8 +182,7 @@ test "each term that applies and doesn't pay names the first exclusion that's tr
     if has_caps { add_caps(edit rng, edit case) }
     worlds = possible_worlds(case)
     for outcome in decide(case).outcomes {
-      failure = case.breakdown.failures.first_where(failure => failure.part == outcome.part)
-        else panic("it was claimed")
+      failure = failure_for(outcome, case)
       paying: Text? = if outcome.verdict is :covered(cover) { cover.term } else { none }
       expected = model_reasons(case, failure, outcome.charge, paying, worlds)
 

@@ -4,21 +4,14 @@ import time { Date }
 import ./case { Case, Charge, Failure, Machine, Requirement, Service }
 import ./coverage { decide }
 import ./decision { Cover }
+import ./helpers { failure_for, term_for }
 import ./model {
   Contract, World, anniversary, contract, covered_root, days_between, has_lapsed, installed,
   is_in_force, is_same_task, is_within, possible_worlds, starts_from_zero, usage_on, was_maintained,
 }
 import ./meter { Reading }
-import ./random_cases { any_case, any_serviced_case, pick, respell_tasks }
+import ./random_cases { pick, respelled_case }
 import ./ruling { MissingReading, MissingService, Record }
-
-// One case in three turns on maintenance.
-fn case_for(seed: Int) -> Case {
-  var rng = random.new(seed)
-  var case = if seed % 3 == 0 { any_serviced_case(edit rng) } else { any_case(edit rng) }
-  respell_tasks(edit rng, edit case)
-  case
-}
 
 // A term that waits for records, with the failure that began the item's chain of damage.
 data Wait { terms: Contract, root: Failure, charge: Charge, records: List<Record> }
@@ -28,9 +21,8 @@ fn waits_in(case: Case) -> List<Wait> {
   for outcome in decide(case).outcomes {
     for finding in outcome.passed_over {
       :needs(records) = finding.ruling else continue
-      term = case.terms.first_where(term => term.id == finding.term) else panic("it's the case's")
-      failure = case.breakdown.failures.first_where(failure => failure.part == outcome.part)
-        else panic("it was claimed")
+      term = term_for(finding, case)
+      failure = failure_for(outcome, case)
       terms = contract(case, term)
       root = covered_root(case, terms, failure) else panic("a term waits only for what it reaches")
       waits.push(Wait { terms, root, charge: outcome.charge, records })
@@ -110,7 +102,7 @@ fn Schedule.gaps(self, worlds: [World]) -> List<Record> {
 test "the gaps that are named are those that no meter could explain, and are as short as can be" {
   var plain = 0, spanning = 0
   for seed in 0..9000 {
-    case = case_for(seed)
+    case = respelled_case(seed)
     worlds = possible_worlds(case)
     for wait in waits_in(case) {
       expected = schedules(case, wait).flat_map(schedule => schedule.gaps(worlds))
@@ -145,7 +137,7 @@ fn days_that_matter(case: Case, wait: Wait, worlds: [World]) -> List<Date> {
 
 test "a reading is asked for just when it's unknown, and a limit or an interval turns on it" {
   for seed in 0..9000 {
-    case = case_for(seed)
+    case = respelled_case(seed)
     worlds = possible_worlds(case)
     var all_named = Set<Record>()
     for wait in waits_in(case) {
@@ -189,7 +181,7 @@ fn supply(edit case: Case, records: [Record], truth: World) {
 test "supplying what's asked for closes each named gap, and leaves no reading to ask for" {
   var settled = 0
   for seed in 0..9000 {
-    var case = case_for(seed), rng = random.new(seed)
+    var case = respelled_case(seed), rng = random.new(seed)
     asked = decide(case).missing_records
     supply(edit case, asked, pick(edit rng, possible_worlds(case)))
 
@@ -230,7 +222,7 @@ fn could_all_do(schedules: [Schedule], worlds: [World]) -> Bool {
 test "a term asks for readings alone just when some values for them would get the item covered" {
   var of_either_task = 0
   for seed in 0..30_000 {
-    case = case_for(seed)
+    case = respelled_case(seed)
     worlds = possible_worlds(case)
     for wait in waits_in(case) {
       could_cover = worlds.any(
@@ -274,7 +266,7 @@ fn payers(case: Case) -> List<Cover?> {
 
 test "a complete history changes no payer, and the desk is left only readings that it had to get" {
   for seed in 0..30_000 {
-    case = case_for(seed)
+    case = respelled_case(seed)
     expect (seed, payers(completed(case))) == (seed, payers(case))
 
     of_readings_alone =
@@ -287,15 +279,13 @@ test "a complete history changes no payer, and the desk is left only readings th
 test "of the tasks that a lapse names, one was overdue however the meter ran" {
   var of_one_task = 0, of_several = 0
   for seed in 0..30_000 {
-    case = completed(case_for(seed))
+    case = completed(respelled_case(seed))
     for outcome in decide(case).outcomes {
       for finding in outcome.passed_over {
         :excludes(:maintenance_lapsed(lapse)) = finding.ruling else continue
-        var term =
-          copy case.terms.first_where(term => term.id == finding.term) else panic("it's the case's")
+        var term = term_for(finding, case)
         term.maintenance.retain(requirement => requirement.is_among(lapse.tasks))
-        failure = case.breakdown.failures.first_where(failure => failure.part == outcome.part)
-          else panic("it was claimed")
+        failure = failure_for(outcome, case)
         expect (seed, has_lapsed(case, contract(case, term), failure, possible_worlds(case)))
           == (seed, true)
         if lapse.tasks.size == 1 { of_one_task += 1 } else { of_several += 1 }

@@ -161,7 +161,7 @@ fn any_cents(edit rng: Rng) -> Cents {
 }
 
 // Gives every claimed item a price, and the terms their money rules. Terms often share a payer.
-pub fn add_money(edit rng: Rng, edit case: Case) {
+fn add_money(edit rng: Rng, edit case: Case) {
   add_caps(edit rng, edit case)
   for edit term in case.terms {
     term.payer = pick(edit rng, ["Acme", "Shield"])
@@ -183,7 +183,7 @@ pub fn add_money(edit rng: Rng, edit case: Case) {
 
 // A case that turns on maintenance alone. Its machine works hard, and has many services and few
 // readings.
-pub fn any_serviced_case(edit rng: Rng) -> Case {
+fn any_serviced_case(edit rng: Rng) -> Case {
   days = any_days(edit rng, 6)
   tasks = ["oil", "air", "coolant"]
   var machine = Machine { in_service: days[0], parts: [Part { id: "m" }] }, usage = 0
@@ -216,4 +216,28 @@ pub fn any_serviced_case(edit rng: Rng) -> Case {
     terms: [Term { id: "T", payer: "payer of T", kind, parts: Limits {}, maintenance }],
     breakdown: Breakdown { date: days[5], failures: [Failure { part: "m", cause: :defect }] },
   }
+}
+
+// Every so many seeds, the case turns on maintenance alone. The others get any case.
+pub fn any_mixed_case(edit rng: Rng, seed: Int, period: Int = 2) -> Case {
+  if seed % period == 0 { any_serviced_case(edit rng) } else { any_case(edit rng) }
+}
+
+// ---- A case for each seed ----
+
+// One case in three turns on maintenance, and tasks are spelled in many ways.
+pub fn respelled_case(seed: Int) -> Case {
+  var rng = random.new(seed)
+  var case = any_mixed_case(edit rng, seed, period: 3)
+  respell_tasks(edit rng, edit case)
+  case
+}
+
+// Every item has a price, and every other case has a complete history.
+pub fn case_with_money(seed: Int) -> Case {
+  var rng = random.new(seed)
+  var case = any_case(edit rng)
+  case.machine.services_complete = seed % 2 == 0
+  add_money(edit rng, edit case)
+  case
 }

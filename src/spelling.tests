@@ -4,7 +4,7 @@ import ./case { Case, Service }
 import ./coverage { decide }
 import ./helpers { acme_pays, lapsed, pump_excluded, reading, service, serviced, told }
 import ./limits { Limits }
-import ./random_cases { any_case, any_serviced_case, any_spelling }
+import ./random_cases { any_mixed_case, any_spelling }
 
 // The task is due every 5,000. One service is on record, at 4,000, and the pump failed at 6,000.
 fn entered_as(entered: Str, required: Str = "oil") -> Case {
@@ -58,7 +58,7 @@ test "how a service's task is typed never changes the answer, even if it's enter
   is_complete = each(false, true)
   for seed in 0..6000 {
     var rng = random.new(seed)
-    var case = if seed % 2 == 0 { any_serviced_case(edit rng) } else { any_case(edit rng) }
+    var case = any_mixed_case(edit rng, seed)
     case.machine.services_complete = is_complete
     expected = decide(case)
 
