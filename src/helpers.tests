@@ -10,7 +10,7 @@ import ./limits { Limits }
 import ./parts { Part }
 import ./meter { Reading, Usage }
 import ./report { report }
-import ./ruling { AgeLimit, MissingReading, Record, Ruling, UsageLimit }
+import ./ruling { AgeLimit, MissingReading, MissingService, Record, Ruling, UsageLimit }
 
 pub fn day(text: Str) -> Date { Date.parse(text) else panic("a test's dates are valid") }
 
@@ -37,10 +37,6 @@ pub fn told(case: Case) -> List<Text> {
 
 pub const acme_pays = "pump, parts: covered by factory, and Acme pays"
 pub const pump_excluded = "pump, parts: excluded"
-
-pub fn lapsed(task: Str, after: Str, before: Str) -> Text {
-  "  factory requires {task}, which wasn't done in time between {after} and {before}"
-}
 
 pub fn failure_for(outcome: Outcome, case: Case) -> Failure {
   case.breakdown.failures.first_where(failure => failure.part == outcome.part)
@@ -116,31 +112,6 @@ pub fn guarantee(replacement: Str) -> Term {
   }
 }
 
-pub const yearly_oil = Requirement { task: "oil", part: "engine", interval: Limits { months: 12 } }
-
-// The loader, under a factory warranty that requires one task for the engine. It was done on these
-// days. Unless a test says otherwise, only that task could keep Acme from paying.
-pub fn serviced(
-  interval: Limits,
-  dates: [Str],
-  failures: [Failure] = [parts_only(failure("pump"))],
-  task: Str = "oil",
-  failed: Str = "2026-06-01",
-) -> Case {
-  term = Term {
-    ..factory(),
-    parts: Limits { months: 60 },
-    causes: [:defect, :accident, :misuse],
-    resulting_damage: :own_parts,
-    maintenance: [Requirement { task, part: "engine", interval }],
-  }
-
-  var case = loader([term], failures)
-  case.machine.services = dates.map(date => service(task, date))
-  case.breakdown.date = day(failed)
-  case
-}
-
 // An engine's pump failed after 14 months and damaged the gasket, and its belt is worn. The factory
 // still pays for parts, and the plan has all of its cap left.
 pub fn engine_repair() -> Case {
@@ -204,4 +175,71 @@ pub fn extra_plan() -> Term {
     excludes: ["belt"],
     resulting_damage: :own_parts,
   }
+}
+
+// ---- Maintenance ----
+
+pub const twice_a_year = Limits { months: 6 }
+pub const every_500_hours = Limits { usage: 500 }
+pub const yearly_oil = Requirement { task: "oil", part: "engine", interval: Limits { months: 12 } }
+
+// The loader, under a factory warranty that requires one task for the engine. It was done on these
+// days. Unless a test says otherwise, only that task could keep Acme from paying.
+pub fn serviced(
+  interval: Limits,
+  dates: [Str],
+  failures: [Failure] = [parts_only(failure("pump"))],
+  task: Str = "oil",
+  failed: Str = "2026-06-01",
+) -> Case {
+  term = Term {
+    ..factory(),
+    parts: Limits { months: 60 },
+    causes: [:defect, :accident, :misuse],
+    resulting_damage: :own_parts,
+    maintenance: [Requirement { task, part: "engine", interval }],
+  }
+
+  var case = loader([term], failures)
+  case.machine.services = dates.map(date => service(task, date))
+  case.breakdown.date = day(failed)
+  case
+}
+
+// The air filter allows 500 hours until September, and the oil 500 from then on.
+pub fn with_oil_and_air() -> Case {
+  var case = serviced(every_500_hours, ["2025-03-01", "2025-09-01"])
+  case.terms[0].maintenance.push(Requirement {
+    task: "air",
+    part: "pump",
+    interval: every_500_hours,
+  })
+
+  for date in ["2025-09-01", "2026-03-01"] {
+    case.machine.services.push(Service { task: "air", date: day(date) })
+  }
+
+  case
+}
+
+// Grease is due every 10 hours. The loader worked 12 on 3 January, and its pump failed on the 4th.
+pub fn greased_on(dates: [Str], is_complete: Bool) -> Case {
+  var case = serviced(Limits { usage: 10 }, dates, task: "grease", failed: "2025-01-04")
+  case.machine.readings = [
+    reading("2025-01-02", 8),
+    reading("2025-01-03", 20),
+    reading("2025-01-04", 28),
+  ]
+  case.machine.services_complete = is_complete
+  case
+}
+
+pub fn missing(case: Case) -> List<Record> { decide(case).missing_records }
+
+pub fn oil_between(after: Str, before: Str, on_record: Int? = none) -> Record {
+  :service(MissingService { task: "oil", after: day(after), before: day(before), on_record })
+}
+
+pub fn lapsed(task: Str, after: Str, before: Str) -> Text {
+  "  factory requires {task}, which wasn't done in time between {after} and {before}"
 }

@@ -1,30 +1,23 @@
+// When a required service is due, and which failures that matters to. The rest is in:
+// - maintenance_gaps.tests, for the records that are asked for when a service is missing
+// - maintenance_lapses.tests, for a history that's said to be complete
+// - maintenance_spelling.tests, for which spellings are the same task
+// - maintenance_kept_up.tests, for an owner who does every service in time
+import random
 import ./case { Case, Failure, Term }
 import ./coverage { decide }
 import ./helpers {
-  damage, day, failure, lapsed, plan, reading, reading_for, replaced, serviced, told,
+  acme_pays, damage, every_500_hours, failure, greased_on, lapsed, missing, oil_between, plan,
+  pump_excluded, reading, reading_for, replaced, service, serviced, told, twice_a_year,
 }
+import ./random_cases { any_mixed_case }
 
-const twice_a_year = Limits { months: 6 }
-const every_500_hours = Limits { usage: 500 }
-
-fn missing(case: Case) -> List<Record> { decide(case).missing_records }
-
-fn oil_between(after: Str, before: Str, on_record: Int? = none) -> Record {
-  :service(MissingService { task: "oil", after: day(after), before: day(before), on_record })
-}
+// ---- When a service is in time ----
 
 test "a service on the day that it's due is in time" {
   expect missing(serviced(twice_a_year, ["2026-01-01", "2025-07-01", "2025-07-01"])) == []
   expect missing(serviced(twice_a_year, ["2025-07-02", "2026-01-01"]))
     == [oil_between("2025-01-01", "2025-07-02")]
-}
-
-test "every gap is named, and neither a later service nor another task fills one" {
-  var case = serviced(twice_a_year, ["2025-09-01", "2026-06-01", "2026-07-01"])
-  case.machine.services.push(Service { task: "grease", date: day("2026-01-01") })
-  expect missing(case)
-    == [oil_between("2025-01-01", "2025-09-01"), oil_between("2025-09-01", "2026-06-01")]
-  expect decide(case).outcomes[0].verdict == :pending
 }
 
 test "an interval in hours is judged by the readings at each service" {
@@ -39,15 +32,10 @@ test "an interval in hours is judged by the readings at each service" {
   expect missing(case) == [oil_between("2025-06-01", "2025-12-01")]
 }
 
-test "a service is asked for at once if the readings show that one is missing, but not where" {
-  var case = serviced(every_500_hours, ["2025-06-01", "2025-12-01"])
-  readings: List<Record> = [reading_for("2025-06-01"), reading_for("2025-12-01")]
-  expect missing(case) == readings
-
-  for usage in [1501, 1900] {
-    case.machine.readings[0].usage = usage
-    expect missing(case) == readings + [oil_between("2025-01-01", "2026-06-01", on_record: 2)]
-  }
+test "an interval too large for any meter is never overrun" {
+  var case = serviced(Limits { usage: Int.max_value() }, ["2025-06-01", "2025-12-01"])
+  case.machine.readings[0].usage = Int.max_value()
+  expect missing(case) == []
 }
 
 test "a service that's entered twice counts once" {
@@ -55,135 +43,92 @@ test "a service that's entered twice counts once" {
     == [reading_for("2025-06-01"), oil_between("2025-01-01", "2026-06-01", on_record: 1)]
 }
 
-test "a gap is no wider than the readings make it, and two may overlap" {
-  var case = serviced(every_500_hours, ["2025-03-01", "2025-06-01", "2025-12-01"])
-  case.machine.readings = [reading("2025-03-01", 490), reading("2026-06-01", 1999)]
-  expect missing(case).filter(record => record is :service(_))
-    == [oil_between("2025-03-01", "2026-06-01", on_record: 2)]
-
-  case = serviced(Limits { usage: 400 }, ["2025-06-01", "2025-12-01"])
-  case.machine.readings = [reading("2025-09-01", 900), reading("2026-06-01", 1800)]
-  expect missing(case).filter(record => record is :service(_)) == [
-    oil_between("2025-01-01", "2025-12-01", on_record: 1),
-    oil_between("2025-06-01", "2026-06-01", on_record: 1),
-  ]
-}
-
-// The air filter allows 500 hours until September, and the oil 500 from then on.
-fn with_oil_and_air() -> Case {
-  var case = serviced(every_500_hours, ["2025-03-01", "2025-09-01"])
-  case.terms[0].maintenance.push(Requirement {
-    task: "air",
-    part: "pump",
-    interval: every_500_hours,
-  })
-
-  for date in ["2025-09-01", "2026-03-01"] {
-    case.machine.services.push(Service { task: "air", date: day(date) })
-  }
-
-  case
-}
-
-test "a service is asked for if the readings show that one is missing, but not of which task" {
-  var case = with_oil_and_air()
-  readings = ["2025-03-01", "2025-09-01", "2026-03-01"].map(reading_for)
-  case.machine.readings[0].usage = 1000
-  expect missing(case) == readings
-
-  case.machine.readings[0].usage = 1001
-  gap = MissingOneOf { tasks: ["oil", "air"], after: day("2025-01-01"), before: day("2026-06-01") }
-  expect missing(case) == readings + [:one_of_services(gap)]
-}
-
-test "in a complete history, a lapse of one task or another names both" {
-  var case = with_oil_and_air()
-  case.machine.readings[0].usage = 1001
+test "a service on the day of the breakdown is part of the repair, so one before it goes a day early" {
+  var case = serviced(Limits { usage: 5000 }, ["2025-09-01"], failed: "2025-09-01")
   case.machine.services_complete = true
-  expect missing(case) == []
-  expect told(case)[1] == lapsed("oil or air", "2025-01-01", "2026-06-01")
+  case.machine.readings = [reading("2025-08-31", 4900), reading("2025-09-01", 5200)]
+  expect told(case) == [pump_excluded, lapsed("oil", "2025-01-01", "2025-09-01")]
+
+  case.machine.readings[0].usage = 4950
+  case.machine.services = [service("oil", "2025-08-31")]
+  expect told(case) == [acme_pays]
 }
 
-test "of several lapses, the one that's named is the earliest of the first task that has one" {
-  var case = serviced(twice_a_year, ["2025-03-01", "2025-10-01"])
-  case.machine.services_complete = true
-  case.terms[0].maintenance.push(Requirement { task: "air", part: "pump", interval: twice_a_year })
-  expect told(case)[1] == lapsed("oil", "2025-03-01", "2025-10-01")
+// ---- Intervals of one day ----
+
+test "an interval from one day to the next is in time, whatever the meter reads" {
+  var case = greased_on(["2025-01-02", "2025-01-03"], each(false, true))
+  expect told(case) == [acme_pays]
+
+  case.machine.services.push(service("grease", "2025-01-03"))
+  expect told(case) == [acme_pays]
 }
 
-test "a task isn't offered as the missing one if its record would settle nothing" {
-  var case = with_oil_and_air()
-  case.machine.readings[0].usage = 1001
-  for task in ["coolant", "grease"] {
-    case.machine.services.push(Service { task, date: day("2025-07-01") })
-    case.terms[0].maintenance.push(Requirement {
-      task,
-      part: "engine",
-      interval: Limits { usage: 1000 },
-    })
-  }
+test "so are a schedule's first and last intervals, and none needs a reading" {
+  var case = greased_on(["2025-01-02", "2025-01-03"], each(false, true))
+  case.machine.readings = [reading("2025-01-02", 24), reading("2025-01-04", 72)]
+  expect told(case) == [acme_pays]
 
-  gap = MissingOneOf { tasks: ["oil", "air"], after: day("2025-01-01"), before: day("2026-06-01") }
-  expect missing(case).filter(record => record is not :meter_reading(_)) == [:one_of_services(gap)]
-}
-
-test "a task that a term spells in two ways is one task, in a gap that it shares" {
-  var case = with_oil_and_air()
-  case.machine.readings[0].usage = 1001
-  case.terms[0].maintenance.push(Requirement {
-    task: "Oil",
-    part: "pump",
-    interval: Limits { usage: 500 },
-  })
-
-  case.terms[0].maintenance[0].interval = Limits { usage: 1000 }
-  gap = MissingOneOf { tasks: ["oil", "air"], after: day("2025-01-01"), before: day("2026-06-01") }
-  expect missing(case).filter(record => record is not :meter_reading(_)) == [:one_of_services(gap)]
-}
-
-test "the readings at the ends of a gap are asked for with it" {
-  var case = serviced(Limits { months: 12, usage: 500 }, [])
   case.machine.readings = []
-  expect missing(case) == [reading_for("2026-06-01"), oil_between("2025-01-01", "2026-06-01")]
-
-  // However the gap is filled, this meter can't have overrun an interval.
-  case.machine.readings = [reading("2026-07-01", 500)]
-  expect missing(case) == [oil_between("2025-01-01", "2026-06-01")]
+  expect told(case) == [acme_pays]
 }
 
-test "an interval too large for any meter is never overrun" {
-  var case = serviced(Limits { usage: Int.max_value() }, ["2025-06-01", "2025-12-01"])
-  case.machine.readings[0].usage = Int.max_value()
-  expect missing(case) == []
-}
-
-test "a gap matters only to a part that the task protects, and that failed from within" {
-  expect missing(serviced(twice_a_year, [], [failure("cab")])) == []
-  expect missing(serviced(twice_a_year, [], [failure("pump", :accident)])) == []
-  expect missing(serviced(twice_a_year, [], [failure("pump", :misuse)])) == []
-  expect missing(serviced(twice_a_year, [], [failure("cab"), damage("pump", "cab")])) == []
-}
-
-test "an assembly isn't held to the maintenance of a part inside it" {
-  var case = serviced(twice_a_year, [], [failure("loader"), failure("engine")])
-  case.machine.services_complete = true
-  for edit failed in case.breakdown.failures { failed.charges = [:parts] }
-  expect told(case) == [
-    "loader, parts: covered by factory, and Acme pays",
-    "engine, parts: excluded",
-    lapsed("oil", "2025-01-01", "2026-06-01"),
+test "a day with no service can still be a gap" {
+  expect told(greased_on(["2025-01-02"], false)) == [
+    "pump, parts: pending, until records are supplied",
+    "  factory needs a record of grease between 2025-01-02 and 2025-01-04",
+    "",
+    "Missing records:",
+    "  a record of grease between 2025-01-02 and 2025-01-04",
   ]
+  expect told(greased_on(["2025-01-02"], true))
+    == [pump_excluded, lapsed("grease", "2025-01-02", "2025-01-04")]
 }
 
-test "a gap doesn't matter to an item that's excluded anyway" {
-  expect missing(serviced(twice_a_year, [], [failure("belt"), failure("pump", :wear)])) == []
+test "a longer interval is judged by its own readings, and not by the day that follows it" {
+  var case = greased_on(["2025-01-03"], true)
+  case.machine.readings = [reading("2025-01-04", 28)]
+  expect decide(case).outcomes[0].verdict == :pending
+  expect decide(case).missing_records == [reading_for("2025-01-03")]
+
+  case.machine.readings.push(reading("2025-01-03", 10))
+  expect told(case) == [acme_pays]
+
+  case.machine.readings[1].usage = 11
+  expect told(case) == [pump_excluded, lapsed("grease", "2025-01-01", "2025-01-03")]
 }
 
-test "damage waits for the maintenance of its cause, even if that isn't claimed" {
-  culprit = Failure { ..failure("pump"), charges: [] }
-  expect missing(serviced(twice_a_year, [], [culprit, damage("cab", "pump")]))
-    == [oil_between("2025-01-01", "2026-06-01")]
+test "a term's own usage limit still needs its reading, and still ends the cover" {
+  var case = greased_on(["2025-01-02", "2025-01-03"], each(false, true))
+  case.terms[0].parts = Limits { usage: 28 }
+  expect told(case) == [pump_excluded, "  factory reached its usage limit of 28 (at least 28 used)"]
+
+  case.machine.readings = []
+  expect decide(case).missing_records == [reading_for("2025-01-04")]
 }
+
+// This is the harm, whatever the rules are.
+test "a task that's on record for every day is as good as not required" {
+  is_complete = each(false, true)
+  var relieved = 0
+  for seed in 0..6000 {
+    var rng = random.new(seed)
+    var case = any_mixed_case(edit rng, seed)
+    case.machine.services_complete = is_complete
+    var excused = copy case
+    for edit term in excused.terms { term.maintenance.retain(required => required.task != "oil") }
+    expected = decide(excused)
+    if decide(case) != expected { relieved += 1 }
+
+    days = case.machine.in_service.through(case.breakdown.date)
+    case.machine.services += days.map(date => Service { task: "oil", date })
+    expect (seed, decide(case)) == (seed, expected)
+  }
+
+  expect relieved > 1000
+}
+
+// ---- Where a schedule starts ----
 
 test "the schedule starts again with a new part, or a new plan" {
   var case = serviced(twice_a_year, [], [failure("pump")])
@@ -223,6 +168,36 @@ test "no maintenance is due on the day of delivery" {
 
   case.machine.readings.push(reading("2025-01-01", 600))
   expect missing(case) == []
+}
+
+// ---- Which failures it matters to ----
+
+test "a gap matters only to a part that the task protects, and that failed from within" {
+  expect missing(serviced(twice_a_year, [], [failure("cab")])) == []
+  expect missing(serviced(twice_a_year, [], [failure("pump", :accident)])) == []
+  expect missing(serviced(twice_a_year, [], [failure("pump", :misuse)])) == []
+  expect missing(serviced(twice_a_year, [], [failure("cab"), damage("pump", "cab")])) == []
+}
+
+test "an assembly isn't held to the maintenance of a part inside it" {
+  var case = serviced(twice_a_year, [], [failure("loader"), failure("engine")])
+  case.machine.services_complete = true
+  for edit failed in case.breakdown.failures { failed.charges = [:parts] }
+  expect told(case) == [
+    "loader, parts: covered by factory, and Acme pays",
+    "engine, parts: excluded",
+    lapsed("oil", "2025-01-01", "2026-06-01"),
+  ]
+}
+
+test "a gap doesn't matter to an item that's excluded anyway" {
+  expect missing(serviced(twice_a_year, [], [failure("belt"), failure("pump", :wear)])) == []
+}
+
+test "damage waits for the maintenance of its cause, even if that isn't claimed" {
+  culprit = Failure { ..failure("pump"), charges: [] }
+  expect missing(serviced(twice_a_year, [], [culprit, damage("cab", "pump")]))
+    == [oil_between("2025-01-01", "2026-06-01")]
 }
 
 test "a requirement on an unknown part is refused" {

@@ -1,10 +1,14 @@
 // Which spellings of a task are the same task.
 import random
-import ./case { Case, Service }
+import ./case { Case, Requirement, Service }
 import ./coverage { decide }
-import ./helpers { acme_pays, lapsed, pump_excluded, reading, service, serviced, told }
+import ./helpers {
+  acme_pays, day, lapsed, missing, pump_excluded, reading, service, serviced, told,
+  with_oil_and_air,
+}
 import ./limits { Limits }
 import ./random_cases { any_mixed_case, any_spelling }
+import ./ruling { MissingOneOf }
 
 // The task is due every 5,000. One service is on record, at 4,000, and the pump failed at 6,000.
 fn entered_as(entered: Str, required: Str = "oil") -> Case {
@@ -45,6 +49,20 @@ test "an answer spells a task as the term does" {
 
   case.machine.services_complete = false
   expect told(case).last() == "  a record of OIL between 2025-01-01 and 2025-05-01"
+}
+
+test "a task that a term spells in two ways is one task, in a gap that it shares" {
+  var case = with_oil_and_air()
+  case.machine.readings[0].usage = 1001
+  case.terms[0].maintenance.push(Requirement {
+    task: "Oil",
+    part: "pump",
+    interval: Limits { usage: 500 },
+  })
+
+  case.terms[0].maintenance[0].interval = Limits { usage: 1000 }
+  gap = MissingOneOf { tasks: ["oil", "air"], after: day("2025-01-01"), before: day("2026-06-01") }
+  expect missing(case).filter(record => record is not :meter_reading(_)) == [:one_of_services(gap)]
 }
 
 test "a part's name still has to match exactly" {

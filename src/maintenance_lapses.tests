@@ -1,10 +1,10 @@
 // What the desk is told once it has said that the service history is complete.
 import json
-import ./case { Case, Term }
+import ./case { Case, Requirement, Term }
 import ./coverage { decide }
 import ./helpers {
-  acme_pays, damage, failure, lapsed, parts_only, plan, pump_excluded, reading, reading_for,
-  serviced, told,
+  acme_pays, damage, failure, lapsed, missing, parts_only, plan, pump_excluded, reading,
+  reading_for, serviced, told, twice_a_year, with_oil_and_air,
 }
 import ./limits { Limits }
 
@@ -59,6 +59,21 @@ test "after a lapse, not even the reading for the usage limit is asked for" {
   var case = late_oil()
   case.machine.readings = [reading("2025-06-01", 503)]
   expect told(case) == [pump_excluded, oil_was_late]
+}
+
+test "of several lapses, the one that's named is the earliest of the first task that has one" {
+  var case = serviced(twice_a_year, ["2025-03-01", "2025-10-01"])
+  case.machine.services_complete = true
+  case.terms[0].maintenance.push(Requirement { task: "air", part: "pump", interval: twice_a_year })
+  expect told(case)[1] == lapsed("oil", "2025-03-01", "2025-10-01")
+}
+
+test "in a complete history, a lapse of one task or another names both" {
+  var case = with_oil_and_air()
+  case.machine.readings[0].usage = 1001
+  case.machine.services_complete = true
+  expect missing(case) == []
+  expect told(case)[1] == lapsed("oil or air", "2025-01-01", "2026-06-01")
 }
 
 test "damage from a failure whose maintenance lapsed isn't covered" {
