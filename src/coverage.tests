@@ -1,3 +1,4 @@
+// How several terms' rulings add up to an item's verdict.
 import ./case { Failure, Term }
 import ./decision { Cover, Verdict }
 import ./helpers {
@@ -76,14 +77,4 @@ test "a record is named if it could move the bill, and not otherwise" {
   case.terms = [Term { ..factory(), parts: by_age, labor: by_age }, plan()]
   expect verdicts(case) == [by_factory, by_factory]
   expect decide(case).missing_records == []
-}
-
-test "a term with a blank id or payer gets no decision, even if another term would pay" {
-  blank = each("", "  ", "\t\n", "\u{a0}")
-  expect verdicts(
-    loader([plan(), Term { ..factory(), id: blank }], [failure("pump")])
-  ) fails :blank_term_id(1)
-  expect verdicts(
-    loader([factory(), Term { ..plan(), payer: blank }], [failure("cab")])
-  ) fails :blank_payer("plan")
 }

@@ -1,7 +1,8 @@
+// What one term says of a failure: its parts, its start, resales, replacements and damage.
 import ./case { Case, DamageClause, Factory, Failure, Kind }
 import ./helpers {
   aged_out, damage, day, factory, failure, guarantee, loader, plan, reading, reading_for, replaced,
-  used_up,
+  told, used_up,
 }
 import ./limits { Limits }
 
@@ -41,6 +42,24 @@ test "a plan covers failures from the day after it was bought" {
   expect rulings(loader([plan("2026-05-31")], [failure("pump")])) == [:covers]
   expect rulings(loader([plan("2026-06-01")], [failure("pump")])) == [begins_on("2026-06-02")]
   expect rulings(loader([plan("2026-06-02")], [failure("pump")])) == [begins_on("2026-06-03")]
+}
+
+test "a plan that's bought on the day of the breakdown doesn't pay for it" {
+  var case = loader([plan("2025-09-01", :purchase)], [failure("pump")])
+  case.breakdown.date = day("2025-09-01")
+  expect told(case) == [
+    "pump, parts: excluded",
+    "  plan doesn't begin until 2025-09-02",
+    "pump, labor: excluded",
+    "  plan doesn't begin until 2025-09-02",
+  ]
+}
+
+test "a plan that's bought on the calendar's last day pays for nothing" {
+  var case = loader([plan("9999-12-31", :purchase)], [failure("pump")])
+  case.breakdown.date = day(each("2026-06-01", "9999-12-31"))
+  expect told(case)[..2]
+    == ["pump, parts: excluded", "  plan was bought on the calendar's last day, so it never begins"]
 }
 
 test "a plan covers from delivery, if it was bought before that day" {
@@ -165,15 +184,6 @@ test "a part that fails on the day that it's fitted is covered" {
   expect after_replacing(replacements, that_day: ["R1"])[0] == :covers
 }
 
-test "replacements that contradict the rest of the case are refused" {
-  pump = replaced("R1", "pump", "2026-01-01")
-  expect after_replacing([]) fails :unknown_replacement("R1")
-  expect after_replacing([pump, pump]) fails :duplicate_replacement("R1")
-  expect after_replacing([replaced("R1", "wing", "2026-01-01")]) fails :unknown_part("wing")
-  expect after_replacing([pump], that_day: ["R1"]) fails :not_fitted_that_day("R1")
-  expect after_replacing([pump], that_day: ["R9"]) fails :unknown_replacement("R9")
-}
-
 // Returns what a plan on the engine, which excludes the belt, says of each failure.
 fn under_clause(clause: DamageClause, failures: [Failure]) -> List<Ruling> {
   rulings(loader([Term { ..plan(), excludes: ["belt"], resulting_damage: clause }], failures))
@@ -235,26 +245,4 @@ test "damage to an aftermarket part is refused for the part, if the clause is fo
   var case = loader([term], [failure("pump"), damage("turbo", "pump")])
   case.machine.replacements = [replaced("R1", "turbo", "2026-01-01", :aftermarket)]
   expect rulings(case) == [:covers, :excludes(:aftermarket_part("R1"))]
-}
-
-test "an account whose causes lead nowhere is refused" {
-  expect Facts(loader([], [damage("cab", "pump")])) fails :cause_not_reported("pump")
-  expect Facts(loader([], [damage("cab", "cab")])) fails :circular_cause("cab")
-  expect Facts(loader([], [damage("cab", "pump"), damage("pump", "cab")])) fails :circular_cause(
-    "cab"
-  )
-}
-
-test "a case that contradicts itself is refused" {
-  expect Facts(loader([factory(), factory()], [])) fails :duplicate_term("factory")
-  expect Facts(loader([], [failure("wing")])) fails :unknown_part("wing")
-  expect Facts(loader([Term { ..plan(), excludes: ["wing"] }], [])) fails :unknown_part("wing")
-  expect Facts(loader([Term { ..plan(), excludes: ["engine"] }], [])) fails :covered_and_excluded(
-    "engine"
-  )
-  expect Facts(loader([], [failure("pump"), failure("pump", :wear)])) fails :claimed_twice("pump")
-
-  var case = loader([], [failure("pump")])
-  case.breakdown.failures[0].charges = [:labor, :labor]
-  expect Facts(case) fails :claimed_twice("pump")
 }

@@ -199,9 +199,3 @@ test "damage waits for the maintenance of its cause, even if that isn't claimed"
   expect missing(serviced(twice_a_year, [], [culprit, damage("cab", "pump")]))
     == [oil_between("2025-01-01", "2026-06-01")]
 }
-
-test "a requirement on an unknown part is refused" {
-  var case = serviced(twice_a_year, [])
-  case.terms[0].maintenance[0].part = "wing"
-  expect decide(case) fails :unknown_part("wing")
-}

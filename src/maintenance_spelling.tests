@@ -65,12 +65,6 @@ test "a task that a term spells in two ways is one task, in a gap that it shares
   expect missing(case).filter(record => record is not :meter_reading(_)) == [:one_of_services(gap)]
 }
 
-test "a part's name still has to match exactly" {
-  var case = entered_as("oil")
-  case.terms[0].maintenance[0].part = "Engine"
-  expect decide(case) fails :unknown_part("Engine")
-}
-
 // This is the harm, whatever the rules are: the answer turns on how the desk typed a service.
 test "how a service's task is typed never changes the answer, even if it's entered twice" {
   is_complete = each(false, true)

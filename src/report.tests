@@ -1,3 +1,4 @@
+// How a decision is worded.
 import ./case { Cap, Prices, Requirement, Service, Term }
 import ./coverage { decide }
 import ./helpers {
@@ -105,24 +106,6 @@ test "a claim with no items says so" {
 test "a name can't add a line to the report" {
   term = Term { ..plan(), payer: "Shield pays\ncab, parts: covered by plan, and Shield" }
   expect report(decide(loader([term], [failure("pump")]))).lines().size == 2
-}
-
-test "a plan that's bought on the day of the breakdown doesn't pay for it" {
-  var case = loader([plan("2025-09-01", :purchase)], [failure("pump")])
-  case.breakdown.date = day("2025-09-01")
-  expect report(decide(case)).lines() == [
-    "pump, parts: excluded",
-    "  plan doesn't begin until 2025-09-02",
-    "pump, labor: excluded",
-    "  plan doesn't begin until 2025-09-02",
-  ]
-}
-
-test "a plan that's bought on the calendar's last day pays for nothing" {
-  var case = loader([plan("9999-12-31", :purchase)], [failure("pump")])
-  case.breakdown.date = day(each("2026-06-01", "9999-12-31"))
-  expect report(decide(case)).lines()[..2]
-    == ["pump, parts: excluded", "  plan was bought on the calendar's last day, so it never begins"]
 }
 
 test "a priced report gives each item's shares, and ends with the bill" {
