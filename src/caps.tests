@@ -3,7 +3,9 @@ import json
 import ./case { Cap, Case, Cents, Term }
 import ./coverage { decide }
 import ./decision { Cover }
-import ./helpers { aged_out, engine_repair, extra_plan, reading, told, used_up, yearly_oil }
+import ./helpers {
+  aged_out, engine_repair, extra_plan, priced_repair, reading, told, used_up, yearly_oil,
+}
 import ./limits { Limits }
 import ./ruling { CapReached, Ruling }
 
@@ -45,6 +47,18 @@ test "a term whose cap is used up has ended, and asks for no reading" {
     "  plan excludes belt",
   ]
   expect json.encode(decide(case)).contains(`{"excludes":{"cap_reached":{"total":500000}}}`)
+}
+
+test "a cap of 0 is used up from the start" {
+  var case = priced_repair()
+  case.terms[1].cap = Cap { total: 0, used: 0 }
+  for outcome in decide(case).outcomes[1..4] {
+    expect outcome.verdict == :excluded
+    expect outcome.passed_over[1].ruling == :excludes(:cap_reached(CapReached { total: 0 }))
+  }
+
+  expect told(case).count(line => line == "  plan has paid out its cap of 0.00") == 3
+  expect told(case).has("  Acme pays 900.00") and told(case).has("  The customer pays 1060.01")
 }
 
 test "after a cap that's used up, a later term is asked" {

@@ -1,8 +1,9 @@
 // How several terms' rulings add up to an item's verdict.
-import ./case { Failure, Term }
+import ./case { Failure, Prices, Term }
 import ./decision { Cover, Verdict }
 import ./helpers {
-  aged_out, damage, factory, failure, guarantee, loader, plan, reading_for, replaced,
+  aged_out, damage, factory, failure, guarantee, loader, parts_only, plan, priced_repair,
+  reading_for, replaced, told,
 }
 import ./limits { Limits }
 
@@ -52,6 +53,24 @@ test "only what's claimed gets a verdict" {
   ]
   expect decide(loader([plan()], failures)).outcomes
     == [Outcome { part: "pump", charge: :labor, verdict: by_plan, passed_over: [] }]
+}
+
+test "an assembly and a part inside it are both paid in full, whatever is excluded inside it" {
+  var case = priced_repair()
+  case.breakdown.failures = [
+    Failure { ..parts_only(failure("engine")), prices: Prices { parts: 500_000 } },
+    Failure { ..parts_only(failure("pump")), prices: Prices { parts: 90_000 } },
+  ]
+  expect told(case) == [
+    "engine, parts: covered by factory, and Acme pays 5000.00 of 5000.00",
+    "pump, parts: covered by factory, and Acme pays 900.00 of 900.00",
+    "",
+    "Bill:",
+    "  Acme pays 5900.00",
+    "    factory: price 5900.00, deductible 0.00, copay 0.00, over cap 0.00, pays 5900.00",
+    "  The customer pays 0.00",
+    "  Total: 5900.00",
+  ]
 }
 
 test "an item is excluded if a term applies to it, and otherwise has no term" {

@@ -1,5 +1,8 @@
 // What one term says of a failure: its parts, its start, resales, replacements and damage.
+import json
 import ./case { Case, DamageClause, Factory, Failure, Kind }
+import ./coverage { decide }
+import ./decision { Cover }
 import ./helpers {
   aged_out, damage, day, factory, failure, guarantee, loader, plan, reading, reading_for, replaced,
   told, used_up,
@@ -201,6 +204,21 @@ test "damage from a covered failure is covered only as far as the term says" {
   expect under_clause(:not_covered, failures) == [:covers, refused, refused, belt]
   expect under_clause(:own_parts, failures) == [:covers, :covers, refused, belt]
   expect under_clause(:any_part, failures) == [:covers, :covers, :covers, belt]
+}
+
+const loader_example: [u8] = embed "../examples/loader.json"
+
+test "a guarantee for damage to any part pays for other parts, even one that other terms exclude" {
+  var case = json.decode_strict<Case>(loader_example)
+  var expected = decide(case)
+  for edit outcome in expected.outcomes[2..4] {
+    expect outcome.part == "head-gasket" or outcome.part == "fan-belt"
+    outcome.verdict = :covered(Cover { term: "pump-guarantee", payer: "Acme Parts" })
+    outcome.passed_over = []
+  }
+
+  case.terms[2].resulting_damage = :any_part
+  expect decide(case) == expected
 }
 
 test "damage from a failure that isn't covered isn't covered either" {

@@ -1,6 +1,6 @@
 // What the desk is told of the terms that come after an item's payer.
 import json
-import ./case { Cap, Case, Failure, Prices, Term }
+import ./case { Cap, Case, Cents, Charge, Failure, Prices, Term }
 import ./coverage { decide }
 import ./helpers { acme_pays, extra_plan, failure, priced_repair, told, yearly_oil }
 
@@ -53,6 +53,29 @@ test "later terms are named at the end of the item, in the order that they're as
     "  factory reached its age limit of 12 months on 2026-01-01",
     "  another may also cover it",
   ]
+}
+
+// Each item that names a later term, with its payer's share.
+fn with_hints(case: Case) -> List<(Text, Charge, Cents?)> {
+  decide(case).outcomes
+    .filter(outcome => not outcome.may_also_cover.is_empty())
+    .map(outcome => (outcome.part, outcome.charge, outcome.amounts?.payer))
+}
+
+test "the order of the failures decides which item bears the deductible, and so names the term" {
+  var case = priced_repair()
+  case.terms[1].percent = 100
+  case.terms.push(extra_plan())
+  expect with_hints(case) == [("pump", :labor, 20_000)]
+  expect hints(case) == ["  extra may also cover it"]
+
+  bill = decide(case).bill else panic("the case has prices")
+  expect (bill.payers[1].payer, bill.payers[1].pays, bill.customer) == ("Shield", 92_001, 14_000)
+
+  case.breakdown.failures.reverse()
+  expect with_hints(case) == [("gasket", :parts, 2001)]
+  expect hints(case) == ["  extra may also cover it"]
+  expect decide(case).bill == bill
 }
 
 // Only the pump's parts are claimed. The plan requires oil, and none is on record.

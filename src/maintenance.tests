@@ -162,6 +162,20 @@ test "the reading at delivery is asked for if the machine had been used before t
   expect missing(case) == [reading_for("2025-01-01")]
 }
 
+test "with no reading from then or earlier, the meter at delivery is zero, even for a lapse" {
+  var case = serviced(Limits { usage: 5000 }, ["2025-08-01"], failed: "2025-09-01")
+  case.machine.services_complete = true
+  case.machine.readings = [
+    reading("2025-01-02", 900),
+    reading("2025-08-01", 5500),
+    reading("2025-09-01", 6000),
+  ]
+  expect told(case) == [pump_excluded, lapsed("oil", "2025-01-01", "2025-08-01")]
+
+  case.machine.readings[0] = reading("2025-01-01", 900)
+  expect told(case) == [acme_pays]
+}
+
 test "no maintenance is due on the day of delivery" {
   var case = serviced(every_500_hours, [], [failure("pump")], failed: "2025-01-01")
   expect missing(case) == []

@@ -4,12 +4,12 @@ import random
 import ./case { Requirement, Service }
 import ./coverage { decide }
 import ./helpers {
-  day, every_500_hours, missing, oil_between, reading, reading_for, serviced, twice_a_year,
-  with_oil_and_air,
+  acme_pays, day, every_500_hours, greased_on, missing, oil_between, reading, reading_for, service,
+  serviced, told, twice_a_year, with_oil_and_air,
 }
 import ./limits { Limits }
 import ./random_cases { any_mixed_case }
-import ./ruling { MissingOneOf, Record }
+import ./ruling { MissingOneOf, MissingService, Record }
 
 // ---- A gap in one task's record ----
 
@@ -54,6 +54,17 @@ test "the readings at the ends of a gap are asked for with it" {
   // However the gap is filled, this meter can't have overrun an interval.
   case.machine.readings = [reading("2026-07-01", 500)]
   expect missing(case) == [oil_between("2025-01-01", "2026-06-01")]
+}
+
+test "so they are if the service that fills it would need none" {
+  var case = greased_on(["2025-01-02"], false)
+  case.machine.readings = [reading("2025-01-02", 8), reading("2025-01-03", 20)]
+  gap = MissingService { task: "grease", after: day("2025-01-02"), before: day("2025-01-04") }
+  expect decide(case).outcomes[0].verdict == :pending
+  expect missing(case) == [reading_for("2025-01-04"), :service(gap)]
+
+  case.machine.services.push(service("grease", "2025-01-03"))
+  expect told(case) == [acme_pays]
 }
 
 // This is the harm, whatever the rules are: the desk is sent for a record that can't exist.

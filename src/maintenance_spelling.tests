@@ -1,6 +1,6 @@
 // Which spellings of a task are the same task.
 import random
-import ./case { Case, Requirement, Service }
+import ./case { Case, Kind, Plan, Requirement, Service, Term }
 import ./coverage { decide }
 import ./helpers {
   acme_pays, day, lapsed, missing, pump_excluded, reading, service, serviced, told,
@@ -36,6 +36,12 @@ test "so it does in other alphabets, and however an accented letter was typed" {
   }
 }
 
+test "the Turkish dotted and dotless letters are the exception" {
+  expect told(entered_as("SILINDIR", "silindir")) == [acme_pays]
+  expect told(entered_as(each("SİLİNDİR", "sılındır"), "silindir"))
+    == [pump_excluded, lapsed("silindir", "2025-01-01", "2025-09-01")]
+}
+
 test "any other difference makes it another task" {
   expect told(entered_as(each("oil change", "o il", "oil.", "öil", "")))
     == [pump_excluded, lapsed("oil", "2025-01-01", "2025-09-01")]
@@ -49,6 +55,24 @@ test "an answer spells a task as the term does" {
 
   case.machine.services_complete = false
   expect told(case).last() == "  a record of OIL between 2025-01-01 and 2025-05-01"
+}
+
+test "two terms that spell a task differently each name a record, and one service does for both" {
+  var case = serviced(Limits { usage: 5000 }, [], failed: "2025-09-01")
+  case.machine.readings = [reading("2025-09-01", 6000)]
+  kind = Kind.extended(Plan { covers: ["loader"], bought: day("2025-01-01"), counts_from: :new })
+  case.terms.push(Term { ..case.terms[0], id: "plan", payer: "Shield", kind })
+  case.terms[1].maintenance[0].task = "OIL"
+  expect decide(case).outcomes[0].verdict == :pending
+  expect told(case).last_items(3) == [
+    "Missing records:",
+    "  a record of oil between 2025-01-01 and 2025-09-01",
+    "  a record of OIL between 2025-01-01 and 2025-09-01",
+  ]
+
+  case.machine.services = [service("Oil", "2025-05-01")]
+  case.machine.readings.push(reading("2025-05-01", 4000))
+  expect told(case) == [acme_pays]
 }
 
 test "a task that a term spells in two ways is one task, in a gap that it shares" {
