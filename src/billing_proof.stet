@@ -164,6 +164,8 @@ proof fn sums_carry_over(outcomes: [Outcome], items: [Amounts]) {
 }
 
 // However the percent rounds, an item's share is never negative, and never more than its price.
+// No proof calls this, since `Amounts` refuses such a share with a panic, and the other claims are
+// only about calls that return. This is what shows that a share never causes that panic.
 pub proof fn share_is_within_price(term: Term, before: Sum, price: Cents) {
   claim 0 <= owed(term, before + price) - owed(term, before) <= price
 }

@@ -4,7 +4,7 @@ import ./case { Cap, Case, Cents, Term }
 import ./coverage { decide }
 import ./decision { Cover }
 import ./helpers {
-  aged_out, engine_repair, extra_plan, priced_repair, reading, told, used_up, yearly_oil,
+  aged_out, engine_repair, extra_plan, over_usage, priced_repair, reading, told, yearly_oil,
 }
 import ./limits { Limits }
 import ./ruling { CapReached, Ruling }
@@ -77,7 +77,7 @@ test "an age or usage limit is named before the cap" {
 
   case.terms[1].labor = Limits { usage: 5000 }
   case.machine.readings = [reading("2026-03-01", 5000)]
-  expect plan_on_pump_labor(case) == used_up(5000, 5000)
+  expect plan_on_pump_labor(case) == over_usage(5000, 5000)
 }
 
 test "the cap is named before the cause or maintenance, and no service is asked for" {

@@ -15,7 +15,7 @@ proof fn taken_in_is_provided_for(
   failed: FailedPart,
   failure: Failure,
 ) {
-  require warranty.is_scoped_by(case), failed.describes(case, failure, facts.history)
+  require warranty.is_scoped_by(case), failed.describes(case, failure, facts.replacements)
 
   claim takes_in(warranty, failed, facts) == provides_for(case, warranty.term, failure)
 }

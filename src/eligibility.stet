@@ -145,8 +145,8 @@ pub spec fn owns(warranty: Warranty, failed: FailedPart, facts: Facts) -> Bool {
   warranty.scope.lists(failed.lineage) and match warranty.term.kind {
     :factory(factory) => is_genuine or factory.covers_aftermarket
     :extended(plan) => is_genuine or plan.covers_aftermarket
-    :guarantee(guarantee) =>
-      facts.history.is_earlier(guarantee.replacement) and failed.origin?.id == guarantee.replacement
+    :guarantee(guarantee) => facts.replacements.is_earlier(guarantee.replacement)
+      and failed.origin?.id == guarantee.replacement
   }
 }
 
@@ -306,7 +306,9 @@ fn rule_on_source(origin: Replacement?, covers_aftermarket: Bool) -> Ruling {
 }
 
 fn rule_on_origin(origin: Replacement?, guarantee: Guarantee, facts: Facts) -> Ruling {
-  if not facts.history.is_earlier(guarantee.replacement) { return :excludes(:fitted_after_failure) }
+  if not facts.replacements.is_earlier(guarantee.replacement) {
+    return :excludes(:fitted_after_failure)
+  }
 
   latest = origin else panic("an earlier replacement brought in this part, or a later one did")
   if latest.id == guarantee.replacement { :covers } else { :excludes(:replaced_since(latest.id)) }

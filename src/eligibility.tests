@@ -4,8 +4,8 @@ import ./case { Case, DamageClause, Factory, Failure, Kind }
 import ./coverage { decide }
 import ./decision { Cover }
 import ./helpers {
-  aged_out, damage, day, factory, failure, guarantee, loader, plan, reading, reading_for, replaced,
-  told, used_up,
+  aged_out, damage, day, factory, failure, guarantee, loader, over_usage, plan, reading,
+  reading_for, replaced, told,
 }
 import ./limits { Limits }
 
@@ -90,7 +90,7 @@ test "a plan's age and owner go by the day that it was bought, and not the next"
 test "a plan counts from new, or from its purchase" {
   limits = Limits { usage: 1000 }
   from_new = Term { ..plan("2026-01-01", :new), parts: limits }
-  expect rulings(loader([from_new], [failure("pump")])) == [used_up(1000, 1500)]
+  expect rulings(loader([from_new], [failure("pump")])) == [over_usage(1000, 1500)]
 
   var case = loader([Term { ..plan("2026-01-01", :purchase), parts: limits }], [failure("pump")])
   expect rulings(case) == [:needs([reading_for("2026-01-01")])]
@@ -140,7 +140,7 @@ test "a guarantee counts age and usage from the day that its part was fitted" {
   expect rulings(case, :labor) == [aged_out(3, "2026-04-01"), :does_not_apply]
 
   case.machine.readings.push(reading("2026-01-01", 500))
-  expect rulings(case)[0] == used_up(1000, 1000)
+  expect rulings(case)[0] == over_usage(1000, 1000)
   case.machine.readings[1].usage = 501
   expect rulings(case)[0] == :covers
 }

@@ -7,14 +7,14 @@ import ./meter { Mark, Meter }
 import ./parts { PartsTree, walk_is_lineage }
 import ./problem { Problem }
 import ./promises { are_named, came_from, has_no_repeats, lineage_of, names }
-import ./replacements { History, origin_is_true }
+import ./replacements { ReplacementLog, origin_is_true }
 import ./scope { Scope }
 
 pub type Facts {
   pub readonly date: Date,
   pub readonly meter: Meter,
   pub readonly resales: List<Date>,
-  pub readonly history: History,
+  pub readonly replacements: ReplacementLog,
   pub readonly services: ServiceLog,
   pub readonly services_complete: Bool,
   pub readonly failed_parts: List<FailedPart>,
@@ -49,7 +49,7 @@ pub spec fn Facts.describes(self, case: Case) -> Bool {
     and @causes.describes(case.breakdown.failures)
     and @failed_parts.size == case.breakdown.failures.size
     and (every at, failed in @failed_parts {
-      failed.describes(case, case.breakdown.failures[at], @history)
+      failed.describes(case, case.breakdown.failures[at], @replacements)
     })
     and @warranties.map(warranty => warranty.term) == case.terms
     and every warranty in @warranties {
@@ -57,11 +57,16 @@ pub spec fn Facts.describes(self, case: Case) -> Bool {
     }
 }
 
-pub spec fn FailedPart.describes(self, case: Case, failure: Failure, history: History) -> Bool {
+pub spec fn FailedPart.describes(
+  self,
+  case: Case,
+  failure: Failure,
+  replacements: ReplacementLog,
+) -> Bool {
   @failure == failure
     and @lineage == lineage_of(case.machine.parts, failure.part)
     and (if @origin is some(job) {
-      case.machine.replacements.has(job) and history.is_earlier(job.id)
+      case.machine.replacements.has(job) and replacements.is_earlier(job.id)
     })
     and every job in case.machine.replacements {
       came_from(case, @lineage, job) == (@origin == job)
@@ -95,20 +100,20 @@ pub fn Facts.new(case: Case) -> Facts {
 
   tree = PartsTree(case.machine.parts)
   meter = Meter(case.machine.readings)
-  history = History(case.machine.replacements, case.breakdown, tree)
+  replacements = ReplacementLog(case.machine.replacements, case.breakdown, tree)
   check_failures(case.breakdown.failures)
   check_terms(case.terms)
 
-  failed_parts = locate_failures(case, tree, history)
+  failed_parts = locate_failures(case, tree, replacements)
   causes = Causes(case.breakdown.failures)
-  warranties = case.terms.map(term => Warranty(term, case, tree, meter, history))
+  warranties = case.terms.map(term => Warranty(term, case, tree, meter, replacements))
   resales = case.machine.resales.sorted()
   services = ServiceLog(case.machine.services, meter)
   Facts {
     date: case.breakdown.date,
     meter,
     resales,
-    history,
+    replacements,
     services,
     services_complete: case.machine.services_complete,
     failed_parts,
@@ -117,20 +122,20 @@ pub fn Facts.new(case: Case) -> Facts {
   }
 }
 
-fn locate_failures(case: Case, tree: PartsTree, history: History) -> List<FailedPart> {
-  proved require tree.is_from(case.machine.parts), history.is_from(case.machine.replacements)
-  proved require history.is_as_of(case.machine.replacements, case.breakdown)
+fn locate_failures(case: Case, tree: PartsTree, replacements: ReplacementLog) -> List<FailedPart> {
+  proved require tree.is_from(case.machine.parts), replacements.is_from(case.machine.replacements)
+  proved require replacements.is_as_of(case.machine.replacements, case.breakdown)
   claim if succeeds {
     result.size == case.breakdown.failures.size and every at, failed in result {
-      failed.describes(case, case.breakdown.failures[at], history)
+      failed.describes(case, case.breakdown.failures[at], replacements)
     }
   }
 
   case.breakdown.failures.map(failure => {
     lineage = tree.lineage(failure.part)
-    origin = history.origin(lineage)
+    origin = replacements.origin(lineage)
     proof walk_is_lineage(case.machine.parts, tree, lineage, failure.part)
-    proof origin_is_true(case, history, lineage, origin)
+    proof origin_is_true(case, replacements, lineage, origin)
     FailedPart { failure, lineage, origin }
   })
 }
@@ -140,9 +145,9 @@ fn Warranty.new(
   case: Case,
   tree: PartsTree,
   meter: Meter,
-  history: History,
+  replacements: ReplacementLog,
 ) -> Warranty {
-  claim if succeeds and history.is_from(case.machine.replacements) {
+  claim if succeeds and replacements.is_from(case.machine.replacements) {
     result.term == term and result.is_dated_by(case.machine, meter) and result.is_scoped_by(case)
   }
 
@@ -162,7 +167,7 @@ fn Warranty.new(
       Warranty { term, scope: Scope(plan.covers, term.excludes, tree), begins, counts_from }
     }
     :guarantee(guarantee) => {
-      replacement = history.get(guarantee.replacement)
+      replacement = replacements.get(guarantee.replacement)
       begins = max(replacement.date, in_service)
       scope = Scope([replacement.part], term.excludes, tree)
       Warranty { term, scope, begins, counts_from: meter.on(begins) }

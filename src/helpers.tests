@@ -24,7 +24,7 @@ pub fn aged_out(months: Int, ended: Str) -> Ruling {
   :excludes(:age_limit(AgeLimit { months, ended: day(ended) }))
 }
 
-pub fn used_up(limit: Int, used_at_least: Int) -> Ruling {
+pub fn over_usage(limit: Int, used_at_least: Int) -> Ruling {
   :excludes(:usage_limit(UsageLimit { limit, used_at_least }))
 }
 

@@ -1,4 +1,4 @@
-import ./helpers { aged_out, day, reading, reading_for, used_up }
+import ./helpers { aged_out, day, over_usage, reading, reading_for }
 import ./meter { Reading }
 
 const one_year = Limits { months: 12, usage: 2000 }
@@ -16,17 +16,17 @@ test "coverage ends as the anniversary begins" {
 
 test "coverage ends when the meter reaches the limit" {
   expect rule_at("2025-12-01", [reading("2025-12-01", 1999)]) == :covers
-  expect rule_at("2025-12-01", [reading("2025-12-01", 2000)]) == used_up(2000, 2000)
+  expect rule_at("2025-12-01", [reading("2025-12-01", 2000)]) == over_usage(2000, 2000)
 }
 
 test "when both limits have passed, the first is named" {
-  expect rule_at("2026-06-01", [reading("2026-03-09", 2100)]) == used_up(2000, 2100)
+  expect rule_at("2026-06-01", [reading("2026-03-09", 2100)]) == over_usage(2000, 2100)
   expect rule_at("2026-06-01", [reading("2026-03-10", 2100)]) == aged_out(12, "2026-03-10")
 }
 
 test "a reading is asked for only when the others don't settle it" {
   expect rule_at("2025-12-01", [reading("2025-12-05", 1999)]) == :covers
-  expect rule_at("2025-12-01", [reading("2025-11-01", 2000)]) == used_up(2000, 2000)
+  expect rule_at("2025-12-01", [reading("2025-11-01", 2000)]) == over_usage(2000, 2000)
   expect rule_at("2025-12-01", [reading("2025-11-01", 1900), reading("2025-12-05", 2000)])
     == :needs([reading_for("2025-12-01")])
   expect rule_at("2025-12-01", []) == :needs([reading_for("2025-12-01")])

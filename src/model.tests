@@ -92,7 +92,7 @@ pub fn installed(case: Case, part: Str) -> Replacement? {
 // A term, with the differences between the kinds spelled out.
 pub data Contract { term: Term, covers: List<Text>, first_day: Date, counts_from_new: Bool }
 
-pub fn contract(case: Case, term: Term) -> Contract {
+pub fn contract_for(case: Case, term: Term) -> Contract {
   new = case.machine.in_service
   match term.kind {
     :factory(factory) => Contract {
@@ -229,16 +229,17 @@ data Answer { paying: Text? = none, waiting: List<Text> = [] }
 fn model_answer(case: Case, failure: Failure, charge: Charge, worlds: [World]) -> Answer {
   var waiting = List<Text>()
   for term in in_paying_order(case) {
-    terms = contract(case, term)
-    root = covered_root(case, terms, failure) else continue
-    if has_lapsed(case, terms, root, worlds) { continue }
+    contract = contract_for(case, term)
+    root = covered_root(case, contract, failure) else continue
+    if has_lapsed(case, contract, root, worlds) { continue }
     if worlds.all(
-      world => is_in_force(case, terms, charge, world) and was_maintained(case, terms, root, world)
+      world => is_in_force(case, contract, charge, world)
+        and was_maintained(case, contract, root, world)
     ) {
       return Answer { paying: term.id, waiting }
     }
 
-    if worlds.any(world => is_in_force(case, terms, charge, world)) { waiting.push(term.id) }
+    if worlds.any(world => is_in_force(case, contract, charge, world)) { waiting.push(term.id) }
   }
 
   Answer { waiting }

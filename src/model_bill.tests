@@ -62,23 +62,23 @@ fn model_amounts(case: Case, outcomes: [Outcome], at: Int) -> Amounts {
 
 fn model_bill(case: Case, decision: Decision) -> Bill {
   outcomes = decision.outcomes
-  terms = in_paying_order(case)
+  lines = in_paying_order(case)
     .filter(term => not items_under(term, outcomes).is_empty())
     .map(term => model_line(case, term, outcomes))
 
   var payers = List<PayerBill>()
-  for line in terms {
-    pays = terms.filter(other => other.payer == line.payer).sum(other => other.pays)
+  for line in lines {
+    pays = lines.filter(other => other.payer == line.payer).sum(other => other.pays)
     payers.push_unique(PayerBill { payer: line.payer, pays })
   }
 
   total = outcomes.sum(outcome => price_of(case, outcome))
   undecided =
     outcomes.filter(outcome => outcome.verdict == :pending).sum(outcome => price_of(case, outcome))
-  customer = total - undecided - terms.sum(line => line.pays)
+  customer = total - undecided - lines.sum(line => line.pays)
   provisional =
     outcomes.any(outcome => outcome.passed_over.any(finding => finding.ruling is :needs(_)))
-  Bill { terms, payers, customer, undecided, total, provisional }
+  Bill { terms: lines, payers, customer, undecided, total, provisional }
 }
 
 test "every item gets the model's amounts, and every case its bill" {

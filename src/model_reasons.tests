@@ -4,7 +4,7 @@ import ./case { Breakdown, Case, Charge, Failure, Machine }
 import ./coverage { decide }
 import ./helpers { failure_for }
 import ./model {
-  Contract, World, anniversary, contract, covered_root, first_covered_day, has_lapsed,
+  Contract, World, anniversary, contract_for, covered_root, first_covered_day, has_lapsed,
   in_paying_order, installed, is_in_force, is_own_part, is_paid_out, is_within, nearest,
   possible_worlds, usage_on,
 }
@@ -17,35 +17,42 @@ fn culprit_of(case: Case, failure: Failure) -> Failure? {
 }
 
 // Whether the term's wording reaches the failure, and its maintenance hasn't lapsed.
-fn stands(case: Case, terms: Contract, failure: Failure, worlds: [World]) -> Bool {
-  covered_root(case, terms, failure) is some(root) and not has_lapsed(case, terms, root, worlds)
+fn stands(case: Case, contract: Contract, failure: Failure, worlds: [World]) -> Bool {
+  covered_root(case, contract, failure) is some(root)
+    and not has_lapsed(case, contract, root, worlds)
 }
 
 // Whether the term has to account for itself. It does for a part that it mentions, for damage from
 // a failure that it may cover, and if it promises to pay for any part, from one that it applies to.
-fn applies(case: Case, terms: Contract, failure: Failure, charge: Charge, worlds: [World]) -> Bool {
-  if nearest(terms.covers + terms.term.excludes, failure.part) > 0 { return true }
+fn applies(
+  case: Case,
+  contract: Contract,
+  failure: Failure,
+  charge: Charge,
+  worlds: [World],
+) -> Bool {
+  if nearest(contract.covers + contract.term.excludes, failure.part) > 0 { return true }
 
   culprit = culprit_of(case, failure) else return false
-  if terms.term.resulting_damage == :any_part {
-    return applies(case, terms, culprit, charge, worlds)
+  if contract.term.resulting_damage == :any_part {
+    return applies(case, contract, culprit, charge, worlds)
   }
 
-  stands(case, terms, culprit, worlds)
-    and worlds.any(world => is_in_force(case, terms, charge, world))
+  stands(case, contract, culprit, worlds)
+    and worlds.any(world => is_in_force(case, contract, charge, world))
 }
 
-fn against_the_part(case: Case, terms: Contract, failure: Failure) -> Exclusion? {
+fn against_the_part(case: Case, contract: Contract, failure: Failure) -> Exclusion? {
   part = failure.part
-  listed = nearest(terms.covers, part)
-  named = terms.term.excludes.filter(name => is_within(part, name)).max_by(name => name.size)
+  listed = nearest(contract.covers, part)
+  named = contract.term.excludes.filter(name => is_within(part, name)).max_by(name => name.size)
   if named is some(name) and name.size > listed { return :part_excluded(name) }
 
   // Where a part came from is no reason to refuse damage that's promised for any part.
-  is_any_part = failure.cause is :damage_from(_) and terms.term.resulting_damage == :any_part
-  if is_any_part or listed == 0 or is_own_part(case, terms, part) { return none }
+  is_any_part = failure.cause is :damage_from(_) and contract.term.resulting_damage == :any_part
+  if is_any_part or listed == 0 or is_own_part(case, contract, part) { return none }
 
-  if terms.term.kind is :guarantee(guarantee) {
+  if contract.term.kind is :guarantee(guarantee) {
     was_in_use = case.breakdown.fitted_earlier_that_day.has(guarantee.replacement)
       or case.machine.replacements.any(
         job => job.id == guarantee.replacement and job.date < case.breakdown.date
@@ -54,26 +61,30 @@ fn against_the_part(case: Case, terms: Contract, failure: Failure) -> Exclusion?
   }
 
   job = installed(case, part) else panic("the original part would be the term's own")
-  if terms.term.kind is :guarantee(_) { :replaced_since(job.id) } else { :aftermarket_part(job.id) }
+  if contract.term.kind is :guarantee(_) {
+    :replaced_since(job.id)
+  } else {
+    :aftermarket_part(job.id)
+  }
 }
 
-fn against_the_day(case: Case, terms: Contract, charge: Charge, worlds: [World]) -> Exclusion? {
-  term = terms.term
+fn against_the_day(case: Case, contract: Contract, charge: Charge, worlds: [World]) -> Exclusion? {
+  term = contract.term
   today = case.breakdown.date
   limits = (if charge == :parts { term.parts } else { term.labor }) else return :charge_not_covered
-  begins = first_covered_day(case, terms)
+  begins = first_covered_day(case, contract)
   if today < begins { return :not_begun(begins) }
 
-  sales = case.machine.resales.filter(sale => terms.first_day < sale <= today)
+  sales = case.machine.resales.filter(sale => contract.first_day < sale <= today)
   if not term.transferable and sales.min() is some(sale) { return :resold(sale) }
 
-  born = if terms.counts_from_new { case.machine.in_service } else { terms.first_day }
+  born = if contract.counts_from_new { case.machine.in_service } else { contract.first_day }
   age = limits.months.map(months => AgeLimit { months, ended: anniversary(born, months) })
   last_day = min(today, age?.ended.plus_days(-1) else today)
   used_at_least = worlds
       .map(
         world => usage_on(world, last_day)
-          - if terms.counts_from_new { 0 } else { usage_on(world, born) }
+          - if contract.counts_from_new { 0 } else { usage_on(world, born) }
       )
       .min()
     else panic("the meter ran somehow")
@@ -85,36 +96,45 @@ fn against_the_day(case: Case, terms: Contract, charge: Charge, worlds: [World])
   if age is some(limit) and limit.ended <= today { :age_limit(limit) } else { none }
 }
 
-fn against_the_cap(terms: Contract) -> Exclusion? {
-  cap = try terms.term.cap
-  if is_paid_out(terms.term) { :cap_reached(CapReached { total: cap.total }) } else { none }
+fn against_the_cap(contract: Contract) -> Exclusion? {
+  cap = try contract.term.cap
+  if is_paid_out(contract.term) { :cap_reached(CapReached { total: cap.total }) } else { none }
 }
 
-fn against_the_cause(case: Case, terms: Contract, failure: Failure, worlds: [World]) -> Exclusion? {
+fn against_the_cause(
+  case: Case,
+  contract: Contract,
+  failure: Failure,
+  worlds: [World],
+) -> Exclusion? {
   if culprit_of(case, failure) is some(culprit) {
-    if not stands(case, terms, culprit, worlds) { return :cause_not_covered(failure.cause) }
-    if not stands(case, terms, failure, worlds) { return :damage_not_covered(culprit.part) }
+    if not stands(case, contract, culprit, worlds) { return :cause_not_covered(failure.cause) }
+    if not stands(case, contract, failure, worlds) { return :damage_not_covered(culprit.part) }
   }
 
-  if covered_root(case, terms, failure) is none { :cause_not_covered(failure.cause) } else { none }
+  if covered_root(case, contract, failure) is none {
+    :cause_not_covered(failure.cause)
+  } else {
+    none
+  }
 }
 
 // A lapse is named by the first service record that the term asks for if the history isn't said to
 // be complete. Those records are checked in model_records.tests.
 fn against_the_upkeep(
   case: Case,
-  terms: Contract,
+  contract: Contract,
   failure: Failure,
   charge: Charge,
   worlds: [World],
 ) -> Exclusion? {
-  if stands(case, terms, failure, worlds) { return none }
+  if stands(case, contract, failure, worlds) { return none }
 
   machine = Machine { ..case.machine, services_complete: false }
   claimed = Breakdown { ..case.breakdown, failures: [Failure { ..failure, charges: [charge] }] }
   ruling = decide(Case {
     machine,
-    terms: [terms.term],
+    terms: [contract.term],
     breakdown: claimed,
   }).outcomes[0].passed_over[0].ruling
 
@@ -140,14 +160,14 @@ fn model_reasons(
   for term in in_paying_order(case) {
     if term.id == paying { break }
 
-    terms = contract(case, term)
-    if not applies(case, terms, failure, charge, worlds) { continue }
+    contract = contract_for(case, term)
+    if not applies(case, contract, failure, charge, worlds) { continue }
 
-    exclusion = against_the_part(case, terms, failure)
-      else against_the_day(case, terms, charge, worlds)
-      else against_the_cap(terms)
-      else against_the_cause(case, terms, failure, worlds)
-      else against_the_upkeep(case, terms, failure, charge, worlds)
+    exclusion = against_the_part(case, contract, failure)
+      else against_the_day(case, contract, charge, worlds)
+      else against_the_cap(contract)
+      else against_the_cause(case, contract, failure, worlds)
+      else against_the_upkeep(case, contract, failure, charge, worlds)
     reasons.push((term.id, exclusion))
   }
 

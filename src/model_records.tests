@@ -6,7 +6,7 @@ import ./coverage { decide }
 import ./decision { Cover }
 import ./helpers { failure_for, term_for }
 import ./model {
-  Contract, World, anniversary, contract, covered_root, days_between, has_lapsed, installed,
+  Contract, World, anniversary, contract_for, covered_root, days_between, has_lapsed, installed,
   is_in_force, is_same_task, is_within, possible_worlds, starts_from_zero, usage_on, was_maintained,
 }
 import ./meter { Reading }
@@ -14,7 +14,7 @@ import ./random_cases { pick, respelled_case }
 import ./ruling { MissingReading, MissingService, Record }
 
 // A term that waits for records, with the failure that began the item's chain of damage.
-data Wait { terms: Contract, root: Failure, charge: Charge, records: List<Record> }
+data Wait { contract: Contract, root: Failure, charge: Charge, records: List<Record> }
 
 fn waits_in(case: Case) -> List<Wait> {
   var waits = List<Wait>()
@@ -23,9 +23,10 @@ fn waits_in(case: Case) -> List<Wait> {
       :needs(records) = finding.ruling else continue
       term = term_for(finding, case)
       failure = failure_for(outcome, case)
-      terms = contract(case, term)
-      root = covered_root(case, terms, failure) else panic("a term waits only for what it reaches")
-      waits.push(Wait { terms, root, charge: outcome.charge, records })
+      contract = contract_for(case, term)
+      root =
+        covered_root(case, contract, failure) else panic("a term waits only for what it reaches")
+      waits.push(Wait { contract, root, charge: outcome.charge, records })
     }
   }
 
@@ -38,11 +39,11 @@ data Schedule { requirement: Requirement, days: List<Date>, is_from_zero: Bool }
 fn schedules(case: Case, wait: Wait) -> List<Schedule> {
   if wait.root.cause is :accident | :misuse { return [] }
 
-  begins = wait.terms.first_day
+  begins = wait.contract.first_day
   first_day = max(begins, installed(case, wait.root.part)?.date else begins)
   today = case.breakdown.date
-  is_from_zero = starts_from_zero(case, wait.terms, first_day)
-  wait.terms.term.maintenance
+  is_from_zero = starts_from_zero(case, wait.contract, first_day)
+  wait.contract.term.maintenance
     .filter(requirement => is_within(wait.root.part, requirement.part))
     .map(requirement => {
       services = case.machine.services.filter(
@@ -119,9 +120,9 @@ test "the gaps that are named are those that no meter could explain, and are as 
 // Returns the days at the ends of each limit or interval that the meter may have overrun.
 fn days_that_matter(case: Case, wait: Wait, worlds: [World]) -> List<Date> {
   var days = List<Date>()
-  if not worlds.all(world => is_in_force(case, wait.terms, wait.charge, world)) {
+  if not worlds.all(world => is_in_force(case, wait.contract, wait.charge, world)) {
     days.push(case.breakdown.date)
-    if not wait.terms.counts_from_new { days.push(wait.terms.first_day) }
+    if not wait.contract.counts_from_new { days.push(wait.contract.first_day) }
   }
 
   for schedule in schedules(case, wait) {
@@ -226,8 +227,8 @@ test "a term asks for readings alone just when some values for them would get th
     worlds = possible_worlds(case)
     for wait in waits_in(case) {
       could_cover = worlds.any(
-        world => is_in_force(case, wait.terms, wait.charge, world)
-          and was_maintained(case, wait.terms, wait.root, world)
+        world => is_in_force(case, wait.contract, wait.charge, world)
+          and was_maintained(case, wait.contract, wait.root, world)
       )
       expect (seed, wait.records.all(record => record is :meter_reading(_))) == (seed, could_cover)
 
@@ -286,7 +287,7 @@ test "of the tasks that a lapse names, one was overdue however the meter ran" {
         var term = term_for(finding, case)
         term.maintenance.retain(requirement => requirement.is_among(lapse.tasks))
         failure = failure_for(outcome, case)
-        expect (seed, has_lapsed(case, contract(case, term), failure, possible_worlds(case)))
+        expect (seed, has_lapsed(case, contract_for(case, term), failure, possible_worlds(case)))
           == (seed, true)
         if lapse.tasks.size == 1 { of_one_task += 1 } else { of_several += 1 }
       }

@@ -6,20 +6,24 @@ import ./parts { PartsTree }
 import ./problem { Problem }
 import ./promises { came_from, is_last_for_its_part, was_fitted }
 
-pub type History {
+pub type ReplacementLog {
   by_id: Map<Text, Replacement>,
   earlier: Set<Text>,  // These are the ids of the replacements that came before the breakdown.
   latest_by_part: Map<Text, Replacement>,  // This holds only those earlier ones.
 }
 
-pub spec fn History.is_from(self, replacements: [Replacement]) -> Bool {
+pub spec fn ReplacementLog.is_from(self, replacements: [Replacement]) -> Bool {
   (every id, replacement in @by_id { replacement.id == id and replacements.has(replacement) })
     and replacements.all_distinct(replacement => replacement.id)
     and every replacement in replacements { @by_id.get(replacement.id) == replacement }
 }
 
 // Whether it knows which replacements came before the breakdown, and which was each part's last.
-pub spec fn History.is_as_of(self, replacements: [Replacement], breakdown: Breakdown) -> Bool {
+pub spec fn ReplacementLog.is_as_of(
+  self,
+  replacements: [Replacement],
+  breakdown: Breakdown,
+) -> Bool {
   (every id in @earlier { @by_id.has(id) })
     and (every job in replacements { @earlier.has(job.id) == was_fitted(job, breakdown) })
     and (every part, job in @latest_by_part {
@@ -31,7 +35,7 @@ pub spec fn History.is_as_of(self, replacements: [Replacement], breakdown: Break
 }
 
 // Whether this is the latest replacement along the lineage, and the nearest of that day's.
-pub spec fn History.is_origin(self, origin: Replacement?, lineage: [Text]) -> Bool {
+pub spec fn ReplacementLog.is_origin(self, origin: Replacement?, lineage: [Text]) -> Bool {
   job = origin else return every part in lineage { not @latest_by_part.has(part) }
   any depth, part in lineage {
     @latest_by_part.get(part) == job and every at in 0..lineage.size {
@@ -42,35 +46,39 @@ pub spec fn History.is_origin(self, origin: Replacement?, lineage: [Text]) -> Bo
   }
 }
 
-pub fn History.new(replacements: [Replacement], breakdown: Breakdown, tree: PartsTree) -> History {
+pub fn ReplacementLog.new(
+  replacements: [Replacement],
+  breakdown: Breakdown,
+  tree: PartsTree,
+) -> ReplacementLog {
   claim if succeeds {
     result.is_from(replacements) and result.is_as_of(replacements, breakdown)
   }
 
-  var history = History { by_id: Map(), earlier: Set(), latest_by_part: Map() }
+  var log = ReplacementLog { by_id: Map(), earlier: Set(), latest_by_part: Map() }
 
   for at, replacement in replacements {
-    invariant history.is_from(replacements[..at])
-    invariant history.is_as_of(replacements[..at], breakdown)
+    invariant log.is_from(replacements[..at])
+    invariant log.is_as_of(replacements[..at], breakdown)
 
     tree.check_known(replacement.part)
-    if history.by_id.has(replacement.id) { fail Problem.duplicate_replacement(replacement.id) }
+    if log.by_id.has(replacement.id) { fail Problem.duplicate_replacement(replacement.id) }
 
-    history.by_id[replacement.id] = replacement
+    log.by_id[replacement.id] = replacement
     if came_before(replacement, breakdown) {
-      history.earlier.add(replacement.id)
+      log.earlier.add(replacement.id)
 
       // If a part was replaced twice in a day, the one that's listed last stays.
-      latest = history.latest_by_part.get(replacement.part)?.date else replacement.date
-      if latest <= replacement.date { history.latest_by_part[replacement.part] = replacement }
+      latest = log.latest_by_part.get(replacement.part)?.date else replacement.date
+      if latest <= replacement.date { log.latest_by_part[replacement.part] = replacement }
     }
   }
 
   for id in breakdown.fitted_earlier_that_day {
-    if history.get(id).date != breakdown.date { fail Problem.not_fitted_that_day(id) }
+    if log.get(id).date != breakdown.date { fail Problem.not_fitted_that_day(id) }
   }
 
-  history
+  log
 }
 
 // A replacement on the day of the breakdown is its repair, unless the technician says otherwise.
@@ -80,15 +88,15 @@ fn came_before(replacement: Replacement, breakdown: Breakdown) -> Bool {
   breakdown.fitted_earlier_that_day.has(replacement.id)
 }
 
-pub fn History.get(self, id: Str) -> Replacement {
+pub fn ReplacementLog.get(self, id: Str) -> Replacement {
   @by_id.get(id) else fail Problem.unknown_replacement(id)
 }
 
-pub fn History.is_earlier(self, id: Str) -> Bool { @earlier.has(id) }
+pub fn ReplacementLog.is_earlier(self, id: Str) -> Bool { @earlier.has(id) }
 
 // Returns the replacement that brought in the part with this lineage, or none if it's the original.
 // A new assembly replaces all that's in it, apart from a part that got its own on the same day.
-pub fn History.origin(self, lineage: [Text]) -> Replacement? {
+pub fn ReplacementLog.origin(self, lineage: [Text]) -> Replacement? {
   claim @is_origin(result, lineage)
 
   var origin: Replacement? = none

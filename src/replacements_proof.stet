@@ -1,13 +1,19 @@
-// Shows that the origin that a History finds is the one that the promises read from the case.
+// Shows that the origin that a ReplacementLog finds is the one that the promises read from the
+// case.
 part of replacements
 
-pub proof fn origin_is_true(case: Case, history: History, lineage: [Text], origin: Replacement?) {
-  require history.is_from(case.machine.replacements)
-  require history.is_as_of(case.machine.replacements, case.breakdown)
-  require history.is_origin(origin, lineage)
+pub proof fn origin_is_true(
+  case: Case,
+  log: ReplacementLog,
+  lineage: [Text],
+  origin: Replacement?,
+) {
+  require log.is_from(case.machine.replacements)
+  require log.is_as_of(case.machine.replacements, case.breakdown)
+  require log.is_origin(origin, lineage)
 
   claim if origin is some(job) {
-    case.machine.replacements.has(job) and history.is_earlier(job.id)
+    case.machine.replacements.has(job) and log.is_earlier(job.id)
   }
 
   claim if origin is some(job) { came_from(case, lineage, job) }

@@ -29,11 +29,11 @@ pub fn report(decision: Decision) -> Text {
     for record in decision.missing_records { add_line(edit out, "  {describe_record(record)}") }
   }
 
-  if decision.bill is some(bill) { add_bill(edit out, bill) }
+  if decision.bill is some(bill) { add_bill_section(edit out, bill) }
   out
 }
 
-fn add_bill(edit out: Text, bill: Bill) {
+fn add_bill_section(edit out: Text, bill: Bill) {
   out.add(
     if bill.provisional {
       "\nProvisional bill, which may change once the missing records are supplied:\n"
