@@ -67,6 +67,17 @@ test "so they are if the service that fills it would need none" {
   expect told(case) == [acme_pays]
 }
 
+test "records are listed interval by interval, each one's readings before its gap" {
+  var case = serviced(Limits { months: 6, usage: 500 }, ["2025-08-01", "2026-03-01"])
+  case.machine.readings = [reading("2025-10-01", 400), reading("2026-06-01", 1200)]
+  expect missing(case) == [
+    oil_between("2025-01-01", "2025-08-01"),
+    reading_for("2025-08-01"),
+    reading_for("2026-03-01"),
+    oil_between("2025-08-01", "2026-03-01"),
+  ]
+}
+
 // This is the harm, whatever the rules are: the desk is sent for a record that can't exist.
 test "a service is asked for only if there's a day in its gap that doesn't have one" {
   var asked = 0
@@ -119,4 +130,16 @@ test "a task isn't offered as the missing one if its record would settle nothing
 
   gap = MissingOneOf { tasks: ["oil", "air"], after: day("2025-01-01"), before: day("2026-06-01") }
   expect missing(case).filter(record => record is not :meter_reading(_)) == [:one_of_services(gap)]
+}
+
+test "of two such gaps, the one that's named is that of the tasks which the term lists first" {
+  var case = with_oil_and_air()
+  case.machine.readings[0].usage = 1001
+  case.terms[0].maintenance.push(Requirement { ..case.terms[0].maintenance[1], task: "coolant" })
+  case.machine.services += ["2025-09-01", "2026-03-01"].map(date => service("coolant", date))
+  expect missing(case).last() is some(:one_of_services(MissingOneOf { tasks: ["oil", "air"], .. }))
+
+  case.terms[0].maintenance.reverse()
+  expect missing(case).last()
+    is some(:one_of_services(MissingOneOf { tasks: ["coolant", "oil"], .. }))
 }
