@@ -33,41 +33,11 @@ pub fn ServiceLog.missing_records(
 ) -> List<Record> {
   claim if requirements.is_empty() { result.is_empty() }
 
-  var missing = List<Record>(), doubts = List<Doubt>()
-  for requirement in requirements {
-    task = Task.named(requirement.task)
-    marks = @schedule(task, start, end)
-    var finder = GapFinder { interval: requirement.interval }
-    for at in 1..marks.size {
-      from = marks[at - 1]
-      to = marks[at]
+  schedules = requirements.map(requirement => @schedule(requirement, start, end))
+  var missing = List<Record>()
+  for schedule in schedules { schedule.add_missing_records(edit missing) }
 
-      if requirement.interval.usage is some(limit) and may_overrun(limit, from, to) {
-        if is_next_day(from, to) {
-          finder.start_over()
-          continue
-        }
-
-        // A gap needs these too, or the services that fill it couldn't be shown to be in time.
-        missing.append(missing_readings(from, to))
-        doubts.push(Doubt { task, from, to, limit })
-      }
-
-      if finder.step(at, from, to) is some(first) {
-        after = marks[first].date
-        on_record = Positive.of(at - first - 1)
-        missing.push(:service(MissingService {
-          task: requirement.task,
-          after,
-          before: to.date,
-          on_record,
-        }))
-      }
-    }
-  }
-
-  if missing.all(record => record is :meter_reading(_)) and not could_all_be_in_time(doubts) {
-    tasks = tasks_in_conflict(doubts).map(task => spelling_of(task, requirements))
+  if missing.all(record => record is :meter_reading(_)) and shared_gap(schedules) is some(tasks) {
     missing.push(:one_of_services(MissingOneOf { tasks, after: start.date, before: end.date }))
   }
 
@@ -93,10 +63,64 @@ pub fn first_lapse(missing: [Record]) -> Lapse? {
   none
 }
 
-// Returns the two ends, with the task's services between them.
-fn ServiceLog.schedule(self, task: Task, start: Mark, end: Mark) -> List<Mark> {
-  services = @by_task.get(task) else return [start, end]
-  [start] + services.filter(service => start.date < service.date < end.date) + [end]
+// ---- One task's schedule ----
+
+// The time that a requirement applies to, divided into intervals by its task's services.
+type Schedule {
+  requirement: read Requirement,
+  task: Task,
+  marks: List<Mark>,     // These are its two ends, with the services between them.
+  in_doubt: List<Bool>,  // For each interval, whether it may have overrun its usage.
+}
+
+type Interval { from: Mark, to: Mark, is_in_doubt: Bool }
+
+fn ServiceLog.schedule(self, requirement: read Requirement, start: Mark, end: Mark) -> Schedule {
+  task = Task.named(requirement.task)
+  var marks: List<Mark> = [start]
+  marks.extend(@services_between(task, start.date, end.date))
+  marks.push(end)
+
+  allowed = requirement.interval
+  in_doubt = List.filled_by(marks.size - 1, at => is_in_doubt(allowed, marks[at], marks[at + 1]))
+  Schedule { requirement, task, marks, in_doubt }
+}
+
+fn ServiceLog.services_between(self, task: Task, after: Date, before: Date) -> [Mark] {
+  services = @by_task.get(task) else return []
+  later = services[services.partition_point(service => service.date <= after)..]
+  later[..later.partition_point(service => service.date < before)]
+}
+
+fn Schedule.interval(self, at: Int) -> Interval {
+  Interval { from: @marks[at], to: @marks[at + 1], is_in_doubt: @in_doubt[at] }
+}
+
+// An interval in doubt needs its readings even if it's in a gap, or the services that fill the gap
+// couldn't be shown to be in time.
+fn Schedule.add_missing_records(self, edit missing: List<Record>) {
+  var finder = GapFinder { allowed: @requirement.interval }
+  for at in 0..@in_doubt.size {
+    interval = @interval(at)
+    if interval.is_in_doubt { missing.append(missing_readings(interval.from, interval.to)) }
+    if finder.step(at, interval) is some(first) { missing.push(:service(@gap(first, at))) }
+  }
+}
+
+// The service that's missing from the intervals at these positions, and those between them.
+fn Schedule.gap(self, first: Int, last: Int) -> MissingService {
+  MissingService {
+    task: @requirement.task,
+    after: @interval(first).from.date,
+    before: @interval(last).to.date,
+    on_record: Positive.of(last - first),
+  }
+}
+
+// No interval of one day is in doubt. The days are counted last because that's slow, and an
+// interval that can't have overrun is in time however long it is.
+fn is_in_doubt(allowed: Limits, from: Mark, to: Mark) -> Bool {
+  allowed.usage is some(limit) and may_overrun(limit, from, to) and not is_next_day(from, to)
 }
 
 // The meter can't show when in a day a service was done, so such an interval is always in time.
@@ -109,17 +133,20 @@ fn may_overrun(limit: Int, from: Mark, to: Mark) -> Bool {
   high > limit
 }
 
-fn is_past_due(interval: Limits, from: Mark, to: Mark) -> Bool {
-  interval.months is some(months) and months_after(from.date, months) is some(due) and to.date > due
+fn Interval.is_past_due(self, allowed: Limits) -> Bool {
+  allowed.months is some(months)
+    and months_after(@from.date, months) is some(due)
+    and @to.date > due
 }
 
-// Walks along a schedule, and finds each shortest run of its marks that's sure to lack a service.
-// Three intervals of 500 hours can't span 1,900, wherever the meter stood at the two services.
+// Walks along a schedule, and finds each shortest run of its intervals that's sure to lack a
+// service. Three intervals of 500 hours can't span 1,900, wherever the meter stood at the two
+// services.
 //
-// A mark's lead is its usage, less one interval for each mark before it. A run lacks a service if
-// the lead is sure to have grown along it.
+// A mark's lead is its usage, less what's allowed for each interval before it. A run lacks a
+// service if the lead is sure to have grown along it.
 type GapFinder {
-  interval: Limits,
+  allowed: Limits,
   starts: Deque<Start> = Deque(),  // A shortest run may begin at these. Their leads rise.
 }
 
@@ -128,21 +155,28 @@ type Start { at: Int, most_lead: i128 }
 // No run reaches back past this point.
 fn GapFinder.start_over(edit self) { @starts.clear() }
 
-// Steps to the mark at this position. If a gap ends there, it returns the position where it begins.
-fn GapFinder.step(edit self, at: Int, from: Mark, to: Mark) -> Int? {
-  if is_past_due(@interval, from, to) {
+// Steps over the interval at this position. If a gap ends with it, this returns the position of the
+// gap's first interval.
+fn GapFinder.step(edit self, at: Int, interval: Interval) -> Int? {
+  if interval.is_past_due(@allowed) {
     @start_over()
-    return at - 1
+    return at
   }
 
-  limit = i128(try @interval.usage)
-  if from.meter.high is some(high) {
-    most_lead = high - limit * (at - 1)
+  // This one accounts for its own usage, so any service that's missing is on one side of it.
+  if not interval.is_in_doubt {
+    @start_over()
+    return none
+  }
+
+  limit = i128(@allowed.usage else panic("only a usage can be in doubt"))
+  if interval.from.meter.high is some(high) {
+    most_lead = high - limit * at
     while @starts.last() is some(last) and last.most_lead >= most_lead { @starts.pop_back() }
-    @starts.push_back(Start { at: at - 1, most_lead })
+    @starts.push_back(Start { at, most_lead })
   }
 
-  least_lead = to.meter.low - limit * at
+  least_lead = interval.to.meter.low - limit * (at + 1)
   var gap_start: Int? = none
   while @starts.first() is some(first) and first.most_lead < least_lead {
     gap_start = first.at
@@ -152,8 +186,32 @@ fn GapFinder.step(edit self, at: Int, from: Mark, to: Mark) -> Int? {
   gap_start
 }
 
-// An interval between services that the meter may have overrun.
+// ---- A gap that several tasks share ----
+
+// If the schedules can't all have been kept, returns tasks of which one is sure to lack a service.
+fn shared_gap(schedules: [Schedule]) -> List<Text>? {
+  doubts = doubts_in(schedules)
+  if could_all_be_in_time(doubts) { return none }
+
+  tasks_in_conflict(doubts).map(task => spelling_of(task, schedules))
+}
+
+// An interval that's in doubt, with its task and the usage that it allows.
 data Doubt { task: Task, from: Mark, to: Mark, limit: Int }
+
+fn doubts_in(schedules: [Schedule]) -> List<Doubt> {
+  var doubts = List<Doubt>()
+  for schedule in schedules {
+    limit = schedule.requirement.interval.usage else continue
+    for at in 0..schedule.in_doubt.size {
+      interval = schedule.interval(at)
+      if not interval.is_in_doubt { continue }
+      doubts.push(Doubt { task: schedule.task, from: interval.from, to: interval.to, limit })
+    }
+  }
+
+  doubts
+}
 
 // The most that the meter can have read by this day, if an interval that ends then was in time.
 data Ceiling { until: Date, usage: i128 }
@@ -182,6 +240,8 @@ fn could_all_be_in_time(doubts: [Doubt]) -> Bool {
 // Of these doubts, which can't all have been in time, returns tasks that can't either, with none to
 // spare. So the records of any one of them would settle that conflict.
 fn tasks_in_conflict(take doubts: List<Doubt>) -> List<Task> {
+  // There may be several conflicts. Dropping the last tasks first leaves one among the tasks that
+  // the term lists first.
   for task in tasks_of(doubts).reversed() {
     others = doubts.filter(doubt => doubt.task != task)
     if not could_all_be_in_time(others) { doubts = others }
@@ -192,7 +252,7 @@ fn tasks_in_conflict(take doubts: List<Doubt>) -> List<Task> {
 
 fn tasks_of(doubts: [Doubt]) -> List<Task> { Set.of(doubts.map(doubt => doubt.task)).keys() }
 
-fn spelling_of(task: Task, requirements: [Requirement]) -> Text {
-  first = requirements.first_where(requirement => Task.named(requirement.task) == task)
-  first?.task else panic("a task is in doubt only if it's required")
+fn spelling_of(task: Task, schedules: [Schedule]) -> Text {
+  first = schedules.first_where(schedule => schedule.task == task)
+  first?.requirement.task else panic("a task is in doubt only if it's required")
 }
