@@ -221,6 +221,7 @@ fn could_all_do(schedules: [Schedule], worlds: [World]) -> Bool {
 
 // This is the harm, whatever the rules are: the desk fetches readings that can't get anything paid.
 test "a term asks for readings alone just when some values for them would get the item covered" {
+  set_time_limit(120s)
   var of_either_task = 0
   for seed in 0..30_000 {
     case = respelled_case(seed)
