@@ -1,27 +1,23 @@
-// Decides a whole case. It uses no ports, so the same case always gets the same decision.
+// Decides a whole case, and states what's promised of every decision. It uses no ports, so the same
+// case always gets the same decision.
 part coverage_proof
 
 import ./bill_promises {
-  cost_no_more_than_promised, given_prices, is_bill_for, paid_by, paid_under, price_under,
-  pay_no_less_than_usual, prices_of, stay_within_caps, stay_within_customer_max,
+  cost_no_more_than_promised, given_prices, is_bill_for, pay_no_less_than_usual, prices_of,
+  stay_within_caps, stay_within_customer_max,
 }
 import ./billing { add_bill }
-import ./case { Case, Charge, Failure, Kind, Term }
-import ./decision { Decision, Finding, Outcome, settle }
-import ./eligibility {
-  is_due, is_in_force, may_be_in_force, may_have_lapsed, owns, rule_on_failures, takes_in,
-  takes_in_chain,
-}
-import ./facts { Facts, FailedPart, Warranty }
+import ./case { Case, Failure, Term }
+import ./decision { Decision }
+import ./later_terms { bill_still_holds, name_later_terms }
 import ./prices { claimed_prices }
 import ./problem { Problem }
 import ./promises {
-  are_named, are_readings, claimed_items, comes_before, could_be_for_lapse, fits_history,
-  has_no_repeats, heeds_history, hides_no_later_term, is_excluded, is_explained, is_fair,
-  is_justified, is_listed, is_live, is_own_part, items_of, may_be_billed, may_cover, may_lapse,
-  mentions, provides_for, raises_no_false_hope, reaches, reaches_within, was_bought_in_time,
+  are_named, are_readings, claimed_items, has_no_repeats, heeds_history, hides_no_later_term,
+  is_explained, is_fair, is_justified, items_of, raises_no_false_hope, was_bought_in_time,
 }
-import ./ruling { Ruling }
+import ./reviews { review_terms }
+import ./verdicts { settle_case }
 
 // Decides who pays for each claimed item. It fails if the case has a Problem.
 pub fn decide(case: Case) -> Decision fails Problem uses nothing {
@@ -115,166 +111,4 @@ pub fn decide(case: Case) -> Decision fails Problem uses nothing {
   }
 
   decision
-}
-
-// Gives every item its verdict, with no regard to prices.
-fn settle_case(case: Case, reviews: [Review]) -> Decision {
-  proved require are_true_to(reviews, case)
-  claim keep_promises(result.outcomes, case)
-  claim if case.machine.services_complete { are_readings(result.missing_records) }
-  claim result.bill is none and every outcome in result.outcomes { is_bare(outcome) }
-
-  var outcomes = List<Outcome>()
-  for at in 0..case.breakdown.failures.size {
-    invariant items_of(outcomes) == claimed_items(case.breakdown.failures[..at])
-
-    outcomes.append(settle_failure(case, at, reviews))
-  }
-
-  Decision(outcomes)
-}
-
-// Returns an outcome for each charge that's claimed for the failure at this position.
-fn settle_failure(case: Case, at: Size, reviews: [Review]) -> List<Outcome> {
-  proved require at < case.breakdown.failures.size, are_true_to(reviews, case)
-  spec claimed = case.breakdown.failures[at]
-  claim items_of(result) == claimed.charges.map(charge => (claimed.part, charge))
-  claim every outcome in result {
-    is_justified(case, outcome) and is_fair(case, outcome) and is_explained(case, outcome)
-  }
-
-  claim every outcome in result {
-    was_bought_in_time(case, outcome) and heeds_history(case, outcome) and is_bare(outcome)
-  }
-
-  case.breakdown.failures[at].charges.map(charge => settle_item(case, at, charge, reviews))
-}
-
-fn settle_item(case: Case, at: Size, charge: Charge, reviews: [Review]) -> Outcome {
-  proved require at < case.breakdown.failures.size, are_true_to(reviews, case)
-  claim result.part == case.breakdown.failures[at].part and result.charge == charge
-  claim is_justified(case, result) and is_fair(case, result) and is_explained(case, result)
-  claim was_bought_in_time(case, result) and heeds_history(case, result) and is_bare(result)
-
-  failure = case.breakdown.failures[at]
-  findings = reviews.map(review => review.finding(at, charge))
-  prove every i, finding in findings {
-    finding.term == reviews[i].term.id
-      and is_true_ruling(finding.ruling, case, reviews[i].term, failure, charge)
-  }
-
-  settle(failure.part, charge, findings)
-}
-
-// Names the terms that the desk could try next, once it's known what each item costs the customer.
-fn name_later_terms(edit outcomes: List<Outcome>, case: Case, reviews: [Review]) {
-  proved require are_true_to(reviews, case), are_in_order(reviews, case)
-  proved require every outcome in outcomes { outcome.may_also_cover.is_empty() }
-  claim differ_only_in_later_terms(old outcomes, outcomes)
-  claim every outcome in outcomes {
-    hides_no_later_term(case, outcome) and raises_no_false_hope(case, outcome)
-  }
-
-  failures = case.breakdown.failures
-  var positions = Map<Text, Size>()
-  for at, failure in failures {
-    invariant every part, position in positions {
-      position < failures.size and failures[position].part == part
-    }
-
-    positions[failure.part] = at
-  }
-
-  for edit outcome in outcomes {
-    at = positions.get(outcome.part) else panic("each outcome is for one of the failures")
-    add_later_terms(edit outcome, case, at, reviews)
-  }
-}
-
-// If the item is covered and still costs the customer something, this names each term after its
-// payer that covers it or waits for a record on it.
-fn add_later_terms(edit outcome: Outcome, case: Case, at: Size, reviews: [Review]) {
-  proved require are_true_to(reviews, case), are_in_order(reviews, case)
-  proved require at < case.breakdown.failures.size, case.breakdown.failures[at].part == outcome.part
-  proved require outcome.may_also_cover.is_empty()
-  claim outcome == Outcome { ..old outcome, may_also_cover: outcome.may_also_cover }
-  claim hides_no_later_term(case, outcome) and raises_no_false_hope(case, outcome)
-
-  :covered(cover) = outcome.verdict else return
-  if (outcome.amounts?.customer else 0) == 0 { return }
-
-  paying = reviews.find_where(review => review.term.id == cover.term)
-    else panic("a payer's term is one of the case's")
-  outcome.may_also_cover = open_terms(reviews[paying + 1..], at, outcome.charge)
-  proof later_terms_are_true(outcome, case, at, reviews, paying)
-}
-
-// Returns the ids of the terms that cover the item, or wait for a record on it.
-fn open_terms(reviews: [Review], at: Size, charge: Charge) -> List<Text> {
-  proved require every review in reviews { at < review.parts.size and at < review.labor.size }
-  claim are_open_terms(result, reviews, at, charge)
-
-  var ids = List<Text>()
-  for review in reviews {
-    if review.ruling(at, charge) is :covers | :needs(_) { ids.push(review.term.id) }
-  }
-
-  ids
-}
-
-// Returns a review for each term, in the order that they pay.
-fn review_terms(case: Case) -> List<Review> {
-  claim if succeeds { are_true_to(result, case) and are_named(case.terms) }
-  claim if succeeds { are_in_order(result, case) }
-  claim if succeeds {
-    is_permutation(result.map(review => review.term), case.terms)
-  }
-
-  facts = Facts(case)
-  in_order = facts.warranties.sorted_by(warranty => precedence(warranty.term.kind))
-  var reviews = List<Review>()
-  for at, warranty in in_order {
-    invariant reviews.size == at
-    invariant every i, review in reviews {
-      review.term == in_order[i].term and review.is_true_to(case)
-    }
-
-    review = Review(warranty, facts)
-    proof rulings_are_true(review.parts, case, facts, warranty, :parts)
-    proof rulings_are_true(review.labor, case, facts, warranty, :labor)
-    reviews.push(review)
-  }
-
-  prove reviews.map(review => review.term) == in_order.map(warranty => warranty.term)
-  proof permutation_map(in_order, facts.warranties, warranty => warranty.term)
-  reviews
-}
-
-// The lowest pays first. An extended plan is the payer of last resort.
-table precedence(kind: Kind) -> Int {
-  :guarantee(_) => 0
-  :factory(_)   => 1
-  :extended(_)  => 2
-}
-
-// One term's rulings on all of the failures.
-type Review { term: Term, parts: List<Ruling>, labor: List<Ruling> }
-
-fn Review.new(warranty: Warranty, facts: Facts) -> Review {
-  Review {
-    term: warranty.term,
-    parts: rule_on_failures(warranty, :parts, facts),
-    labor: rule_on_failures(warranty, :labor, facts),
-  }
-}
-
-fn Review.ruling(self, failure_index: Int, charge: Charge) -> read Ruling {
-  match charge {
-    :parts => @parts[failure_index]
-    :labor => @labor[failure_index]
-  }
-}
-
-fn Review.finding(self, failure_index: Int, charge: Charge) -> Finding {
-  Finding { term: @term.id, payer: @term.payer, ruling: @ruling(failure_index, charge) }
 }

@@ -1,6 +1,6 @@
 // How several terms' rulings add up to an item's verdict.
 import ./case { Failure, Prices, Term }
-import ./decision { Cover, Verdict }
+import ./decision { Cover, Finding, Outcome, Verdict }
 import ./helpers {
   aged_out, damage, factory, failure, guarantee, loader, parts_only, plan, priced_repair,
   reading_for, replaced, told,
