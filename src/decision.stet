@@ -1,4 +1,4 @@
-// The answer for a case, and how the terms' rulings on one item add up to its verdict.
+// The answer for a case.
 import json { Json }
 import ./case { Cents, Charge }
 import ./ruling { Record, Ruling }
@@ -63,42 +63,6 @@ pub data TermBill {
 
 // The part of the customer's total that's for items which are excluded or have no term.
 pub fn Bill.not_covered(self) -> Sum { @customer - @terms.sum(line => line.price - line.pays) }
-
-// Gives an item to the first term that covers it. The findings are in order of precedence.
-pub fn settle(part: Str, charge: Charge, findings: [Finding]) -> Outcome {
-  claim result.part == part and result.charge == charge and result.amounts is none
-  claim result.may_also_cover.is_empty()
-  claim match result.verdict {
-    :covered(cover) => findings.find_where(finding => finding.ruling is :covers) is some(first)
-      and findings[first].term == cover.term
-      and findings[first].payer == cover.payer
-    :pending => findings.all(finding => finding.ruling is not :covers)
-      and result.passed_over.any(finding => finding.ruling is :needs(_))
-    :excluded => findings.all(finding => finding.ruling is :excludes(_) | :does_not_apply)
-      and result.passed_over.any(finding => finding.ruling is :excludes(_))
-    :no_term => findings.all(finding => finding.ruling is :does_not_apply)
-  }
-
-  // If nobody pays, every term that applies says why.
-  claim if result.verdict is not :covered(_) {
-    result.passed_over == findings.filter(finding => finding.ruling is not :does_not_apply)
-  }
-
-  paying = findings.find_where(finding => finding.ruling is :covers)
-  asked_first = findings[..(paying else findings.size)]
-  passed_over = asked_first.filter(finding => finding.ruling is not :does_not_apply)
-  verdict: Verdict = if paying is some(at) {
-    :covered(Cover { term: findings[at].term, payer: findings[at].payer })
-  } else if passed_over.any(finding => finding.ruling is :needs(_)) {
-    :pending
-  } else if passed_over.is_empty() {
-    :no_term
-  } else {
-    :excluded
-  }
-
-  Outcome { part, charge, verdict, passed_over }
-}
 
 // A term that comes after the payer can't change who pays, so its records aren't asked for.
 pub fn Decision.new(take outcomes: List<Outcome>) -> Decision {
