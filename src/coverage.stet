@@ -99,13 +99,13 @@ pub fn decide(case: Case) -> Decision fails Problem uses nothing {
 
   reviews = review_terms(case)
   priced = claimed_prices(case.breakdown.failures)
-  var decision = settle_case(case, reviews)
+  var (decision, places) = settle_case(case, reviews)
   proof a_price_for_each_item(case.breakdown.failures)
   if priced is some(prices) {
     terms = reviews.map(review => review.term)
     add_bill(edit decision, prices, terms)
     spec billed = decision
-    name_later_terms(edit decision.outcomes, case, reviews)
+    name_later_terms(edit decision.outcomes, places, case, reviews)
     proof bill_still_holds(billed, decision, terms)
     proof bill_is_for_the_case(case, decision, terms)
   }

@@ -6,48 +6,39 @@ import ./case { Case, Charge, Term }
 import ./decision { Decision, Outcome }
 import ./promises { comes_before, hides_no_later_term, raises_no_false_hope }
 import ./reviews { Review, are_in_order, are_true_to }
+import ./verdicts { Place, are_places_of, is_place_of }
 
 // Names the terms that the desk could try next, once it's known what each item costs the customer.
-pub fn name_later_terms(edit outcomes: List<Outcome>, case: Case, reviews: [Review]) {
+pub fn name_later_terms(
+  edit outcomes: List<Outcome>,
+  places: [Place],
+  case: Case,
+  reviews: [Review],
+) {
   proved require are_true_to(reviews, case), are_in_order(reviews, case)
+  proved require are_places_of(places, outcomes, case, reviews)
   proved require every outcome in outcomes { outcome.may_also_cover.is_empty() }
   claim differ_only_in_later_terms(old outcomes, outcomes)
   claim every outcome in outcomes {
     hides_no_later_term(case, outcome) and raises_no_false_hope(case, outcome)
   }
 
-  failures = case.breakdown.failures
-  var positions = Map<Text, Size>()
-  for at, failure in failures {
-    invariant every part, position in positions {
-      position < failures.size and failures[position].part == part
-    }
-
-    positions[failure.part] = at
-  }
-
-  for edit outcome in outcomes {
-    at = positions.get(outcome.part) else panic("each outcome is for one of the failures")
-    add_later_terms(edit outcome, case, at, reviews)
-  }
+  for at, edit outcome in outcomes { add_later_terms(edit outcome, places[at], case, reviews) }
 }
 
 // If the item is covered and still costs the customer something, this names each term after its
 // payer that covers it or waits for a record on it.
-fn add_later_terms(edit outcome: Outcome, case: Case, at: Size, reviews: [Review]) {
+fn add_later_terms(edit outcome: Outcome, place: Place, case: Case, reviews: [Review]) {
   proved require are_true_to(reviews, case), are_in_order(reviews, case)
-  proved require at < case.breakdown.failures.size, case.breakdown.failures[at].part == outcome.part
-  proved require outcome.may_also_cover.is_empty()
+  proved require is_place_of(place, outcome, case, reviews), outcome.may_also_cover.is_empty()
   claim outcome == Outcome { ..old outcome, may_also_cover: outcome.may_also_cover }
   claim hides_no_later_term(case, outcome) and raises_no_false_hope(case, outcome)
 
-  :covered(cover) = outcome.verdict else return
+  paying = place.payer else return
   if (outcome.amounts?.customer else 0) == 0 { return }
 
-  paying = reviews.find_where(review => review.term.id == cover.term)
-    else panic("a payer's term is one of the case's")
-  outcome.may_also_cover = open_terms(reviews[paying + 1..], at, outcome.charge)
-  proof later_terms_are_true(outcome, case, at, reviews, paying)
+  outcome.may_also_cover = open_terms(reviews[paying + 1..], place.failure, outcome.charge)
+  proof later_terms_are_true(outcome, case, place.failure, reviews, paying)
 }
 
 // Returns the ids of the terms that cover the item, or wait for a record on it.

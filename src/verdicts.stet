@@ -7,38 +7,45 @@ import ./promises {
 }
 import ./reviews { Review, are_true_to, is_true_ruling }
 
-// Gives every item its verdict, with no regard to prices.
-pub fn settle_case(case: Case, reviews: [Review]) -> Decision {
+// Where an outcome came from: the position of its failure in the breakdown and, if it's covered,
+// that of its payer among the reviews.
+pub data Place { failure: Size, payer: Size? }
+
+// Gives every item its verdict, with no regard to prices. There's a place for each outcome.
+pub fn settle_case(case: Case, reviews: [Review]) -> (Decision, List<Place>) {
   proved require are_true_to(reviews, case)
-  claim items_of(result.outcomes) == claimed_items(case.breakdown.failures)
-  claim every outcome in result.outcomes { has_sound_verdict(case, outcome) and is_bare(outcome) }
-  claim if case.machine.services_complete { are_readings(result.missing_records) }
-  claim result.bill is none
+  spec settled = result.0.outcomes
+  claim items_of(settled) == claimed_items(case.breakdown.failures)
+  claim every outcome in settled { has_sound_verdict(case, outcome) and is_bare(outcome) }
+  claim are_places_of(result.1, settled, case, reviews)
+  claim if case.machine.services_complete { are_readings(result.0.missing_records) }
+  claim result.0.bill is none
 
-  var outcomes = List<Outcome>()
-  for at in 0..case.breakdown.failures.size {
+  var outcomes = List<Outcome>(), places = List<Place>()
+  for at, failure in case.breakdown.failures {
     invariant items_of(outcomes) == claimed_items(case.breakdown.failures[..at])
+    invariant are_places_of(places, outcomes, case, reviews)
 
-    outcomes.append(settle_failure(case, at, reviews))
+    spec earlier = items_of(outcomes)
+    for done, charge in failure.charges {
+      invariant items_of(outcomes)
+        == earlier + failure.charges[..done].map(each => (failure.part, each))
+      invariant are_places_of(places, outcomes, case, reviews)
+
+      (outcome, place) = settle_item(case, at, charge, reviews)
+      outcomes.push(outcome)
+      places.push(place)
+    }
   }
 
-  Decision(outcomes)
+  (Decision(outcomes), places)
 }
 
-// Returns an outcome for each charge that's claimed for the failure at this position.
-fn settle_failure(case: Case, at: Size, reviews: [Review]) -> List<Outcome> {
+fn settle_item(case: Case, at: Size, charge: Charge, reviews: [Review]) -> (Outcome, Place) {
   proved require at < case.breakdown.failures.size, are_true_to(reviews, case)
-  spec claimed = case.breakdown.failures[at]
-  claim items_of(result) == claimed.charges.map(charge => (claimed.part, charge))
-  claim every outcome in result { has_sound_verdict(case, outcome) and is_bare(outcome) }
-
-  case.breakdown.failures[at].charges.map(charge => settle_item(case, at, charge, reviews))
-}
-
-fn settle_item(case: Case, at: Size, charge: Charge, reviews: [Review]) -> Outcome {
-  proved require at < case.breakdown.failures.size, are_true_to(reviews, case)
-  claim result.part == case.breakdown.failures[at].part and result.charge == charge
-  claim has_sound_verdict(case, result) and is_bare(result)
+  claim result.0.part == case.breakdown.failures[at].part and result.0.charge == charge
+  claim has_sound_verdict(case, result.0) and is_bare(result.0)
+  claim is_place_of(result.1, result.0, case, reviews)
 
   failure = case.breakdown.failures[at]
   findings = reviews.map(review => review.finding(at, charge))
@@ -47,11 +54,13 @@ fn settle_item(case: Case, at: Size, charge: Charge, reviews: [Review]) -> Outco
       and is_true_ruling(finding.ruling, case, reviews[i].term, failure, charge)
   }
 
-  settle(failure.part, charge, findings)
+  paying = findings.find_where(finding => finding.ruling is :covers)
+  (settle(failure.part, charge, findings, paying), Place { failure: at, payer: paying })
 }
 
 // Gives an item to the first term that covers it. The findings are in order of precedence.
-fn settle(part: Str, charge: Charge, findings: [Finding]) -> Outcome {
+fn settle(part: Str, charge: Charge, findings: [Finding], paying: Size?) -> Outcome {
+  proved require paying == findings.find_where(finding => finding.ruling is :covers)
   claim result.part == part and result.charge == charge and result.amounts is none
   claim result.may_also_cover.is_empty()
   claim match result.verdict {
@@ -70,7 +79,6 @@ fn settle(part: Str, charge: Charge, findings: [Finding]) -> Outcome {
     result.passed_over == findings.filter(finding => finding.ruling is not :does_not_apply)
   }
 
-  paying = findings.find_where(finding => finding.ruling is :covers)
   asked_first = findings[..(paying else findings.size)]
   passed_over = asked_first.filter(finding => finding.ruling is not :does_not_apply)
   verdict: Verdict = if paying is some(at) {
@@ -98,4 +106,25 @@ spec fn has_sound_verdict(case: Case, outcome: Outcome) -> Bool {
 // Whether the outcome has nothing yet that depends on prices.
 spec fn is_bare(outcome: Outcome) -> Bool {
   outcome.amounts is none and outcome.may_also_cover.is_empty()
+}
+
+pub spec fn is_place_of(place: Place, outcome: Outcome, case: Case, reviews: [Review]) -> Bool {
+  failures = case.breakdown.failures
+  place.failure < failures.size
+    and failures[place.failure].part == outcome.part
+    and if outcome.verdict is :covered(cover) {
+      place.payer is some(at) and at < reviews.size and reviews[at].term.id == cover.term
+    } else {
+      place.payer is none
+    }
+}
+
+pub spec fn are_places_of(
+  places: [Place],
+  outcomes: [Outcome],
+  case: Case,
+  reviews: [Review],
+) -> Bool {
+  places.size == outcomes.size
+    and every at, place in places { is_place_of(place, outcomes[at], case, reviews) }
 }
