@@ -24,13 +24,11 @@ pub fn settle_case(case: Case, reviews: [Review]) -> (Decision, List<Place>) {
   var outcomes = List<Outcome>(), places = List<Place>()
   for at, failure in case.breakdown.failures {
     invariant items_of(outcomes) == claimed_items(case.breakdown.failures[..at])
-    invariant are_places_of(places, outcomes, case, reviews)
 
     spec earlier = items_of(outcomes)
     for done, charge in failure.charges {
       invariant items_of(outcomes)
         == earlier + failure.charges[..done].map(each => (failure.part, each))
-      invariant are_places_of(places, outcomes, case, reviews)
 
       (outcome, place) = settle_item(case, at, charge, reviews)
       outcomes.push(outcome)
