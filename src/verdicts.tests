@@ -1,6 +1,6 @@
-// How several terms' rulings add up to an item's verdict.
+// The order in which terms are asked, and how their rulings add up to an item's verdict.
 import ./case { Failure, Prices, Term }
-import ./decision { Cover, Finding, Outcome, Verdict }
+import ./coverage { decide }
 import ./helpers {
   aged_out, damage, factory, failure, guarantee, loader, parts_only, plan, priced_repair,
   reading_for, replaced, told,
