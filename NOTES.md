@@ -86,7 +86,7 @@
   An accented letter is the same letter whether it was typed as one character or two.
 - A service whose task no term requires is ignored, and a lapse doesn't mention it.
 
-### What's refused
+### Entering a case
 - The meter starts from zero. Two different readings for one day are refused, and so is a meter that goes down,
   so convert a replaced meter's readings to totals first.
 - The names of parts, terms and payers have to match exactly.

@@ -60,6 +60,24 @@ test "the report is printed for a file, or for standard input" with scenarios {
   })
 }
 
+const readme: [u8] = embed "../README.md"
+
+// Returns what's in README.md's first block of this language.
+fn shown_in_readme(language: Str) -> Text {
+  text = readme.utf8_lossy()
+  rest = text.cut_text("```{language}\n").1 else panic("README.md has such a block")
+  rest.cut_text("```").0
+}
+
+const first_case: [u8] = embed "../examples/small.json"
+
+test "the first case in README.md gets the answer that's shown there" with scenarios {
+  expect shown_in_readme("json") == first_case.utf8_lossy()
+  with_tool(() => {
+    expect run_command("", input: first_case) == CommandResult { stdout: shown_in_readme("text") }
+  })
+}
+
 const example_case: [u8] = embed "../examples/loader.json"
 const example_report: [u8] = embed "../examples/loader.txt"
 
